@@ -1,0 +1,98 @@
+// The state that all connections share: who is connected, which town each is in, and what each has
+// yet to be sent. A change runs on a draft, so one that fails or panics leaves no trace.
+import shared_state { SharedState, Table, Tx, Visitor }
+import tasks
+import ./command { Name }
+import ./town { ClientId, Letter, Refused, Town }
+
+const max_outbox_size = 64 << 10  // A client that falls further behind than this is disconnected.
+const output_added = tasks.Notify.new()
+
+pub shared port Shared = SharedState<Hall>
+
+// What a client has yet to be sent. If `is_last` is set, its connection ends after that.
+pub data Outbox { text: Text = "", is_last: Bool = false }
+
+data Client { town: Name? = none, outbox: Outbox = Outbox {} }
+
+// A town lasts only while someone is in it, so the listener's limit on clients bounds both tables.
+pub type Hall {
+  clients: Table<ClientId, Client> = Table(),
+  towns: Table<Name, Town> = Table(),
+  next_id: Int = 0,
+}
+
+fn Hall.visit_tables(edit self, edit visitor: Visitor) {
+  @clients.visit(edit visitor)
+  @towns.visit(edit visitor)
+}
+
+pub fn new() -> SharedState<Hall> { shared_state.new(Hall {}, Hall.visit_tables) }
+
+// Wakes a client's task when there's something in its outbox.
+pub fn output_signal(client: ClientId) -> tasks.Notify { output_added.derive(Int(client)) }
+
+pub fn Hall.has_output(self, client: ClientId) -> Bool { @clients.at(client).outbox.text != "" }
+
+pub fn Hall.take_outbox(edit self, client: ClientId) -> Outbox {
+  replace(edit @clients.at_to_edit(client).outbox, Outbox {})
+}
+
+pub fn Hall.tell(edit self, edit tx: Tx, client: ClientId, text: Str) {
+  edit outbox = @clients.at_to_edit(client).outbox
+  if outbox.is_last { return }
+
+  outbox.is_last = outbox.text.size + text.size > max_outbox_size
+  outbox.text.add(if outbox.is_last { "You fell too far behind. Goodbye." } else { text })
+  outbox.text.push('\n')
+  tx.wake_all(output_signal(client))
+}
+
+// Ends a client's connection once it has been sent these last words.
+pub fn Hall.dismiss(edit self, edit tx: Tx, client: ClientId, text: Str) {
+  @tell(edit tx, client, text)
+  @clients.at_to_edit(client).outbox.is_last = true
+}
+
+fn Hall.deliver(edit self, edit tx: Tx, letters: [Letter]) {
+  for letter in letters { @tell(edit tx, letter.to, letter.text) }
+}
+
+pub fn Hall.connect(edit self) -> ClientId {
+  client = ClientId(@next_id)
+  @next_id += 1
+  @clients.put(client, Client {})
+  client
+}
+
+// This is safe to repeat, as a cleanup has to be.
+pub fn Hall.disconnect(edit self, edit tx: Tx, client: ClientId) {
+  if @clients.get(client)?.town is some(name) { @remove_from_town(edit tx, client, name) }
+  @clients.remove(client)
+}
+
+fn Hall.town_of(self, client: ClientId) -> Name fails Refused {
+  @clients.at(client).town else fail Refused { reason: "First join a town: join TOWN YOURNAME" }
+}
+
+// Makes the town if it's new.
+pub fn Hall.join(edit self, edit tx: Tx, client: ClientId, name: Name, player: Name) fails Refused {
+  if @clients.at(client).town is some(current) {
+    fail Refused { reason: "You're already in {current}. Type leave first." }
+  }
+
+  letters = @towns.get_or_insert(name, Town()).join(client, player)
+  @clients.at_to_edit(client).town = name
+  @deliver(edit tx, letters)
+}
+
+pub fn Hall.leave(edit self, edit tx: Tx, client: ClientId) fails Refused {
+  @remove_from_town(edit tx, client, @town_of(client))
+}
+
+fn Hall.remove_from_town(edit self, edit tx: Tx, client: ClientId, name: Name) {
+  letters = @towns.at_to_edit(name).leave(client)
+  if @towns.at(name).is_empty() { @towns.remove(name) }
+  @clients.at_to_edit(client).town = none
+  @deliver(edit tx, letters)
+}
