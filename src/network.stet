@@ -1,0 +1,114 @@
+// One way that a town's drains could be laid: a tree whose root is the outfall.
+import ./street { Street, street_count }
+
+// The street that each street's drain leads to. The outfall's own entry is ignored.
+pub type Pipes = [Street; street_count]
+
+// A set of streets, with a bit for each. Counting odds asks each of 100,000 networks about several
+// routes, so the answers are worked out in advance.
+type Streets = u16
+
+fn only(street: Street) -> Streets { u16(1) << Int(street) }
+
+fn has(streets: Streets, street: Street) -> Bool { (streets & only(street)) != 0 }
+
+pub type Network { pipes: Pipes, depth: [u8; street_count], downstream: [Streets; street_count] }
+  claim every street: Street { is_sound_at(@pipes, @depth, @downstream, street) }
+
+// Each drain leads to a neighbor that's one step nearer the outfall, so there can't be a loop.
+fn is_sound_at(
+  pipes: Pipes,
+  depth: [u8; street_count],
+  downstream: [Streets; street_count],
+  street: Street,
+) -> Bool {
+  (at, next) = (Int(street), Int(pipes[Int(street)]))
+  if street == :outfall { return depth[at] == 0 and downstream[at] == only(street) }
+
+  street.is_beside(pipes[at])
+    and Int(depth[at]) == Int(depth[next]) + 1
+    and downstream[at] == (only(street) | downstream[next])
+}
+
+// Returns none if the pipes have a loop, or join streets that aren't neighbors.
+pub fn Network.of(pipes: Pipes) -> Network? {
+  var depth: [u8; street_count] = [0; street_count]
+  var downstream: [Streets; street_count] = [0; street_count]
+  for from in Street.all {
+    var at = from, steps: u8 = 0, passed = only(from)
+    while at != :outfall and steps < street_count {
+      at = pipes[Int(at)]
+      steps += 1
+      passed |= only(at)
+    }
+
+    depth[Int(from)] = steps
+    downstream[Int(from)] = passed
+  }
+
+  if not Street.all.all(street => is_sound_at(pipes, depth, downstream, street)) { return none }
+  Network { pipes, depth, downstream }
+}
+
+// The one street that this street's drain leads to. Only the outfall has none.
+pub fn Network.next(self, street: Street) -> Street? {
+  claim (result is none) == (street == :outfall)
+  claim if result is some(next) { street.is_beside(next) }
+
+  if street == :outfall { none } else { @pipes[Int(street)] }
+}
+
+// Whether water that starts at `from`, and follows the pipes, is ever at `through`.
+pub spec fn flows(network: Network, from: Street, through: Street) -> Bool {
+  decreases network.depth[Int(from)]
+
+  from == through or (from != :outfall and flows(network, network.pipes[Int(from)], through))
+}
+
+// A street counts as draining through itself.
+pub fn Network.drains_through(self, from: Street, through: Street) -> Bool {
+  claim result == flows(self, from, through)
+
+  proof downstream_is_right(self, from, through)
+  has(@downstream[Int(from)], through)
+}
+
+proof fn downstream_is_right(network: Network, from: Street, through: Street) {
+  decreases network.depth[Int(from)]
+  claim has(network.downstream[Int(from)], through) == flows(network, from, through)
+
+  spec next = network.pipes[Int(from)]
+  adding_a_street(network.downstream[Int(next)], from, through)
+  if from != :outfall { downstream_is_right(network, next, through) }
+}
+
+proof fn adding_a_street(streets: Streets, added: Street, street: Street) {
+  claim has(only(added), street) == (street == added) by { cases added }
+  claim has(only(added) | streets, street) == (has(only(added), street) or has(streets, street))
+}
+
+// With `next`, which gives each street one way out, these two lemmas say that every drain reaches
+// the outfall by exactly one path.
+pub proof fn every_drain_reaches_the_outfall(network: Network, from: Street) {
+  decreases network.depth[Int(from)]
+  claim flows(network, from, :outfall)
+
+  if from != :outfall {
+    every_drain_reaches_the_outfall(network, network.pipes[Int(from)])
+  }
+}
+
+pub proof fn water_never_comes_back(network: Network, from: Street) {
+  claim if network.next(from) is some(next) { not flows(network, next, from) }
+
+  water_runs_downhill(network, network.pipes[Int(from)], from)
+}
+
+proof fn water_runs_downhill(network: Network, from: Street, through: Street) {
+  decreases network.depth[Int(from)]
+  claim if flows(network, from, through) { network.depth[Int(through)] <= network.depth[Int(from)] }
+
+  if from != :outfall {
+    water_runs_downhill(network, network.pipes[Int(from)], through)
+  }
+}

@@ -1,0 +1,30 @@
+// A town that tests in several modules use.
+import ./network { Network, Pipes }
+import ./street { Street, street_count }
+
+//   Abbey  > Baker    Cable   < Dyers
+//              v        v
+//   Elder  > Forge  > Grove     High
+//                       v        v
+//   Ivy    < Jetty    King    < Lamb
+//     v                 v
+//   Market > Nettle > Outfall < Pump
+const sample_rows: [[Street; 4]; 4] = [
+  [:baker, :forge, :grove, :cable],
+  [:forge, :grove, :king, :lamb],
+  [:market, :ivy, :outfall, :king],
+  [:nettle, :outfall, :outfall, :outfall],
+]
+
+pub fn sample_pipes() -> Pipes {
+  var pipes: Pipes = [:outfall; street_count]
+  for street in Street.all {
+    pipes[Int(street)] = sample_rows[street.row()][street.column()]
+  }
+
+  pipes
+}
+
+pub fn sample_network() -> Network {
+  Network.of(sample_pipes()) else panic("the sample is a tree")
+}
