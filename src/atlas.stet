@@ -2,7 +2,7 @@
 import ./network { Network, Pipes }
 import ./street { Street, street_count }
 
-pub type Atlas { networks: List<Network> }
+pub type Atlas { pub readonly networks: List<Network> }
 
 // This takes some tens of milliseconds, so main does it once. As a constant it would slow each
 // build.

@@ -112,3 +112,14 @@ proof fn water_runs_downhill(network: Network, from: Street, through: Street) {
     water_runs_downhill(network, network.pipes[Int(from)], through)
   }
 }
+
+pub proof fn routes_join_up(network: Network, from: Street, middle: Street, end: Street) {
+  decreases network.depth[Int(from)]
+  claim if flows(network, from, middle) and flows(network, middle, end) {
+    flows(network, from, end)
+  }
+
+  if from != :outfall {
+    routes_join_up(network, network.pipes[Int(from)], middle, end)
+  }
+}

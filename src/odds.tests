@@ -1,0 +1,50 @@
+fn right(from: Street, through: Street) -> Finding {
+  Finding { route: Route { from, through }, is_true: true }
+}
+
+fn wrong(from: Street, through: Street) -> Finding {
+  Finding { route: Route { from, through }, is_true: false }
+}
+
+fn prize_after(atlas: Atlas, findings: [Finding], from: Street, through: Street) -> Int {
+  Odds.of(atlas, findings, Route { from, through }).prize(10)
+}
+
+test "a claim that follows earns nothing, however it follows" {
+  atlas = Atlas()
+  chain = [right(:abbey, :forge), right(:forge, :king)]
+  expect prize_after(atlas, chain, :abbey, :forge) == 0
+  expect prize_after(atlas, chain, :abbey, :king) == 0
+  expect prize_after(atlas, [], :dyers, :outfall) == 0
+  expect prize_after(atlas, [], :dyers, :dyers) == 0
+
+  // Grove and King are both on Abbey's one path, so one of them drains through the other.
+  fork = [right(:abbey, :grove), right(:abbey, :king), wrong(:king, :grove)]
+  expect prize_after(atlas, fork, :grove, :king) == 0
+
+  // A corner has only two ways out.
+  expect prize_after(atlas, [wrong(:abbey, :baker)], :abbey, :elder) == 0
+}
+
+test "a claim that doesn't follow still pays" {
+  atlas = Atlas()
+  expect prize_after(atlas, [], :abbey, :forge) > 0
+  expect prize_after(atlas, [right(:abbey, :king)], :abbey, :forge) > 0
+  expect prize_after(atlas, [right(:abbey, :forge)], :forge, :king) > 0
+}
+
+test "only the networks that fit are counted" {
+  atlas = Atlas()
+  at_first = Odds.of(atlas, [], Route { from: :abbey, through: :forge })
+  expect at_first.in_favor + at_first.against == 100_352
+
+  backwards = Odds.of(atlas, [right(:abbey, :forge)], Route { from: :forge, through: :abbey })
+  expect backwards == Odds { in_favor: 0, against: at_first.in_favor }
+}
+
+test "a prize is fair odds, rounded down, up to five to one" {
+  expect Odds { in_favor: 1, against: 1 }.prize(7) == 7
+  expect Odds { in_favor: 3, against: 1 }.prize(10) == 3
+  expect Odds { in_favor: 2, against: 9 }.prize(10) == 45
+  expect Odds { in_favor: 1, against: 99 }.prize(10) == 50
+}
