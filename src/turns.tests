@@ -1,0 +1,52 @@
+test "everyone is due at dawn, and then one at a time" {
+  var turns = Turns([:red, :blue, :green])
+  turns.end_move(:blue)
+  expect turns.due() == [:red, :green]
+  turns.end_move(:green)
+  turns.end_move(:red)
+  expect turns.phase == :working(:eight) and turns.due() == [:red]
+  turns.end_move(:red)
+  expect turns.phase == :working(:eight) and turns.due() == [:blue]
+}
+
+test "a game is three days of six turns each, and another inspector leads each day" {
+  var turns = Turns([:red, :blue]), order = ""
+  while turns.phase != :over {
+    color = turns.due()[0]
+    order.add(if turns.phase == :dawn { "." } else { color.name.first_bytes(1) })
+    turns.end_move(color)
+  }
+
+  expect order == "..rbrbrbrbrbrb..brbrbrbrbrbr..rbrbrbrbrbrb"
+  expect turns.due() == []
+}
+
+test "nobody waits for an inspector who has left, and nobody else loses a turn" {
+  var turns = Turns([:red, :blue, :green])
+  turns.end_move(:red)
+  turns.end_move(:blue)
+  turns.retire(:green)
+  expect turns.phase == :working(:eight) and turns.due() == [:red]
+
+  turns.end_move(:red)
+  turns.retire(:red)
+  expect turns.phase == :working(:eight) and turns.due() == [:blue]
+
+  turns.retire(:blue)
+  expect turns.phase == :over
+}
+
+type Step = move | retire(Color)
+
+test "until the game is over, someone who's still playing is due" (steps: List<Step>) {
+  var turns = Turns(Color.all)
+  for step in steps {
+    match step {
+      :move => if turns.due().last() is some(color) { turns.end_move(color) }
+      :retire(color) => turns.retire(color)
+    }
+
+    expect turns.due().is_empty() == (turns.phase == :over)
+    expect turns.due().all(color => turns.playing.has(color))
+  }
+}
