@@ -1,0 +1,199 @@
+// The rules of one game. All that's public is on the Board. The real drains and the pours are
+// private to this module, so no other can show them by mistake.
+import ./network { Network, flows }
+import ./street { Street }
+import ./turns { Color, Day, Hour, Turns }
+
+pub const daily_budget = 20
+pub const usual_fee = 2
+pub const rush_fee = 8
+
+pub data Pour { day: Day, color: Color, street: Street }
+
+// What everyone saw when an inspector lifted a cover.
+pub data Opening { day: Day, hour: Hour, by: Color, street: Street, fee: Size, colors: List<Color> }
+
+pub data Board {
+  busy: List<Street>,
+  turns: Turns,
+  purses: Map<Color, Size>,
+  openings: List<Opening> = [],
+}
+
+pub type Game { pub readonly board: Board, drains: Network, pours: List<Pour> = [] }
+  // No color has ever been seen anywhere but at or downstream of where it was poured that day.
+  claim every opening in @board.openings {
+    every color in opening.colors { reaches(@drains, @pours, opening.day, color, opening.street) }
+  }
+
+spec fn reaches(drains: Network, pours: [Pour], day: Day, color: Color, street: Street) -> Bool {
+  any pour in pours {
+    pour.day == day and pour.color == color and flows(drains, pour.street, street)
+  }
+}
+
+pub type Refusal = not_your_move | pour_first | not_dawn | too_poor(Size)
+
+pub fn Game.new(drains: Network, busy: [Street], colors: [Color]) -> Game {
+  purses: Map<Color, Size> = Map.of(colors, color => (color, daily_budget))
+  Game { board: Board { busy: copy busy, turns: Turns(colors), purses }, drains }
+}
+
+pub fn Board.purse(self, color: Color) -> Size {
+  @purses.get(color) else panic("every inspector has a purse")
+}
+
+pub fn Board.fee(self, street: Street, hour: Hour) -> Size {
+  claim (result > usual_fee) == (hour.is_rush and @busy.has(street))
+
+  if hour.is_rush and @busy.has(street) { rush_fee } else { usual_fee }
+}
+
+// Returns the hour, if it's this inspector's turn to open a manhole or stake a claim.
+fn Board.check_turn(self, color: Color) -> Hour fails Refusal {
+  if not @turns.is_due(color) { fail Refusal.not_your_move }
+  :working(hour) = @turns.phase else fail Refusal.pour_first
+  hour
+}
+
+// Each new day brings every inspector who's still playing a new budget.
+fn Board.pay_for_days_since(edit self, day: Day) {
+  claim identical(self, Board { ..old self, purses: @purses })
+  claim every color: Color {
+    is_paid = @turns.day != day and @turns.playing.has(color)
+    @purses.get(color)
+      == (old @purses).get(color).map(purse => purse + if is_paid { daily_budget } else { 0 })
+  }
+
+  if @turns.day == day { return }
+  for color, edit purse in @purses {
+    if @turns.playing.has(color) { purse += daily_budget }
+  }
+}
+
+// How much an inspector's purse has changed, leaving out a new day's budget.
+spec fn gain(before: Board, after: Board, color: Color) -> Int {
+  is_paid = after.turns.day != before.turns.day and after.turns.playing.has(color)
+  budget = if is_paid and before.purses.has(color) { daily_budget } else { 0 }
+  (after.purses.get(color) else 0) - (before.purses.get(color) else 0) - budget
+}
+
+// Whether a move changed the mover's purse by `amount`, and nobody else's.
+spec fn only_pays(before: Board, after: Board, mover: Color, amount: Int) -> Bool {
+  every color: Color {
+    gain(before, after, color) == if color == mover { amount } else { 0 }
+  }
+}
+
+fn Board.end_move(edit self, color: Color) {
+  day = @turns.day
+  @turns.end_move(color)
+  @pay_for_days_since(day)
+}
+
+pub fn Game.pour(edit self, color: Color, street: Street) fails Refusal {
+  claim succeeds == (old @board.turns.phase == :dawn and (old @board.turns).is_due(color))
+  claim @pours
+    == if fails {
+      old @pours
+    } else {
+      old @pours + [Pour { day: old @board.turns.day, color, street }]
+    }
+
+  claim only_pays(old @board, @board, color, 0)
+
+  if @board.turns.phase != :dawn { fail Refusal.not_dawn }
+  if not @board.turns.is_due(color) { fail Refusal.not_your_move }
+
+  @pours.push(Pour { day: @board.turns.day, color, street })
+  @board.end_move(color)
+}
+
+// Dye runs all day, and has washed away by the next dawn.
+fn Game.colors_at(self, street: Street) -> List<Color> {
+  claim every color: Color {
+    result.has(color) == reaches(@drains, @pours, @board.turns.day, color, street)
+  }
+
+  // They're listed in a fixed order, which says nothing about who poured first or nearest.
+  Color.all.filter(color => @pours.any(pour => {
+    pour.day == @board.turns.day
+      and pour.color == color
+      and @drains.drains_through(pour.street, street)
+  }))
+}
+
+pub fn Game.open(edit self, color: Color, street: Street) -> Opening fails Refusal {
+  claim if fails { identical(self, old self) }
+  claim if succeeds { (old @board.turns).is_due(color) and result.street == street }
+  claim if succeeds { old @board.turns.phase == :working(result.hour) }
+  claim if succeeds { result.fee == (old @board).fee(street, result.hour) }
+  claim if succeeds { only_pays(old @board, @board, color, -result.fee) }
+  claim if succeeds {
+    every dye: Color {
+      result.colors.has(dye) == reaches(@drains, @pours, old @board.turns.day, dye, street)
+    }
+  }
+
+  hour = @board.check_turn(color)
+  (fee, purse) = (@board.fee(street, hour), @board.purse(color))
+  if purse < fee { fail Refusal.too_poor(fee) }
+
+  opening = Opening {
+    day: @board.turns.day,
+    hour,
+    by: color,
+    street,
+    fee,
+    colors: @colors_at(street),
+  }
+
+  @board.purses[color] = purse - fee
+  @board.openings.push(opening)
+  @board.end_move(color)
+  opening
+}
+
+// At dawn, this means pouring no dye that day.
+pub fn Game.pass(edit self, color: Color) fails Refusal {
+  claim succeeds == (old @board.turns).is_due(color)
+  claim only_pays(old @board, @board, color, 0)
+
+  if not @board.turns.is_due(color) { fail Refusal.not_your_move }
+  @board.end_move(color)
+}
+
+// Dye that the inspector has poured today keeps running.
+pub fn Game.retire(edit self, color: Color) {
+  claim only_pays(old @board, @board, color, 0)
+
+  day = @board.turns.day
+  @board.turns.retire(color)
+  @board.pay_for_days_since(day)
+}
+
+// These are for that inspector's eyes only.
+pub fn Game.pours_of(self, color: Color) -> List<Pour> {
+  claim every pour in result { pour.color == color }
+
+  @pours.filter(pour => pour.color == color)
+}
+
+// Wherever an inspector pours, the board ends up the same, and so does what each rival may see.
+pub fn pouring_is_secret(
+  game: Game,
+  color: Color,
+  here: Street,
+  there: Street,
+  rival: Color,
+) -> ProofOnly<Bool> {
+  claim if succeeds { result }
+
+  var one = game, other = game
+  one.pour(color, here)
+  other.pour(color, there)
+  proof_only(
+    identical(one.board, other.board)
+      and (rival == color or one.pours_of(rival) == other.pours_of(rival))
+  )
+}
