@@ -1,6 +1,8 @@
 // The rules of one game. All that's public is on the Board. The real drains and the pours are
 // private to this module, so no other can show them by mistake.
+import ./atlas { Atlas }
 import ./network { Network, flows }
+import ./odds { Finding, Odds, Route, Stake, agrees, fits, follows }
 import ./street { Street }
 import ./turns { Color, Day, Hour, Turns }
 
@@ -13,11 +15,31 @@ pub data Pour { day: Day, color: Color, street: Street }
 // What everyone saw when an inspector lifted a cover.
 pub data Opening { day: Day, hour: Hour, by: Color, street: Street, fee: Size, colors: List<Color> }
 
+// A claim, and how it turned out.
+pub data Settlement {
+  day: Day,
+  by: Color,
+  finding: Finding,
+  stake: Stake,
+  odds: Odds,  // as they stood when it was staked
+}
+
+// What the claim added to its maker's purse, which is negative if it was wrong.
+pub fn Settlement.gain(self) -> Int {
+  if @finding.is_true { @odds.prize(@stake) } else { -@stake }
+}
+
+// How many networks fit the claims up to and including this one.
+pub fn Settlement.networks_left(self) -> Size {
+  if @finding.is_true { @odds.in_favor } else { @odds.against }
+}
+
 pub data Board {
   busy: List<Street>,
   turns: Turns,
   purses: Map<Color, Size>,
   openings: List<Opening> = [],
+  settlements: List<Settlement> = [],
 }
 
 pub type Game { pub readonly board: Board, drains: Network, pours: List<Pour> = [] }
@@ -25,6 +47,8 @@ pub type Game { pub readonly board: Board, drains: Network, pours: List<Pour> = 
   claim every opening in @board.openings {
     every color in opening.colors { reaches(@drains, @pours, opening.day, color, opening.street) }
   }
+  // Every claim has been judged by the real drains.
+  claim every settlement in @board.settlements { settlement.finding.is_true_of(@drains) }
 
 spec fn reaches(drains: Network, pours: [Pour], day: Day, color: Color, street: Street) -> Bool {
   any pour in pours {
@@ -47,6 +71,15 @@ pub fn Board.fee(self, street: Street, hour: Hour) -> Size {
   claim (result > usual_fee) == (hour.is_rush and @busy.has(street))
 
   if hour.is_rush and @busy.has(street) { rush_fee } else { usual_fee }
+}
+
+pub fn Board.findings(self) -> List<Finding> { @settlements.map(settlement => settlement.finding) }
+
+pub fn Board.odds(self, atlas: Atlas, route: Route) -> Odds { Odds.of(atlas, @findings(), route) }
+
+// The richest of those who stayed to the end. There's more than one in a tie.
+pub fn Board.winners(self) -> List<Color> {
+  @turns.playing.filter(color => @turns.playing.all(rival => @purse(rival) <= @purse(color)))
 }
 
 // Returns the hour, if it's this inspector's turn to open a manhole or stake a claim.
@@ -72,7 +105,7 @@ fn Board.pay_for_days_since(edit self, day: Day) {
 }
 
 // How much an inspector's purse has changed, leaving out a new day's budget.
-spec fn gain(before: Board, after: Board, color: Color) -> Int {
+spec fn purse_change(before: Board, after: Board, color: Color) -> Int {
   is_paid = after.turns.day != before.turns.day and after.turns.playing.has(color)
   budget = if is_paid and before.purses.has(color) { daily_budget } else { 0 }
   (after.purses.get(color) else 0) - (before.purses.get(color) else 0) - budget
@@ -81,7 +114,7 @@ spec fn gain(before: Board, after: Board, color: Color) -> Int {
 // Whether a move changed the mover's purse by `amount`, and nobody else's.
 spec fn only_pays(before: Board, after: Board, mover: Color, amount: Int) -> Bool {
   every color: Color {
-    gain(before, after, color) == if color == mover { amount } else { 0 }
+    purse_change(before, after, color) == if color == mover { amount } else { 0 }
   }
 }
 
@@ -152,6 +185,60 @@ pub fn Game.open(edit self, color: Color, street: Street) -> Opening fails Refus
   @board.openings.push(opening)
   @board.end_move(color)
   opening
+}
+
+// Settles a claim at once. The game ends early if that leaves nothing to win.
+pub fn Game.stake(edit self, atlas: Atlas, color: Color, route: Route, stake: Stake) -> Settlement
+    fails Refusal {
+  claim if fails { identical(self, old self) }
+  claim if succeeds { (old @board.turns).is_due(color) and result.stake == stake }
+  claim if succeeds { @board.settlements == old @board.settlements + [result] }
+  claim if succeeds {
+    result.finding == Finding { route, is_true: flows(@drains, route.from, route.through) }
+  }
+
+  claim if succeeds { only_pays(old @board, @board, color, result.gain()) }
+
+  // A claim that follows from the settled ones neither earns nor costs anything.
+  claim if succeeds and follows(route, (old @board).findings()) { result.gain() == 0 }
+
+  // A right claim never loses money, and a wrong one loses just its stake.
+  claim if succeeds {
+    if result.finding.is_true { result.gain() >= 0 } else { result.gain() == -stake }
+  }
+
+  _ = @board.check_turn(color)
+  purse = @board.purse(color)
+  if purse < stake { fail Refusal.too_poor(stake) }
+
+  prove agrees(@drains, @board.findings())
+  finding = Finding { route, is_true: @drains.drains_through(route.from, route.through) }
+  settlement = Settlement {
+    day: @board.turns.day,
+    by: color,
+    finding,
+    stake,
+    odds: @board.odds(atlas, route),
+  }
+
+  @board.purses[color] = purse + settlement.gain()
+  @board.settlements.push(settlement)
+  if is_mapped(atlas, @drains, @board.findings()) {
+    @board.turns.end_game()
+  } else {
+    @board.end_move(color)
+  }
+
+  settlement
+}
+
+// Whether every right claim now follows. Other networks may still fit, since only a wrong claim can
+// show that a street runs straight into the outfall.
+fn is_mapped(atlas: Atlas, drains: Network, findings: [Finding]) -> Bool {
+  atlas.networks.all(other => {
+    not fits(other, findings)
+      or Street.all.all(street => other.drains_through(street, drains.next(street) else street))
+  })
 }
 
 // At dawn, this means pouring no dye that day.

@@ -70,3 +70,69 @@ test "moves come in their proper order" {
   expect game.open(:blue, :king) fails :not_your_move
   expect game.pass(:blue) fails :not_your_move
 }
+
+fn route(from: Street, through: Street) -> Route { Route { from, through } }
+
+test "a right claim wins at the odds, and a wrong one loses its stake" {
+  atlas = Atlas()
+  var game = first_morning()
+  prize = game.board.odds(atlas, route(:abbey, :grove)).prize(10)
+  expect prize > 10
+  expect game.stake(atlas, :red, route(:abbey, :grove), 10).finding.is_true
+  expect not game.stake(atlas, :blue, route(:grove, :abbey), 7).finding.is_true
+  expect (game.board.purse(:red), game.board.purse(:blue)) == (20 + prize, 13)
+  expect game.board.winners() == [:red]
+}
+
+test "a claim that follows from a rival's claims earns nothing, and still takes the turn" {
+  atlas = Atlas()
+  var game = first_morning()
+  for each_route in [route(:abbey, :forge), route(:forge, :king)] {
+    expect game.stake(atlas, :red, each_route, 1).finding.is_true
+    expect game.stake(atlas, :blue, each_route, 10).gain() == 0
+  }
+
+  game.pass(:red)
+  expect game.stake(atlas, :blue, route(:abbey, :king), 10).gain() == 0
+  expect game.board.purse(:blue) == 20 and game.board.turns.due() == [:red]
+}
+
+test "a stake needs a turn, and the coins to cover it" {
+  atlas = Atlas()
+  var game = first_morning()
+  expect game.stake(atlas, :blue, route(:abbey, :elder), 1) fails :not_your_move
+  for _ in 0..2 {
+    _ = game.stake(atlas, :red, route(:abbey, :elder), 10)
+    game.pass(:blue)
+  }
+
+  expect game.stake(atlas, :red, route(:abbey, :baker), 1) fails :too_poor(1)
+}
+
+test "the game ends as soon as every right claim follows from the settled ones" {
+  (atlas, drains) = (Atlas(), sample_network())
+  var game = Game(drains, [], [:red])
+  for street in Street.all {
+    next = drains.next(street) else continue
+
+    // Ivy drains into Market, which leaves Market only one way out.
+    if next == :outfall or street == :market { continue }
+    if game.board.turns.phase == :dawn { game.pass(:red) }
+    _ = game.stake(atlas, :red, route(street, next), 1)
+  }
+
+  expect game.board.turns.phase == :over and game.board.turns.day == 2
+  for from in Street.all {
+    for through in Street.all.filter(street => drains.drains_through(from, street)) {
+      expect game.board.odds(atlas, route(from, through)).against == 0
+    }
+  }
+}
+
+test "a tie is shared, and someone who left can't win" {
+  var game = first_morning()
+  expect game.board.winners() == [:red, :blue]
+  _ = game.open(:red, :abbey)
+  game.retire(:blue)
+  expect game.board.winners() == [:red]
+}
