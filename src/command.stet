@@ -1,4 +1,6 @@
 // Reads the lines that players type.
+import ./odds { Route, Stake, max_stake }
+import ./street { Street }
 
 pub const max_name_size = 16
 
@@ -10,9 +12,14 @@ fn is_name(text: Str) -> Bool {
   1 <= text.size <= max_name_size and text.bytes.all(byte => byte is 'a'..='z' | '0'..='9')
 }
 
-pub type Command = join(town: Name, player: Name) | leave | quit
+pub type Command = join(town: Name, player: Name) | leave | quit | in_town(Order)
 
-pub type Mistake = unknown_command | bad_name
+// A command that only makes sense in a town.
+pub type Order = start | move(Move)
+
+pub type Move = pour(Street) | open(Street) | stake(Route, Stake) | pass
+
+pub type Mistake = unknown_command | usage(Text) | bad_name | bad_street | bad_stake
 
 // Returns none for a blank line.
 pub fn parse(line: Str) -> Command? fails Mistake {
@@ -22,16 +29,43 @@ pub fn parse(line: Str) -> Command? fails Mistake {
     ["join", town, player] => :join(parse_name(town), parse_name(player))
     ["leave"] => :leave
     ["quit"] => :quit
+    ["start"] => :in_town(:start)
+    ["pour", street] => :in_town(:move(:pour(parse_street(street))))
+    ["open", street] => :in_town(:move(:open(parse_street(street))))
+    ["claim", from, through, stake] =>
+      :in_town(:move(:stake(parse_route(from, through), parse_stake(stake))))
+    ["pass"] => :in_town(:move(:pass))
+    ["join", ..] => fail Mistake.usage("join TOWN YOURNAME")
+    ["pour", ..] => fail Mistake.usage("pour STREET")
+    ["open", ..] => fail Mistake.usage("open STREET")
+    ["claim", ..] => fail Mistake.usage("claim FROM THROUGH STAKE")
     else => fail Mistake.unknown_command
   }
 }
 
 fn parse_name(word: Str) -> Name fails Mistake { Name.of(word) else fail Mistake.bad_name }
 
+fn parse_street(word: Str) -> Street fails Mistake {
+  Street.all.first_where(street => word == street.name or word == street.name.first_bytes(1))
+    else fail Mistake.bad_street
+}
+
+fn parse_route(from: Str, through: Str) -> Route fails Mistake {
+  Route { from: parse_street(from), through: parse_street(through) }
+}
+
+fn parse_stake(word: Str) -> Stake fails Mistake {
+  coins = word.to_int() else fail Mistake.bad_stake
+  Stake.of(coins) else fail Mistake.bad_stake
+}
+
 pub fn Mistake.advice(self) -> Text {
   match self {
     :unknown_command => "I don't know that command."
     :bad_name => "A name is 1 to {max_name_size} letters or digits."
+    :usage(form) => "Type: {form}"
+    :bad_street => "There's no such street. Give its name or its first letter, from A to P."
+    :bad_stake => "A stake is 1 to {max_stake} coins."
   }
 }
 
@@ -43,4 +77,18 @@ test "case and spacing don't matter" {
 test "a name is short and plain" {
   expect parse("join soke {"a".repeat(16)}") succeeds
   expect parse("join soke {each("a".repeat(17), "a:", "\u{1b}c", "zoë")}") fails :bad_name
+}
+
+test "a street goes by its name or its initial" {
+  street = each(Street.all)
+  word = each(street.title, street.title.first_bytes(1))
+  expect parse("open {word}") == :in_town(:move(:open(street)))
+  expect parse("open {word}x") fails :bad_street
+}
+
+test "a stake is from 1 to 10" {
+  route = Route { from: :abbey, through: :grove }
+  expect parse("claim a g 10") == :in_town(:move(:stake(route, 10)))
+  expect parse("claim a g {each("0", "-3", "11", "99999999999999999999", "x")}") fails :bad_stake
+  expect parse("claim a g") fails :usage(_)
 }

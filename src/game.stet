@@ -1,5 +1,6 @@
 // The rules of one game. All that's public is on the Board. The real drains and the pours are
 // private to this module, so no other can show them by mistake.
+import random
 import ./atlas { Atlas }
 import ./network { Network, flows }
 import ./odds { Finding, Odds, Route, Stake, agrees, fits, follows }
@@ -9,6 +10,7 @@ import ./turns { Color, Day, Hour, Turns }
 pub const daily_budget = 20
 pub const usual_fee = 2
 pub const rush_fee = 8
+const busy_street_count = 6
 
 pub data Pour { day: Day, color: Color, street: Street }
 
@@ -61,6 +63,13 @@ pub type Refusal = not_your_move | pour_first | not_dawn | too_poor(Size)
 pub fn Game.new(drains: Network, busy: [Street], colors: [Color]) -> Game {
   purses: Map<Color, Size> = Map.of(colors, color => (color, daily_budget))
   Game { board: Board { busy: copy busy, turns: Turns(colors), purses }, drains }
+}
+
+// The busy streets are drawn apart from the drains, so they give no hint of them.
+pub fn Game.generate(atlas: Atlas, colors: [Color]) -> Game {
+  var rng = random.new(Random.below(Int.max_value()))
+  busy = rng.sample(Street.all.filter(street => street != :outfall), busy_street_count)
+  Game(atlas.draw(), Street.all.filter(street => busy.has(street)), colors)
 }
 
 pub fn Board.purse(self, color: Color) -> Size {

@@ -2,7 +2,8 @@
 // yet to be sent. A change runs on a draft, so one that fails or panics leaves no trace.
 import shared_state { SharedState, Table, Tx, Visitor }
 import tasks
-import ./command { Name }
+import ./atlas { Atlas }
+import ./command { Name, Order }
 import ./town { ClientId, Letter, Refused, Town }
 
 const max_outbox_size = 64 << 10  // A client that falls further behind than this is disconnected.
@@ -83,6 +84,13 @@ pub fn Hall.join(edit self, edit tx: Tx, client: ClientId, name: Name, player: N
 
   letters = @towns.get_or_insert(name, Town()).join(client, player)
   @clients.at_to_edit(client).town = name
+  @deliver(edit tx, letters)
+}
+
+pub fn Hall.carry_out(edit self, edit tx: Tx, atlas: Atlas, client: ClientId, order: Order)
+    fails Refused {
+  name = @town_of(client)
+  letters = @towns.at_to_edit(name).carry_out(atlas, client, order)
   @deliver(edit tx, letters)
 }
 

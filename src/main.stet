@@ -3,6 +3,7 @@ import cli
 import net
 import tasks
 import server/listener
+import ./atlas { Atlas }
 import ./hall { Shared }
 import ./talk
 
@@ -13,13 +14,14 @@ data Options is cli.Cli {
 // The exit code is 2 for a bad option, and 1 for any other failure.
 fn main() {
   Options { listen: address } = cli.read<Options>("drains")
+  atlas = Atlas()
   with Shared = hall.new() {
     has_listened = listener.serve(
       address.host,
       address.port,
       talk.options,
       port => Console.line("listening on {address.line_with_port(port)}"),
-      connection => talk.handle_connection(edit connection),
+      connection => talk.handle_connection(edit connection, atlas),
       talk.send_goodbye,
     )
     if not has_listened { tasks.quit(1) }

@@ -82,3 +82,72 @@ test "a shutdown says goodbye, and doesn't wait for an idle player" with scenari
     expect hear("ann") == "The server is shutting down. Goodbye.\n"
   })
 }
+
+// Starts a game, with nothing left for the players to read.
+fn begin(players: [Str]) {
+  gather(players)
+  _ = say(players[0], "start")
+  for player in players { _ = hear(player) }
+}
+
+test "a pour is private, and an opening or a claim is public" with scenarios {
+  with_server(() => {
+    begin(["ann", "bo"])
+    expect say("ann", "pour dyers")
+      == "ann (red) pours in secret.\nOnly you know that it went in at Dyers.\n"
+    expect hear("bo") == "ann (red) pours in secret.\n"
+    expect say("bo", "pour outfall").ends_with("Waiting for ann (red).\n")
+    expect hear("ann").contains("08:00. Rush hour!")
+
+    _ = say("ann", "open outfall")
+    expect hear("bo")
+      == "ann (red) pays 2 to open Outfall: RED + BLUE.\n"
+        + "> Your turn, with 20 coins: open STREET, claim FROM THROUGH STAKE, or pass\n"
+    _ = say("bo", "claim outfall abbey 4")
+    expect hear("ann").starts_with(
+      "bo (blue) stakes 4 that Outfall drains through Abbey: WRONG, and loses 4 coins.\n"
+    )
+    expect say("ann", "claim abbey outfall 9").contains("already followed, so it earns nothing.")
+  })
+}
+
+test "a refused move is told only to the player who tried it" with scenarios {
+  with_server(() => {
+    begin(["ann", "bo"])
+    expect say("bo", "open a") == "! It's dawn, so first pour your dye: pour STREET\n"
+    expect say("bo", "start") == "! A game is already being played.\n"
+    expect hear("ann") == ""
+  })
+}
+
+test "when everyone acts at once, the game starts once and each pours once" with scenarios {
+  with_server(() => {
+    players: List<Str> = ["ann", "bo", "cy"]
+    gather(players)
+    replies =
+      simulate(only: [], () => tasks.map(players, name => say(name, "start\npour a\npour b")))
+    for at, name in players {
+      heard = replies[at] + hear(name)
+      expect heard.count("The survey begins") == 1 and heard.count("pours in secret") == 3
+      expect heard.count("08:00") == 1 and heard.count("Only you know") == 1
+      expect heard.contains("went in at Abbey")
+    }
+  })
+}
+
+test "a game goes on without someone who drops, and a newcomer can only watch" with scenarios {
+  with_server(() => {
+    begin(["ann", "bo"])
+    _ = say("ann", "pour a")
+    close("bo")
+    expect hear("ann").ends_with("or pass\n")
+
+    expect say("cy", "join soke bo").ends_with("! That name is taken.\n")
+    _ = say("cy", "join soke cy")
+    expect say("cy", "pass") == "! You're only watching until the next game.\n"
+
+    _ = say("ann", "pass\n".repeat(20))
+    expect hear("cy").contains("Coins: ann (red) 60, bo (blue) 20 and out.\nann (red) wins!")
+    expect say("cy", "start").starts_with("The survey begins, with ann (red), cy (blue).\n")
+  })
+}

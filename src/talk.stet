@@ -4,6 +4,7 @@ import net
 import shared_state { Tx }
 import tasks
 import server/listener
+import ./atlas { Atlas }
 import ./command { Command }
 import ./hall { Hall, Shared }
 import ./town { ClientId, Refused }
@@ -31,7 +32,7 @@ fn disconnect(client: ClientId) {
   shared_state.change(Shared, (state, tx) => state.disconnect(edit tx, client))
 }
 
-pub fn handle_connection(edit connection: listener.Connection) {
+pub fn handle_connection(edit connection: listener.Connection, atlas: Atlas) {
   session = Session { client: shared_state.change(Shared, (state, _) => state.connect()) }
   client = session.client
   tell(client, greeting)
@@ -47,7 +48,7 @@ pub fn handle_connection(edit connection: listener.Connection) {
       () => shared_state.read(Shared, state => state.has_output(client)),
     ) else continue
 
-    answer(client, line.utf8_lossy())
+    answer(atlas, client, line.utf8_lossy())
   }
 }
 
@@ -56,22 +57,24 @@ fn tell(client: ClientId, text: Str) {
 }
 
 // People type these lines by hand, so a mistake gets advice and the connection stays open.
-fn answer(client: ClientId, line: Str) {
+fn answer(atlas: Atlas, client: ClientId, line: Str) {
   parsed = command.parse(line) catch mistake { return tell(client, "! {mistake.advice()}") }
-  order = parsed else return
+  given = parsed else return
   shared_state.change(
     Shared,
-    (state, tx) => carry_out(edit state, edit tx, client, order),
+    (state, tx) => carry_out(edit state, edit tx, atlas, client, given),
   ) catch refused {
     tell(client, "! {refused.reason}")
   }
 }
 
-fn carry_out(edit state: Hall, edit tx: Tx, client: ClientId, order: Command) fails Refused {
-  match order {
+fn carry_out(edit state: Hall, edit tx: Tx, atlas: Atlas, client: ClientId, given: Command)
+    fails Refused {
+  match given {
     :join(name, player) => state.join(edit tx, client, name, player)
     :leave => state.leave(edit tx, client)
     :quit => state.dismiss(edit tx, client, "Goodbye.")
+    :in_town(order) => state.carry_out(edit tx, atlas, client, order)
   }
 }
 

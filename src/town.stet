@@ -1,6 +1,10 @@
 // A town is a group of players who play together. Its methods decide who is told what, and leave
 // the sending to the hall.
-import ./command { Name }
+import ./atlas { Atlas }
+import ./command { Move, Name, Order }
+import ./game { Game }
+import ./turns { Color, Turns }
+import ./words { Names }
 
 pub const max_members = 6
 
@@ -12,9 +16,13 @@ pub data Letter { to: ClientId, text: Text }
 // Why a command wasn't carried out, in words for the player who gave it.
 pub data Refused { reason: Text }
 
-data Member { client: ClientId, name: Name }
+// A member with no color is waiting for the next game, and watches any that's being played.
+data Member { client: ClientId, name: Name, color: Color? = none }
 
-pub type Town { members: List<Member> = [] }
+// A game that's being played.
+data Survey { game: Game, names: Names }
+
+pub type Town { members: List<Member> = [], survey: Survey? = none }
 
 pub fn Town.new() -> Town { Town {} }
 
@@ -24,17 +32,124 @@ fn Town.to_everyone(self, text: Str) -> List<Letter> {
   @members.map(member => Letter { to: member.client, text })
 }
 
+fn Town.seat_of(self, client: ClientId) -> Int {
+  @members.find_where(member => member.client == client) else panic("the hall knows who is here")
+}
+
 pub fn Town.join(edit self, client: ClientId, name: Name) -> List<Letter> fails Refused {
   if @members.size >= max_members { fail Refused { reason: "That town is full." } }
-  if @members.any(member => member.name == name) { fail Refused { reason: "That name is taken." } }
+  if @is_name_taken(name) { fail Refused { reason: "That name is taken." } }
 
   @members.push(Member { client, name })
   @to_everyone("{name} joins. In town: {@members.map(member => member.name).join(", ")}.")
 }
 
+// The name of an inspector who left stays on the board until the game ends.
+fn Town.is_name_taken(self, name: Name) -> Bool {
+  @members.any(member => member.name == name)
+    or (@survey is some(survey) and survey.names.any((_, used) => used == name))
+}
+
 pub fn Town.leave(edit self, client: ClientId) -> List<Letter> {
-  at = @members.find_where(member => member.client == client) else panic("only a member leaves")
-  letters = @to_everyone("{@members[at].name} leaves town.")
-  @members.remove(at)
+  seat = @seat_of(client)
+  member = @members[seat]
+  letters = @to_everyone("{member.name} leaves town.")
+  @members.remove(seat)
+  letters + if member.color is some(color) { @retire(color) } else { [] }
+}
+
+fn Town.retire(edit self, color: Color) -> List<Letter> {
+  edit survey = @survey else panic("members have colors only during a game")
+  before = survey.game.board.turns
+  survey.game.retire(color)
+  @move_on(before)
+}
+
+pub fn Town.carry_out(edit self, atlas: Atlas, client: ClientId, order: Order) -> List<Letter>
+    fails Refused {
+  match order {
+    :start => @start(atlas)
+    :move(move) => @play(atlas, client, move)
+  }
+}
+
+fn Town.start(edit self, atlas: Atlas) -> List<Letter> fails Refused {
+  if @survey is not none { fail Refused { reason: "A game is already being played." } }
+
+  var names = Names()
+  for seat, edit member in @members {
+    member.color = Color.all[seat]
+    names[Color.all[seat]] = member.name
+  }
+
+  survey = Survey { game: Game.generate(atlas, names.keys()), names }
+  letters = @to_everyone(words.game_begins(survey.game.board, names))
+    + @to_everyone(words.phase_begins(survey.game.board, names))
+    + @prompts(survey)
+  @survey = survey
+  letters
+}
+
+fn Town.play(edit self, atlas: Atlas, client: ClientId, move: Move) -> List<Letter> fails Refused {
+  seat = @seat_of(client)
+  edit survey = @survey else fail Refused { reason: "There's no game yet. Type start." }
+  color = @members[seat].color
+    else fail Refused { reason: "You're only watching until the next game." }
+  before = survey.game.board.turns
+  news = survey.make_move(atlas, color, move) catch refusal {
+    fail Refused { reason: words.refusal(refusal) }
+  }
+
+  var letters = @to_everyone(news)
+  if move is :pour(street) {
+    letters.push(Letter { to: client, text: "Only you know that it went in at {street.title}." })
+  }
+
+  letters + @move_on(before)
+}
+
+// Returns what everyone is told about the move.
+fn Survey.make_move(edit self, atlas: Atlas, color: Color, move: Move) -> Text fails game.Refusal {
+  match move {
+    :pour(street) => {
+      @game.pour(color, street)
+      "{words.inspector(@names, color)} pours in secret."
+    }
+    :open(street) => words.opening(@names, @game.open(color, street))
+    :stake(route, stake) => words.settlement(@names, @game.stake(atlas, color, route, stake))
+    :pass => {
+      @game.pass(color)
+      "{words.inspector(@names, color)} passes."
+    }
+  }
+}
+
+// Announces what comes next, now that the turns have moved on from `before`.
+fn Town.move_on(edit self, before: Turns) -> List<Letter> {
+  survey = @survey else panic("a game is being played")
+  turns = survey.game.board.turns
+  if turns.phase == :over { return @finish(survey) }
+
+  if (turns.day, turns.phase) != (before.day, before.phase) {
+    @to_everyone(words.phase_begins(survey.game.board, survey.names)) + @prompts(survey)
+  } else if turns.due().any(color => not before.is_due(color)) {
+    @prompts(survey)
+  } else {
+    []
+  }
+}
+
+// Asks for a move from those who are due, and tells the others who they're waiting for.
+fn Town.prompts(self, survey: Survey) -> List<Letter> {
+  @members.map(member => {
+    Letter { to: member.client, text: words.prompt(survey.game.board, survey.names, member.color) }
+  })
+}
+
+fn Town.finish(edit self, survey: Survey) -> List<Letter> {
+  letters = @to_everyone(words.phase_begins(survey.game.board, survey.names))
+    + @to_everyone(words.results(survey.game.board, survey.names))
+  for edit member in @members { member.color = none }
+  @survey = none
   letters
 }
