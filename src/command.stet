@@ -12,10 +12,10 @@ fn is_name(text: Str) -> Bool {
   1 <= text.size <= max_name_size and text.bytes.all(byte => byte is 'a'..='z' | '0'..='9')
 }
 
-pub type Command = join(town: Name, player: Name) | leave | quit | in_town(Order)
+pub type Command = join(town: Name, player: Name) | leave | quit | help | rules | in_town(Order)
 
 // A command that only makes sense in a town.
-pub type Order = start | move(Move)
+pub type Order = start | move(Move) | map | notes | odds(Route)
 
 pub type Move = pour(Street) | open(Street) | stake(Route, Stake) | pass
 
@@ -29,6 +29,11 @@ pub fn parse(line: Str) -> Command? fails Mistake {
     ["join", town, player] => :join(parse_name(town), parse_name(player))
     ["leave"] => :leave
     ["quit"] => :quit
+    ["help"] => :help
+    ["rules"] => :rules
+    ["map"] => :in_town(:map)
+    ["notes"] => :in_town(:notes)
+    ["odds", from, through] => :in_town(:odds(parse_route(from, through)))
     ["start"] => :in_town(:start)
     ["pour", street] => :in_town(:move(:pour(parse_street(street))))
     ["open", street] => :in_town(:move(:open(parse_street(street))))
@@ -39,6 +44,7 @@ pub fn parse(line: Str) -> Command? fails Mistake {
     ["pour", ..] => fail Mistake.usage("pour STREET")
     ["open", ..] => fail Mistake.usage("open STREET")
     ["claim", ..] => fail Mistake.usage("claim FROM THROUGH STAKE")
+    ["odds", ..] => fail Mistake.usage("odds FROM THROUGH")
     else => fail Mistake.unknown_command
   }
 }
@@ -61,7 +67,7 @@ fn parse_stake(word: Str) -> Stake fails Mistake {
 
 pub fn Mistake.advice(self) -> Text {
   match self {
-    :unknown_command => "I don't know that command."
+    :unknown_command => "I don't know that command. Type help for a list."
     :bad_name => "A name is 1 to {max_name_size} letters or digits."
     :usage(form) => "Type: {form}"
     :bad_street => "There's no such street. Give its name or its first letter, from A to P."

@@ -31,11 +31,6 @@ pub fn Settlement.gain(self) -> Int {
   if @finding.is_true { @odds.prize(@stake) } else { -@stake }
 }
 
-// How many networks fit the claims up to and including this one.
-pub fn Settlement.networks_left(self) -> Size {
-  if @finding.is_true { @odds.in_favor } else { @odds.against }
-}
-
 pub data Board {
   busy: List<Street>,
   turns: Turns,

@@ -151,3 +151,46 @@ test "a game goes on without someone who drops, and a newcomer can only watch" w
     expect say("cy", "start").starts_with("The survey begins, with ann (red), cy (blue).\n")
   })
 }
+
+test "help and the rules can be read before joining, but there's no map until a game starts"
+    with scenarios {
+  with_server(() => {
+    expect say("ann", "help").contains("claim FROM THROUGH STAKE")
+    expect say("ann", "rules").contains("In rush hour (08:00 and 17:00) a busy street costs 8.")
+    gather(["ann"])
+    expect say("ann", "map") == "! There's no game yet. Type start.\n"
+    _ = say("ann", "start")
+
+    // Six streets are busy, and the last star is in the key.
+    expect say("ann", "map").count("*") == 7
+  })
+}
+
+test "the notes show everyone's openings, and only the reader's pours" with scenarios {
+  with_server(() => {
+    begin(["ann", "bo"])
+    _ = say("ann", "pour dyers")
+    _ = say("bo", "pour ivy")
+    _ = say("ann", "open o")
+    gather(["cy"])
+    _ = hear("ann") + hear("bo")
+
+    opening = "  ann (red) pays 2 to open Outfall: RED + BLUE.\n"
+    expect say("ann", "notes") == "Day 1\n  You poured red at Dyers.\n{opening}"
+    expect say("bo", "notes") == "Day 1\n  You poured blue at Ivy.\n{opening}"
+    expect say("cy", "notes") == "Day 1\n{opening}"
+  })
+}
+
+test "a quote is private and free, and changes as claims are settled" with scenarios {
+  with_server(() => {
+    begin(["ann", "bo"])
+    expect say("bo", "odds a b").contains("of the 100,352 networks that fit")
+    expect hear("ann") == ""
+
+    _ = say("bo", "pass")
+    is_right = say("ann", "pass\nclaim a b 1").contains("RIGHT")
+    expect say("bo", "odds a b")
+      .ends_with(if is_right { "so it would earn nothing.\n" } else { "so it would lose.\n" })
+  })
+}

@@ -7,15 +7,10 @@ import server/listener
 import ./atlas { Atlas }
 import ./command { Command }
 import ./hall { Hall, Shared }
+import ./help
 import ./town { ClientId, Refused }
 
 const max_line_size = 256
-
-const greeting = """
-  DYE DOWN THE DRAIN
-  The plans of the town's drains are lost, and you're one of the inspectors racing to map them.
-  Type: join TOWN YOURNAME
-  """
 
 pub const options: listener.Options = listener.Options {
   idle_timeout: 1h,
@@ -35,7 +30,7 @@ fn disconnect(client: ClientId) {
 pub fn handle_connection(edit connection: listener.Connection, atlas: Atlas) {
   session = Session { client: shared_state.change(Shared, (state, _) => state.connect()) }
   client = session.client
-  tell(client, greeting)
+  tell(client, help.greeting)
   loop {
     outbox = shared_state.change(Shared, (state, _) => state.take_outbox(client))
     connection.send(outbox.text)
@@ -74,6 +69,8 @@ fn carry_out(edit state: Hall, edit tx: Tx, atlas: Atlas, client: ClientId, give
     :join(name, player) => state.join(edit tx, client, name, player)
     :leave => state.leave(edit tx, client)
     :quit => state.dismiss(edit tx, client, "Goodbye.")
+    :help => state.tell(edit tx, client, help.commands)
+    :rules => state.tell(edit tx, client, help.rules())
     :in_town(order) => state.carry_out(edit tx, atlas, client, order)
   }
 }

@@ -3,6 +3,7 @@
 import ./atlas { Atlas }
 import ./command { Move, Name, Order }
 import ./game { Game }
+import ./maps
 import ./turns { Color, Turns }
 import ./words { Names }
 
@@ -15,6 +16,8 @@ pub data Letter { to: ClientId, text: Text }
 
 // Why a command wasn't carried out, in words for the player who gave it.
 pub data Refused { reason: Text }
+
+const no_game = Refused { reason: "There's no game yet. Type start." }
 
 // A member with no color is waiting for the next game, and watches any that's being played.
 data Member { client: ClientId, name: Name, color: Color? = none }
@@ -70,7 +73,28 @@ pub fn Town.carry_out(edit self, atlas: Atlas, client: ClientId, order: Order) -
   match order {
     :start => @start(atlas)
     :move(move) => @play(atlas, client, move)
+    :map => @reply(client, (survey, color) => survey.overview(color))
+    :notes => @reply(client, (survey, color) => survey.notebook(color))
+    :odds(route) =>
+      @reply(client, (survey, _) => words.quote(route, survey.game.board.odds(atlas, route)))
   }
+}
+
+// Answers a question about the game, in private. `answer` is given the asker's color.
+fn Town.reply(self, client: ClientId, answer: fn(Survey, Color?) -> Text) -> List<Letter>
+    fails Refused {
+  survey = @survey else fail no_game
+  [Letter { to: client, text: answer(survey, @members[@seat_of(client)].color) }]
+}
+
+fn Survey.overview(self, reader: Color?) -> Text {
+  board = @game.board
+  "{maps.streets(board)}\n{words.purses(board, @names)}\n{words.prompt(board, @names, reader)}"
+}
+
+fn Survey.notebook(self, reader: Color?) -> Text {
+  pours = if reader is some(color) { @game.pours_of(color) } else { [] }
+  words.notebook(@game.board, @names, pours)
 }
 
 fn Town.start(edit self, atlas: Atlas) -> List<Letter> fails Refused {
@@ -92,7 +116,7 @@ fn Town.start(edit self, atlas: Atlas) -> List<Letter> fails Refused {
 
 fn Town.play(edit self, atlas: Atlas, client: ClientId, move: Move) -> List<Letter> fails Refused {
   seat = @seat_of(client)
-  edit survey = @survey else fail Refused { reason: "There's no game yet. Type start." }
+  edit survey = @survey else fail no_game
   color = @members[seat].color
     else fail Refused { reason: "You're only watching until the next game." }
   before = survey.game.board.turns

@@ -1,7 +1,8 @@
 // What players are told about a game. It's all made from the public board, and never from a Game.
 import ./command { Name }
-import ./game { Board, Opening, Refusal, Settlement, daily_budget, rush_fee }
-import ./odds { Route }
+import ./game { Board, Opening, Pour, Refusal, Settlement, daily_budget, rush_fee }
+import ./maps
+import ./odds { Odds, Route, max_stake }
 import ./turns { Color, last_day }
 
 pub type Names = Map<Color, Name>
@@ -19,7 +20,7 @@ fn coins(count: Int) -> Text { count.with_noun("coin", "coins") }
 pub fn route(route: Route) -> Text { "{route.from.title} drains through {route.through.title}" }
 
 pub fn game_begins(board: Board, names: Names) -> Text {
-  "The survey begins, with {inspectors(names, board.turns.playing)}."
+  "The survey begins, with {inspectors(names, board.turns.playing)}.\n\n{maps.streets(board)}"
 }
 
 pub fn phase_begins(board: Board, names: Names) -> Text {
@@ -79,6 +80,40 @@ pub fn settlement(names: Names, settlement: Settlement) -> Text {
 
   who = inspector(names, settlement.by)
   "{who} stakes {settlement.stake} that {route(settlement.finding.route)}: {verdict}."
+}
+
+pub fn quote(asked: Route, odds: Odds) -> Text {
+  subject = "That {route(asked)}"
+  if odds.against == 0 {
+    return "{subject} already follows, so it would earn nothing."
+  }
+
+  if odds.in_favor == 0 { return "{subject} is ruled out, so it would lose." }
+
+  total = odds.in_favor + odds.against
+  "{subject} is true in {odds.in_favor.with_commas()} of the {total.with_commas()} networks that fit"
+    + " the claims so far. A stake of {max_stake} would win {odds.prize(max_stake)}."
+}
+
+// `own_pours` are the reader's, and the only part of this that isn't public.
+pub fn notebook(board: Board, names: Names, own_pours: [Pour]) -> Text {
+  var lines = List<Text>()
+  for day in 1..=board.turns.day {
+    lines.push("Day {day}")
+    for pour in own_pours.filter(each => each.day == day) {
+      lines.push("  You poured {pour.color.name} at {pour.street.title}.")
+    }
+
+    for each in board.openings.filter(each => each.day == day) {
+      lines.push("  {opening(names, each)}")
+    }
+
+    for each in board.settlements.filter(each => each.day == day) {
+      lines.push("  {settlement(names, each)}")
+    }
+  }
+
+  lines.join("\n")
 }
 
 pub fn refusal(refusal: Refusal) -> Text {
