@@ -94,6 +94,18 @@ pub fn Hall.carry_out(edit self, edit tx: Tx, atlas: Atlas, client: ClientId, or
   @deliver(edit tx, letters)
 }
 
+pub fn Hall.late_towns(self, move_time: Duration) -> List<Name> {
+  now = Clock.monotonic()
+  @towns.keys_where((_, each) => each.is_late(now, move_time))
+}
+
+// The town may have emptied, or its player may have moved, since it was found to be late.
+pub fn Hall.hurry(edit self, edit tx: Tx, name: Name, move_time: Duration) {
+  edit late_town = @towns.get_to_edit(name) else return
+  letters = late_town.hurry(move_time)
+  @deliver(edit tx, letters)
+}
+
 pub fn Hall.leave(edit self, edit tx: Tx, client: ClientId) fails Refused {
   @remove_from_town(edit tx, client, @town_of(client))
 }
@@ -103,4 +115,17 @@ fn Hall.remove_from_town(edit self, edit tx: Tx, client: ClientId, name: Name) {
   if @towns.at(name).is_empty() { @towns.remove(name) }
   @clients.at_to_edit(client).town = none
   @deliver(edit tx, letters)
+}
+
+// Keeps every game moving, until the server stops.
+pub fn keep_time(move_time: Duration) {
+  while tasks.sleep(250ms) is :woke {
+    for name in shared_state.read(Shared, state => state.late_towns(move_time)) {
+      tasks.isolated(() => {
+        shared_state.change(Shared, (state, tx) => state.hurry(edit tx, name, move_time))
+      }) catch why {
+        Log.line("couldn't move a late game on: {why}")
+      }
+    }
+  }
 }

@@ -1,7 +1,7 @@
 // The texts that teach the game.
 import ./game { daily_budget, rush_fee, usual_fee }
 import ./odds { max_odds, max_stake }
-import ./town { max_members }
+import ./town { max_members, max_misses }
 import ./turns { Hour, last_day }
 
 pub const greeting = """
@@ -43,6 +43,7 @@ pub fn rules() -> Text {
       already follows earns nothing.
 
     Watch your rivals' colors too: two streets that show one color are on one path.
-    The richest inspector wins, when time is up or nothing is left to discover.
+    The richest inspector wins, when the last day ends or nothing is left to discover.
+    A move that takes too long is passed, and {max_misses} of those in a row put you out.
     """
 }

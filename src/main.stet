@@ -7,13 +7,17 @@ import ./atlas { Atlas }
 import ./hall { Shared }
 import ./talk
 
+// Ten moves can come between two of a player's own, and that wait mustn't count as being idle.
+type MoveTime = Duration where 1s <= it <= 5m
+
 data Options is cli.Cli {
-  listen: net.Address,  // where players connect
+  listen: net.Address,       // where players connect
+  move_time: MoveTime = 2m,  // how long a player has for each move, from 1s to 5m
 }
 
 // The exit code is 2 for a bad option, and 1 for any other failure.
 fn main() {
-  Options { listen: address } = cli.read<Options>("drains")
+  Options { listen: address, move_time } = cli.read<Options>("drains")
   atlas = Atlas()
   with Shared = hall.new() {
     has_listened = listener.serve(
@@ -23,6 +27,7 @@ fn main() {
       port => Console.line("listening on {address.line_with_port(port)}"),
       connection => talk.handle_connection(edit connection, atlas),
       talk.send_goodbye,
+      background: () => hall.keep_time(move_time),
     )
     if not has_listened { tasks.quit(1) }
   }

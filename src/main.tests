@@ -1,10 +1,10 @@
 // These tests run the real main on a simulated network and clock. Each connection is named after
 // its player.
 import tasks
-import server/scenarios { checkpoint, close, send_sigterm, write_bytes }
+import server/scenarios { checkpoint, close, send_sigterm, wait, write_bytes }
 
 fn with_server(scenario: fn()) {
-  scenarios.run(main, settings: ["--listen", "127.0.0.1:8090"], scenario)
+  scenarios.run(main, settings: ["--listen", "127.0.0.1:8090", "--move-time", "30s"], scenario)
 }
 
 // Types a line, and returns all that has arrived for that player since they last looked.
@@ -192,5 +192,50 @@ test "a quote is private and free, and changes as claims are settled" with scena
     is_right = say("ann", "pass\nclaim a b 1").contains("RIGHT")
     expect say("bo", "odds a b")
       .ends_with(if is_right { "so it would earn nothing.\n" } else { "so it would lose.\n" })
+  })
+}
+
+test "a move times out, and neither a rival's pour nor a question buys more time" with scenarios {
+  with_server(() => {
+    begin(["ann", "bo"])
+    wait(25s)
+    _ = say("bo", "pour a")
+    expect not say("ann", "map").contains("out of time")
+    wait(5s)
+    expect hear("ann").starts_with("ann (red) runs out of time.\n\n== Day 1 of 3, 08:00.")
+
+    // Each turn gets the full time.
+    wait(25s)
+    expect say("ann", "open o").starts_with("ann (red) pays 2 to open Outfall: BLUE.\n")
+    wait(25s)
+    expect hear("ann") == ""
+  })
+}
+
+test "three missed moves in a row put a player out, and a move clears the count" with scenarios {
+  with_server(() => {
+    begin(["ann"])
+    wait(65s)
+    expect say("ann", "pass").count("runs out of time") == 2
+    wait(65s)
+    expect not hear("ann").contains("out of this game")
+    wait(30s)
+    heard = hear("ann")
+    expect heard.starts_with("ann (red) has missed 3 moves in a row, and is out of this game.\n")
+    expect heard.contains("Nobody stayed to the end.")
+  })
+}
+
+test "a player who was put out stays to watch, and can then leave" with scenarios {
+  with_server(() => {
+    begin(["ann", "bo"])
+    for _ in 0..3 {
+      _ = say("ann", "pass")
+      wait(31s)
+    }
+
+    expect say("bo", "pass").ends_with("! You're only watching until the next game.\n")
+    _ = say("bo", "leave")
+    expect say("ann", "pass").contains("15:00")
   })
 }

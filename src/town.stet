@@ -8,6 +8,7 @@ import ./turns { Color, Turns }
 import ./words { Names }
 
 pub const max_members = 6
+pub const max_misses = 3  // An inspector who lets this many moves in a row time out is retired.
 
 pub type ClientId = distinct Int
 
@@ -23,7 +24,12 @@ const no_game = Refused { reason: "There's no game yet. Type start." }
 data Member { client: ClientId, name: Name, color: Color? = none }
 
 // A game that's being played.
-data Survey { game: Game, names: Names }
+data Survey {
+  game: Game,
+  names: Names,
+  asked_at: MonotonicTime,  // when the move that's due was asked for
+  misses: Map<Color, Int> = Map(),
+}
 
 pub type Town { members: List<Member> = [], survey: Survey? = none }
 
@@ -106,12 +112,11 @@ fn Town.start(edit self, atlas: Atlas) -> List<Letter> fails Refused {
     names[Color.all[seat]] = member.name
   }
 
-  survey = Survey { game: Game.generate(atlas, names.keys()), names }
-  letters = @to_everyone(words.game_begins(survey.game.board, names))
-    + @to_everyone(words.phase_begins(survey.game.board, names))
-    + @prompts(survey)
+  survey = Survey { game: Game.generate(atlas, names.keys()), names, asked_at: Clock.monotonic() }
   @survey = survey
-  letters
+  @to_everyone(words.game_begins(survey.game.board, names))
+    + @to_everyone(words.phase_begins(survey.game.board, names))
+    + @ask_for_move()
 }
 
 fn Town.play(edit self, atlas: Atlas, client: ClientId, move: Move) -> List<Letter> fails Refused {
@@ -124,6 +129,7 @@ fn Town.play(edit self, atlas: Atlas, client: ClientId, move: Move) -> List<Lett
     fail Refused { reason: words.refusal(refusal) }
   }
 
+  survey.misses[color] = 0
   var letters = @to_everyone(news)
   if move is :pour(street) {
     letters.push(Letter { to: client, text: "Only you know that it went in at {street.title}." })
@@ -148,6 +154,39 @@ fn Survey.make_move(edit self, atlas: Atlas, color: Color, move: Move) -> Text f
   }
 }
 
+pub fn Town.is_late(self, now: MonotonicTime, move_time: Duration) -> Bool {
+  @survey is some(survey) and now - survey.asked_at >= move_time
+}
+
+// Passes for those who are due, if their time has run out.
+pub fn Town.hurry(edit self, move_time: Duration) -> List<Letter> {
+  if not @is_late(Clock.monotonic(), move_time) { return [] }
+
+  edit survey = @survey else panic("only a game can be late")
+  before = survey.game.board.turns
+  news = before.due().map(color => survey.miss_move(color))
+  for edit member in @members {
+    if member.color is some(color) and not survey.game.board.turns.playing.has(color) {
+      member.color = none
+    }
+  }
+
+  @to_everyone(news.join("\n")) + @move_on(before)
+}
+
+// Returns what everyone is told.
+fn Survey.miss_move(edit self, color: Color) -> Text {
+  who = words.inspector(@names, color)
+  @misses.increment(color)
+  if @misses.get(color) == max_misses {
+    @game.retire(color)
+    return "{who} has missed {max_misses} moves in a row, and is out of this game."
+  }
+
+  @game.pass(color) catch _ { panic("an inspector who is due may pass") }
+  "{who} runs out of time."
+}
+
 // Announces what comes next, now that the turns have moved on from `before`.
 fn Town.move_on(edit self, before: Turns) -> List<Letter> {
   survey = @survey else panic("a game is being played")
@@ -155,16 +194,18 @@ fn Town.move_on(edit self, before: Turns) -> List<Letter> {
   if turns.phase == :over { return @finish(survey) }
 
   if (turns.day, turns.phase) != (before.day, before.phase) {
-    @to_everyone(words.phase_begins(survey.game.board, survey.names)) + @prompts(survey)
+    @to_everyone(words.phase_begins(survey.game.board, survey.names)) + @ask_for_move()
   } else if turns.due().any(color => not before.is_due(color)) {
-    @prompts(survey)
+    @ask_for_move()
   } else {
     []
   }
 }
 
 // Asks for a move from those who are due, and tells the others who they're waiting for.
-fn Town.prompts(self, survey: Survey) -> List<Letter> {
+fn Town.ask_for_move(edit self) -> List<Letter> {
+  edit survey = @survey else panic("a game is being played")
+  survey.asked_at = Clock.monotonic()
   @members.map(member => {
     Letter { to: member.client, text: words.prompt(survey.game.board, survey.names, member.color) }
   })
