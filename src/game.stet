@@ -270,6 +270,16 @@ pub fn Game.pours_of(self, color: Color) -> List<Pour> {
   @pours.filter(pour => pour.color == color)
 }
 
+pub data Secrets { drains: Network, pours: List<Pour> }
+
+// This is the only way to the real drains or to a rival's pours.
+pub fn Game.reveal(self) -> Secrets? {
+  claim (result is none) == (@board.turns.phase != :over)
+  claim if result is some(secrets) { secrets.drains == @drains and secrets.pours == @pours }
+
+  if @board.turns.phase == :over { Secrets { drains: @drains, pours: @pours } } else { none }
+}
+
 // Wherever an inspector pours, the board ends up the same, and so does what each rival may see.
 pub fn pouring_is_secret(
   game: Game,

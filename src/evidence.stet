@@ -1,0 +1,101 @@
+// Works out, once a game is over, what its dye and claims showed about each link of the network.
+import ./atlas { Atlas }
+import ./game { Board, Opening, Pour, Secrets, Settlement }
+import ./network { Network }
+import ./odds { Finding, Odds, Route, fits }
+import ./street { Street }
+
+// A dye that was or wasn't in a manhole that was opened that day, or a settled claim.
+pub type Source = dye(Pour) | claim(Settlement)
+
+pub data Clue { finding: Finding, source: Source }
+
+// One street's drain, and the street that it leads straight into.
+pub data Link { from: Street, to: Street }
+
+pub type Support =
+  | proved(List<Clue>)  // No network without the link fits these, and none of them can be spared.
+  | likely(Odds, List<Clue>)  // The odds go by all the clues. These are the ones that crossed it.
+
+pub data Evidence { link: Link, support: Support }
+
+fn Link.is_in(self, network: Network) -> Bool { network.next(@from) == @to }
+
+fn dye_clue(pour: Pour, opening: Opening) -> Clue {
+  route = Route { from: pour.street, through: opening.street }
+  Clue { finding: Finding { route, is_true: opening.colors.has(pour.color) }, source: :dye(pour) }
+}
+
+// Returns one clue for each route that the game tested, apart from those that every network has.
+pub fn gather_clues(board: Board, pours: [Pour]) -> List<Clue> {
+  dyes = board.openings.flat_map(opening => {
+    pours.filter(pour => pour.day == opening.day).map(pour => dye_clue(pour, opening))
+  })
+
+  claims = board.settlements.map(each => Clue { finding: each.finding, source: :claim(each) })
+  var tested = Set<Route>(), clues = List<Clue>()
+  for clue in dyes + claims {
+    route = clue.finding.route
+    if route.through != :outfall and route.through != route.from and tested.add(route) {
+      clues.push(clue)
+    }
+  }
+
+  clues
+}
+
+// Returns the evidence for each link of the real network, in the order of the streets.
+pub fn explain(atlas: Atlas, board: Board, secrets: Secrets) -> List<Evidence> {
+  clues = gather_clues(board, secrets.pours)
+  findings = clues.map(clue => clue.finding)
+  possible = atlas.networks.filter(network => fits(network, findings))
+  Street.all.filter_map(from => {
+    link = Link { from, to: try secrets.drains.next(from) }
+    in_favor = possible.count(network => link.is_in(network))
+    support: Support = if in_favor == possible.size {
+      :proved(pick_proof(atlas, link, clues))
+    } else {
+      odds = Odds { in_favor, against: possible.size - in_favor }
+      :likely(odds, clues.filter(clue => crosses(secrets.drains, clue.finding, link)))
+    }
+
+    Evidence { link, support }
+  })
+}
+
+// Whether the finding is of water that ran through the link on its way.
+fn crosses(drains: Network, finding: Finding, link: Link) -> Bool {
+  finding.is_true
+    and drains.drains_through(finding.route.from, link.from)
+    and drains.drains_through(link.to, finding.route.through)
+}
+
+// Whether this network lacks the link, and yet fits the clues.
+fn is_alternative(network: Network, link: Link, clues: [Clue]) -> Bool {
+  not link.is_in(network) and clues.all(clue => clue.finding.is_true_of(network))
+}
+
+// Given clues that force the link, returns some that still do, of which none can be left out.
+fn pick_proof(atlas: Atlas, link: Link, clues: [Clue]) -> List<Clue> {
+  // Clues about the link's own streets make the plainest proofs, so they're tried first.
+  ranked = clues.sorted_by(clue => {
+    route = clue.finding.route
+    (route.from != link.from, route.through != link.to and route.through != link.from)
+  })
+
+  var needed = List<Clue>()
+  for network in atlas.networks {
+    if not is_alternative(network, link, needed) { continue }
+    clue = ranked.first_where(each => not each.finding.is_true_of(network))
+      else panic("the clues force the link")
+    needed.push(clue)
+  }
+
+  // A later clue may have made an earlier one needless.
+  for at in reverse 0..needed.size {
+    rest = needed[..at] + needed[at + 1..]
+    if not atlas.networks.any(network => is_alternative(network, link, rest)) { needed = rest }
+  }
+
+  needed
+}
