@@ -18,6 +18,7 @@ data Client { town: Name? = none, outbox: Outbox = Outbox {} }
 
 // A town lasts only while someone is in it, so the listener's limit on clients bounds both tables.
 pub type Hall {
+  atlas: Frozen<Atlas>,  // Frozen, so that a change doesn't copy it.
   clients: Table<ClientId, Client> = Table(),
   towns: Table<Name, Town> = Table(),
   next_id: Int = 0,
@@ -28,7 +29,9 @@ fn Hall.visit_tables(edit self, edit visitor: Visitor) {
   @towns.visit(edit visitor)
 }
 
-pub fn new() -> SharedState<Hall> { shared_state.new(Hall {}, Hall.visit_tables) }
+pub fn new() -> SharedState<Hall> {
+  shared_state.new(Hall { atlas: Frozen.of(Atlas()) }, Hall.visit_tables)
+}
 
 // Wakes a client's task when there's something in its outbox.
 pub fn output_signal(client: ClientId) -> tasks.Notify { output_added.derive(Int(client)) }
@@ -87,10 +90,9 @@ pub fn Hall.join(edit self, edit tx: Tx, client: ClientId, name: Name, player: N
   @deliver(edit tx, letters)
 }
 
-pub fn Hall.carry_out(edit self, edit tx: Tx, atlas: Atlas, client: ClientId, order: Order)
-    fails Refused {
+pub fn Hall.carry_out(edit self, edit tx: Tx, client: ClientId, order: Order) fails Refused {
   name = @town_of(client)
-  letters = @towns.at_to_edit(name).carry_out(atlas, client, order)
+  letters = @towns.at_to_edit(name).carry_out(@atlas.value, client, order)
   @deliver(edit tx, letters)
 }
 
@@ -102,7 +104,7 @@ pub fn Hall.late_towns(self, move_time: Duration) -> List<Name> {
 // The town may have emptied, or its player may have moved, since it was found to be late.
 pub fn Hall.hurry(edit self, edit tx: Tx, name: Name, move_time: Duration) {
   edit late_town = @towns.get_to_edit(name) else return
-  letters = late_town.hurry(move_time)
+  letters = late_town.hurry(@atlas.value, move_time)
   @deliver(edit tx, letters)
 }
 
@@ -111,7 +113,7 @@ pub fn Hall.leave(edit self, edit tx: Tx, client: ClientId) fails Refused {
 }
 
 fn Hall.remove_from_town(edit self, edit tx: Tx, client: ClientId, name: Name) {
-  letters = @towns.at_to_edit(name).leave(client)
+  letters = @towns.at_to_edit(name).leave(@atlas.value, client)
   if @towns.at(name).is_empty() { @towns.remove(name) }
   @clients.at_to_edit(client).town = none
   @deliver(edit tx, letters)

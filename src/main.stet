@@ -3,7 +3,6 @@ import cli
 import net
 import tasks
 import server/listener
-import ./atlas { Atlas }
 import ./hall { Shared }
 import ./talk
 
@@ -18,14 +17,13 @@ data Options is cli.Cli {
 // The exit code is 2 for a bad option, and 1 for any other failure.
 fn main() {
   Options { listen: address, move_time } = cli.read<Options>("drains")
-  atlas = Atlas()
   with Shared = hall.new() {
     has_listened = listener.serve(
       address.host,
       address.port,
       talk.options,
       port => Console.line("listening on {address.line_with_port(port)}"),
-      connection => talk.handle_connection(edit connection, atlas),
+      connection => talk.handle_connection(edit connection),
       talk.send_goodbye,
       background: () => hall.keep_time(move_time),
     )

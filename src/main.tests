@@ -239,3 +239,21 @@ test "a player who was put out stays to watch, and can then leave" with scenario
     expect say("ann", "pass").contains("15:00")
   })
 }
+
+test "the network that's revealed is the one that the dye ran through" with scenarios {
+  with_server(() => {
+    begin(["ann", "bo"])
+    _ = say("ann", "pour abbey")
+    _ = say("bo", "pass")
+    went_by_baker = say("ann", "open baker").contains("RED")
+    _ = say("bo", "open elder")
+    expect not say("bo", "leave").contains("Abbey")
+
+    ending = say("ann", "pass\n".repeat(19))
+    expect ending.contains("ann (red) poured at Abbey on day 1.\nbo (blue) poured nothing.")
+    expect ending.lines().count(line => line.contains(" -> ")) == 15
+    expect ending.contains(
+      "  Abbey  -> {if went_by_baker { "Baker" } else { "Elder" }}    proved by"
+    )
+  })
+}

@@ -1,5 +1,6 @@
 // Draws the town in plain text.
 import ./game { Board }
+import ./network { Network }
 import ./street { Street, grid_width }
 
 const cell_width = 12
@@ -27,4 +28,33 @@ fn seen_today(board: Board, street: Street) -> Text {
     else return ""
   if opening.colors.is_empty() { return "[clear]" }
   "[{opening.colors.map(color => color.name.first_bytes(1).upper_ascii()).join("")}]"
+}
+
+// The real network, with an arrow for each drain.
+pub fn drains(network: Network) -> Text {
+  var lines = List<Text>()
+  for row in 0..grid_width {
+    lines.push(line(row, street => street_and_pipe(network, street)))
+    if row == grid_width - 1 { break }
+    lines.push(line(row, street => pipe_below(network, street, down: "|", up: "^")))
+    lines.push(line(row, street => pipe_below(network, street, down: "v", up: "|")))
+  }
+
+  lines.join("\n")
+}
+
+// A street's name, and any pipe between it and the street to its right.
+fn street_and_pipe(network: Network, street: Street) -> Text {
+  right = Street.all.get(Int(street) + 1) else return street.title
+  shaft = "-".repeat(cell_width - street.title.size - 3)
+  if network.next(street) == right { return "{street.title} {shaft}>" }
+  if network.next(right) == street { return "{street.title} <{shaft}" }
+  street.title
+}
+
+fn pipe_below(network: Network, street: Street, down: Str, up: Str) -> Text {
+  below = Street.all[Int(street) + grid_width]
+  if network.next(street) == below { return " {down}" }
+  if network.next(below) == street { return " {up}" }
+  ""
 }

@@ -1,5 +1,5 @@
 import ./game { Game }
-import ./samples { sample_network }
+import ./samples { sample_network, sample_pipes }
 
 test "the map marks busy streets, and shows only today's dye" {
   var game = Game(sample_network(), [:baker, :king], [:red, :blue])
@@ -21,4 +21,21 @@ test "the map marks busy streets, and shows only today's dye" {
 
   while game.board.turns.day == 1 { game.pass(game.board.turns.due()[0]) }
   expect not streets(game.board).contains("[clear]")
+}
+
+test "the drains are drawn with arrows, which can point any way" {
+  var pipes = sample_pipes()
+  pipes[Int(Street.high)] = :dyers
+  expect drains(Network.of(pipes) else panic("it's still a tree")) == """
+      Abbey ----> Baker       Cable <---- Dyers
+                   |           |           ^
+                   v           v           |
+      Elder ----> Forge ----> Grove       High
+                               |
+                               v
+      Ivy <------ Jetty       King <----- Lamb
+       |                       |
+       v                       v
+      Market ---> Nettle ---> Outfall <-- Pump
+    """
 }

@@ -4,7 +4,6 @@ import net
 import shared_state { Tx }
 import tasks
 import server/listener
-import ./atlas { Atlas }
 import ./command { Command }
 import ./hall { Hall, Shared }
 import ./help
@@ -27,7 +26,7 @@ fn disconnect(client: ClientId) {
   shared_state.change(Shared, (state, tx) => state.disconnect(edit tx, client))
 }
 
-pub fn handle_connection(edit connection: listener.Connection, atlas: Atlas) {
+pub fn handle_connection(edit connection: listener.Connection) {
   session = Session { client: shared_state.change(Shared, (state, _) => state.connect()) }
   client = session.client
   tell(client, help.greeting)
@@ -43,7 +42,7 @@ pub fn handle_connection(edit connection: listener.Connection, atlas: Atlas) {
       () => shared_state.read(Shared, state => state.has_output(client)),
     ) else continue
 
-    answer(atlas, client, line.utf8_lossy())
+    answer(client, line.utf8_lossy())
   }
 }
 
@@ -52,26 +51,25 @@ fn tell(client: ClientId, text: Str) {
 }
 
 // People type these lines by hand, so a mistake gets advice and the connection stays open.
-fn answer(atlas: Atlas, client: ClientId, line: Str) {
+fn answer(client: ClientId, line: Str) {
   parsed = command.parse(line) catch mistake { return tell(client, "! {mistake.advice()}") }
   given = parsed else return
   shared_state.change(
     Shared,
-    (state, tx) => carry_out(edit state, edit tx, atlas, client, given),
+    (state, tx) => carry_out(edit state, edit tx, client, given),
   ) catch refused {
     tell(client, "! {refused.reason}")
   }
 }
 
-fn carry_out(edit state: Hall, edit tx: Tx, atlas: Atlas, client: ClientId, given: Command)
-    fails Refused {
+fn carry_out(edit state: Hall, edit tx: Tx, client: ClientId, given: Command) fails Refused {
   match given {
     :join(name, player) => state.join(edit tx, client, name, player)
     :leave => state.leave(edit tx, client)
     :quit => state.dismiss(edit tx, client, "Goodbye.")
     :help => state.tell(edit tx, client, help.commands)
     :rules => state.tell(edit tx, client, help.rules())
-    :in_town(order) => state.carry_out(edit tx, atlas, client, order)
+    :in_town(order) => state.carry_out(edit tx, client, order)
   }
 }
 

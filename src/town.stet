@@ -2,8 +2,10 @@
 // the sending to the hall.
 import ./atlas { Atlas }
 import ./command { Move, Name, Order }
+import ./evidence
 import ./game { Game }
 import ./maps
+import ./report
 import ./turns { Color, Turns }
 import ./words { Names }
 
@@ -59,19 +61,19 @@ fn Town.is_name_taken(self, name: Name) -> Bool {
     or (@survey is some(survey) and survey.names.any((_, used) => used == name))
 }
 
-pub fn Town.leave(edit self, client: ClientId) -> List<Letter> {
+pub fn Town.leave(edit self, atlas: Atlas, client: ClientId) -> List<Letter> {
   seat = @seat_of(client)
   member = @members[seat]
   letters = @to_everyone("{member.name} leaves town.")
   @members.remove(seat)
-  letters + if member.color is some(color) { @retire(color) } else { [] }
+  letters + if member.color is some(color) { @retire(atlas, color) } else { [] }
 }
 
-fn Town.retire(edit self, color: Color) -> List<Letter> {
+fn Town.retire(edit self, atlas: Atlas, color: Color) -> List<Letter> {
   edit survey = @survey else panic("members have colors only during a game")
   before = survey.game.board.turns
   survey.game.retire(color)
-  @move_on(before)
+  @move_on(atlas, before)
 }
 
 pub fn Town.carry_out(edit self, atlas: Atlas, client: ClientId, order: Order) -> List<Letter>
@@ -135,7 +137,7 @@ fn Town.play(edit self, atlas: Atlas, client: ClientId, move: Move) -> List<Lett
     letters.push(Letter { to: client, text: "Only you know that it went in at {street.title}." })
   }
 
-  letters + @move_on(before)
+  letters + @move_on(atlas, before)
 }
 
 // Returns what everyone is told about the move.
@@ -159,7 +161,7 @@ pub fn Town.is_late(self, now: MonotonicTime, move_time: Duration) -> Bool {
 }
 
 // Passes for those who are due, if their time has run out.
-pub fn Town.hurry(edit self, move_time: Duration) -> List<Letter> {
+pub fn Town.hurry(edit self, atlas: Atlas, move_time: Duration) -> List<Letter> {
   if not @is_late(Clock.monotonic(), move_time) { return [] }
 
   edit survey = @survey else panic("only a game can be late")
@@ -171,7 +173,7 @@ pub fn Town.hurry(edit self, move_time: Duration) -> List<Letter> {
     }
   }
 
-  @to_everyone(news.join("\n")) + @move_on(before)
+  @to_everyone(news.join("\n")) + @move_on(atlas, before)
 }
 
 // Returns what everyone is told.
@@ -188,10 +190,10 @@ fn Survey.miss_move(edit self, color: Color) -> Text {
 }
 
 // Announces what comes next, now that the turns have moved on from `before`.
-fn Town.move_on(edit self, before: Turns) -> List<Letter> {
+fn Town.move_on(edit self, atlas: Atlas, before: Turns) -> List<Letter> {
   survey = @survey else panic("a game is being played")
   turns = survey.game.board.turns
-  if turns.phase == :over { return @finish(survey) }
+  if turns.phase == :over { return @finish(atlas, survey) }
 
   if (turns.day, turns.phase) != (before.day, before.phase) {
     @to_everyone(words.phase_begins(survey.game.board, survey.names)) + @ask_for_move()
@@ -211,8 +213,11 @@ fn Town.ask_for_move(edit self) -> List<Letter> {
   })
 }
 
-fn Town.finish(edit self, survey: Survey) -> List<Letter> {
+fn Town.finish(edit self, atlas: Atlas, survey: Survey) -> List<Letter> {
+  secrets = survey.game.reveal() else panic("the game is over")
+  links = evidence.explain(atlas, survey.game.board, secrets)
   letters = @to_everyone(words.phase_begins(survey.game.board, survey.names))
+    + @to_everyone(report.write(survey.names, secrets, links))
     + @to_everyone(words.results(survey.game.board, survey.names))
   for edit member in @members { member.color = none }
   @survey = none
