@@ -97,8 +97,7 @@ pub fn Hall.carry_out(edit self, edit tx: Tx, client: ClientId, order: Order) fa
 }
 
 pub fn Hall.late_towns(self, move_time: Duration) -> List<Name> {
-  now = Clock.monotonic()
-  @towns.keys_where((_, each) => each.is_late(now, move_time))
+  @towns.keys_where((_, each) => each.is_late(move_time))
 }
 
 // The town may have emptied, or its player may have moved, since it was found to be late.

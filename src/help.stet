@@ -1,7 +1,8 @@
 // The texts that teach the game.
 import ./game { daily_budget, rush_fee, usual_fee }
 import ./odds { max_odds, max_stake }
-import ./town { max_members, max_misses }
+import ./survey { max_misses }
+import ./town { max_members }
 import ./turns { Hour, last_day }
 
 pub const greeting = """

@@ -1,0 +1,128 @@
+// A game as its players meet it: with their names, a time limit, and words for all that happens.
+import ./atlas { Atlas }
+import ./command { Move }
+import ./evidence
+import ./game { Game, Refusal }
+import ./maps
+import ./odds { Route }
+import ./report
+import ./turns { Color, Turns }
+import ./words { Names }
+
+pub const max_misses = 3  // An inspector who lets this many moves in a row time out is retired.
+
+// A prompt asks for a move from those who are due, and tells the rest who they're waiting for.
+pub type Notice = to_all(Text) | to_one(Color, Text) | prompt
+
+pub type Survey {
+  game: Game,
+  pub readonly names: Names,
+  asked_at: MonotonicTime,  // when the move that's due was asked for
+  misses: Map<Color, Int> = Map(),
+}
+
+pub fn Survey.new(atlas: Atlas, names: Names) -> Survey {
+  Survey { game: Game.generate(atlas, names.keys()), names, asked_at: Clock.monotonic() }
+}
+
+pub fn Survey.introduction(self) -> List<Notice> {
+  board = @game.board
+  [:to_all(words.game_begins(board, @names)), :to_all(words.phase_begins(board, @names)), :prompt]
+}
+
+pub fn Survey.is_over(self) -> Bool { @game.board.turns.phase == :over }
+
+pub fn Survey.is_playing(self, color: Color) -> Bool { @game.board.turns.playing.has(color) }
+
+// In these, `reader` is none for someone who is only watching.
+pub fn Survey.prompt(self, reader: Color?) -> Text { words.prompt(@game.board, @names, reader) }
+
+pub fn Survey.overview(self, reader: Color?) -> Text {
+  "{maps.streets(@game.board)}\n{words.purses(@game.board, @names)}\n{@prompt(reader)}"
+}
+
+pub fn Survey.notebook(self, reader: Color?) -> Text {
+  pours = if reader is some(color) { @game.pours_of(color) } else { [] }
+  words.notebook(@game.board, @names, pours)
+}
+
+pub fn Survey.quote(self, atlas: Atlas, route: Route) -> Text {
+  words.quote(route, @game.board.odds(atlas, route))
+}
+
+pub fn Survey.play(edit self, atlas: Atlas, color: Color, move: Move) -> List<Notice>
+    fails Refusal {
+  before = @game.board.turns
+  who = words.inspector(@names, color)
+  news: List<Notice> = match move {
+    :pour(street) => {
+      @game.pour(color, street)
+      [
+        :to_all("{who} pours in secret."),
+        :to_one(color, "Only you know that it went in at {street.title}."),
+      ]
+    }
+    :open(street) => [:to_all(words.opening(@names, @game.open(color, street)))]
+    :stake(route, stake) => [
+      :to_all(words.settlement(@names, @game.stake(atlas, color, route, stake))),
+    ]
+    :pass => {
+      @game.pass(color)
+      [:to_all("{who} passes.")]
+    }
+  }
+
+  @misses[color] = 0
+  news + @move_on(atlas, before)
+}
+
+pub fn Survey.retire(edit self, atlas: Atlas, color: Color) -> List<Notice> {
+  before = @game.board.turns
+  @game.retire(color)
+  @move_on(atlas, before)
+}
+
+pub fn Survey.is_late(self, move_time: Duration) -> Bool {
+  Clock.monotonic() - @asked_at >= move_time
+}
+
+// Passes for those who are due, if their time has run out.
+pub fn Survey.hurry(edit self, atlas: Atlas, move_time: Duration) -> List<Notice> {
+  if not @is_late(move_time) { return [] }
+
+  before = @game.board.turns
+  news = before.due().map(color => @miss_move(color))
+  news + @move_on(atlas, before)
+}
+
+fn Survey.miss_move(edit self, color: Color) -> Notice {
+  who = words.inspector(@names, color)
+  @misses.increment(color)
+  if @misses.get(color) == max_misses {
+    @game.retire(color)
+    return :to_all("{who} has missed {max_misses} moves in a row, and is out of this game.")
+  }
+
+  @game.pass(color) catch _ { panic("an inspector who is due may pass") }
+  :to_all("{who} runs out of time.")
+}
+
+// Announces what comes next, now that the turns have moved on from `before`.
+fn Survey.move_on(edit self, atlas: Atlas, before: Turns) -> List<Notice> {
+  board = @game.board
+  heading = Notice.to_all(words.phase_begins(board, @names))
+  if @game.reveal() is some(secrets) {
+    links = evidence.explain(atlas, board, secrets)
+    return [
+      heading,
+      :to_all(report.write(@names, secrets, links)),
+      :to_all(words.results(board, @names)),
+    ]
+  }
+
+  is_new_phase = (board.turns.day, board.turns.phase) != (before.day, before.phase)
+  if not is_new_phase and board.turns.due().all(color => before.is_due(color)) { return [] }
+
+  @asked_at = Clock.monotonic()
+  if is_new_phase { [heading, :prompt] } else { [:prompt] }
+}
