@@ -1,0 +1,208 @@
+#!/usr/bin/env python3
+"""Plays whole games on the built server, and audits all that it said against the final reveal.
+
+The referee knows only the published rules. It lists the networks for itself, and holds a set of
+them as one big integer with a bit for each.
+"""
+import os
+import random
+import re
+import socket
+import subprocess
+
+STREETS = "ABCDEFGHIJKLMNOP"
+OUTFALL = "O"
+COLORS = ["red", "blue", "green", "yellow", "purple", "orange"]
+
+
+def neighbors(street):
+    row, column = divmod(STREETS.index(street), 4)
+    return [s for i, s in enumerate(STREETS) if abs(i // 4 - row) + abs(i % 4 - column) == 1]
+
+
+def all_networks(paths, exits):
+    """Grows trees from the outfall. `paths` has each joined street's way down to it."""
+    if len(paths) == len(STREETS):
+        yield paths
+    for at, (street, into) in enumerate(exits):
+        grown = {**paths, street: street + paths[into]}
+        later = [pipe for pipe in exits[at + 1:] if pipe[0] != street]
+        yield from all_networks(grown, later + [(s, street) for s in AROUND[street] if s not in grown])
+
+
+def networks_where(tests):
+    return int("".join("1" if test else "0" for test in tests), 2)
+
+
+def size(networks):
+    return bin(networks).count("1")
+
+
+AROUND = {street: neighbors(street) for street in STREETS}
+NETWORKS = list(all_networks({OUTFALL: OUTFALL}, [(s, OUTFALL) for s in AROUND[OUTFALL]]))
+EVERY_NETWORK = (1 << len(NETWORKS)) - 1
+HAVE_ROUTE = {(a, b): networks_where(b in n[a] for n in NETWORKS) for a in STREETS for b in STREETS}
+
+
+def narrow(networks, route, is_true):
+    return networks & HAVE_ROUTE[route] if is_true else networks & ~HAVE_ROUTE[route]
+
+
+def prize(public, route, stake):
+    in_favor, against = size(narrow(public, route, True)), size(narrow(public, route, False))
+    return min(5 * stake, stake * against // in_favor)
+
+
+class Player:
+    """Pours at random, opens where its dye would tell it most, and claims what it's sure of."""
+
+    def __init__(self, port, town, color):
+        self.color, self.pours = color, {}
+        self.socket = socket.create_connection(("127.0.0.1", port), timeout=60)
+        self.lines = self.socket.makefile()
+        self.say(f"join {town} {color}")
+
+    def say(self, line):
+        """Returns what has arrived, up to the complaint about a line that isn't a command."""
+        self.socket.sendall(f"{line}\n.\n".encode())
+        heard = ""
+        while not (reply := self.lines.readline()).startswith("! I don't know"):
+            assert reply and not reply.startswith("!"), (line, reply)
+            heard += reply
+        return heard
+
+    def choose(self, game):
+        if game.hour == "dawn":
+            self.pours[game.day] = random.choice("ABCDEFGHILM")
+            return f"pour {self.pours[game.day]}"
+
+        known = game.public
+        for day, street, colors in game.openings:
+            known = narrow(known, (self.pours[day], street), self.color in colors)
+        sure = [route for route in HAVE_ROUTE if not narrow(known, route, False)]
+        best = max(sure, key=lambda route: prize(game.public, route, 10))
+        purse = game.purses[self.color]
+
+        def lopsidedness(street):
+            return abs(2 * size(narrow(known, (self.pours[game.day], street), True)) - size(known))
+
+        street = min((s for s in STREETS if game.fee(s) == game.fee(OUTFALL)), key=lopsidedness)
+        can_learn = purse >= game.fee(street) and lopsidedness(street) < size(known)
+        if purse and prize(game.public, best, 10) >= (10 if can_learn else 1):
+            return f"claim {best[0]} {best[1]} {min(purse, 10)}"
+        return f"open {street}" if can_learn else "pass"
+
+
+class Guesser(Player):
+    """Ignores the dye, and opens or claims at random."""
+
+    def choose(self, game):
+        if game.hour == "dawn":
+            return super().choose(game)
+        purse, (street, other) = game.purses[self.color], random.sample(STREETS, 2)
+        if purse >= game.fee(street) and random.random() < 0.5:
+            return f"open {street}"
+        return f"claim {street} {other} {random.randint(1, min(purse, 10))}" if purse else "pass"
+
+
+class Game:
+    """What's been announced so far. Fees and prizes are checked as they're heard."""
+
+    def __init__(self, colors, introduction):
+        self.busy = re.findall(r"([A-P])[a-z]+\*", introduction)
+        self.purses = dict.fromkeys(colors, 0)
+        self.public, self.openings, self.verdicts = EVERY_NETWORK, [], []
+        self.hear(introduction)
+
+    def fee(self, street):
+        return 8 if street in self.busy and self.hour in ("08:00", "17:00") else 2
+
+    def hear(self, news):
+        for line in news.splitlines():
+            if found := re.match(r"== Day (\d) of 3, (dawn|\d\d:00)", line):
+                self.day, self.hour = int(found[1]), found[2]
+                if self.hour == "dawn":
+                    self.purses = {color: coins + 20 for color, coins in self.purses.items()}
+            elif found := re.match(r"(\w+) \S+ pays (\d+) to open (.)\w+: (.*)\.", line):
+                assert int(found[2]) == self.fee(found[3]), line
+                self.purses[found[1]] -= int(found[2])
+                self.openings.append((self.day, found[3], found[4].lower().split(" + ")))
+            elif found := re.match(r"(\w+) \S+ stakes (\d+) that (.)\w+ drains through (.)", line):
+                stake, route, is_true = int(found[2]), (found[3], found[4]), "RIGHT" in line
+                self.purses[found[1]] += prize(self.public, route, stake) if is_true else -stake
+                self.public = narrow(self.public, route, is_true)
+                self.verdicts.append((route, is_true))
+            elif line.startswith("Coins:"):
+                shown = {color: int(coins) for color, coins in re.findall(r"\((\w+)\) (\d+)", line)}
+                assert shown == self.purses, (line, self.purses)
+
+
+def audit(game, players, ending):
+    links = re.findall(r"^  (.)\w+ +-> (.)\w+ +(.*)", ending, re.M)
+    pipes = {street: into for street, into, _ in links}
+    [real] = [n for n in NETWORKS if all(n[street][1] == into for street, into in pipes.items())]
+    assert len(links) == 15
+    assert all((through in real[street]) == is_true for (street, through), is_true in game.verdicts)
+    for day, street, colors in game.openings:
+        expected = [player.color for player in players if street in real[player.pours[day]]]
+        assert colors == (expected or ["clear water"]), (day, street, colors)
+
+    clues = {}
+    for number, text in re.findall(r"^ +(\d+)\. (.*)", ending, re.M):
+        clue = tuple(re.findall(r" ([A-P])[a-z]+", text)), not re.search("didn't|wrong", text)
+        (street, through), is_true = clues[number] = clue
+        if dye := re.match(r"Day (\d): (\w+) dye", text):
+            assert players[COLORS.index(dye[2])].pours[int(dye[1])] == street, text
+            assert any(each[:2] == (int(dye[1]), through) for each in game.openings), text
+        else:
+            assert clue in game.verdicts, text
+        assert (through in real[street]) == is_true, text
+
+    for street, into, support in links:
+        if support.startswith("proved"):
+            alternatives = networks_where(n[street][1] != into for n in NETWORKS)
+            for number in re.findall(r"\d+", support):
+                alternatives = narrow(alternatives, *clues[number])
+            assert not alternatives, (street, support)
+
+    richest = [color for color, coins in game.purses.items() if coins == max(game.purses.values())]
+    assert re.findall(r"\((\w+)\)", ending.splitlines()[-1]) == richest
+
+
+def play(port, town, kinds):
+    players = [kind(port, town, color) for kind, color in zip(kinds, COLORS)]
+    transcript = players[0].say("start")
+    game = Game(COLORS[:len(players)], transcript)
+    try:
+        while "The survey is over" not in transcript:
+            waiting = players[0].say("map").splitlines()[-1]
+            mover = players[0 if waiting[0] == ">" else COLORS.index(waiting.split()[2])]
+            reply = mover.say(mover.choose(game))
+            news = reply if mover is players[0] else players[0].say("")
+            transcript += news
+            game.hear(news)
+        audit(game, players, transcript[transcript.index("The survey is over"):])
+    except Exception:
+        print(transcript)
+        raise
+    for player in players:
+        player.socket.shutdown(socket.SHUT_RDWR)
+    return game, transcript
+
+
+def main():
+    assert len(NETWORKS) == 100_352
+    port = int(os.environ["PORT"])
+    command = [os.environ["PROGRAM"], "--listen", f"127.0.0.1:{port}"]
+    with subprocess.Popen(command, stdout=subprocess.PIPE) as server:
+        try:
+            assert server.stdout.readline().startswith(b"listening")
+            for count in (1, 2, 3, 6):
+                play(port, f"town{count}", ([Player, Guesser] * 3)[:count])
+        finally:
+            server.terminate()
+    assert server.returncode == 0
+
+
+if __name__ == "__main__":
+    main()
