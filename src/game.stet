@@ -8,8 +8,8 @@ import ./street { Street }
 import ./turns { Color, Day, Hour, Turns }
 
 pub const daily_budget = 20
-pub const usual_fee = 2
-pub const rush_fee = 8
+pub const usual_fee = 1
+pub const rush_fee = 5
 const busy_street_count = 6
 
 pub data Pour { day: Day, color: Color, street: Street }

@@ -34,21 +34,25 @@ test "only a busy street in rush hour costs more" {
   var game = first_morning()
   hour = each(Hour.all)
   game.pass_until(1, :working(hour))
-  expect game.open(:red, :king).fee == if hour.clock is "08:00" | "17:00" { 8 } else { 2 }
-  expect game.open(:blue, :lamb).fee == 2
+  expect game.open(:red, :king).fee == if hour.clock is "08:00" | "17:00" { 5 } else { 1 }
+  expect game.open(:blue, :lamb).fee == 1
 }
 
 test "nobody opens what they can't pay for, and each day brings a new budget" {
   var game = first_morning()
+  _ = game.stake(Atlas(), :red, route(:outfall, :king), 10)
+  game.pass(:blue)
+  _ = game.stake(Atlas(), :red, route(:outfall, :king), 4)
+  game.pass(:blue)
   while game.board.turns.phase != :working(:five) {
     _ = game.open(:red, :king)
     game.pass(:blue)
   }
 
-  expect game.board.purse(:red) == 6
-  expect game.open(:red, :king) fails :too_poor(8)
+  expect game.board.purse(:red) == 4
+  expect game.open(:red, :king) fails :too_poor(5)
   game.pass_until(2, :dawn)
-  expect (game.board.purse(:red), game.board.purse(:blue)) == (26, 40)
+  expect (game.board.purse(:red), game.board.purse(:blue)) == (24, 40)
 }
 
 test "the budget also comes when a day ends because someone left" {

@@ -35,7 +35,7 @@ pub fn rules() -> Text {
     day it shows there and at every street downstream. It's gone by morning.
 
     Then you get {Hour.all.size} turns. On each you may do one thing:
-    - Open a manhole for {usual_fee} coins. Everyone sees the colors, but only you know where
+    - Open a manhole for {usual_fee.with_noun("coin", "coins")}. Everyone sees the colors, but only you know where
       yours started. In rush hour ({rush_hours}) a busy street costs {rush_fee}.
     - Claim that one street drains through another, however far downstream, for a
       stake of 1 to {max_stake}. It's settled at once, in public. If you're wrong you lose the

@@ -101,7 +101,7 @@ test "a pour is private, and an opening or a claim is public" with scenarios {
 
     _ = say("ann", "open outfall")
     expect hear("bo")
-      == "ann (red) pays 2 to open Outfall: RED + BLUE.\n"
+      == "ann (red) pays 1 to open Outfall: RED + BLUE.\n"
         + "> Your turn, with 20 coins: open STREET, claim FROM THROUGH STAKE, or pass\n"
     _ = say("bo", "claim outfall abbey 4")
     expect hear("ann").starts_with(
@@ -156,7 +156,7 @@ test "help and the rules can be read before joining, but there's no map until a 
     with scenarios {
   with_server(() => {
     expect say("ann", "help").contains("claim FROM THROUGH STAKE")
-    expect say("ann", "rules").contains("In rush hour (08:00 and 17:00) a busy street costs 8.")
+    expect say("ann", "rules").contains("In rush hour (08:00 and 17:00) a busy street costs 5.")
     gather(["ann"])
     expect say("ann", "map") == "! There's no game yet. Type start.\n"
     _ = say("ann", "start")
@@ -175,7 +175,7 @@ test "the notes show everyone's openings, and only the reader's pours" with scen
     gather(["cy"])
     _ = hear("ann") + hear("bo")
 
-    opening = "  ann (red) pays 2 to open Outfall: RED + BLUE.\n"
+    opening = "  ann (red) pays 1 to open Outfall: RED + BLUE.\n"
     expect say("ann", "notes") == "Day 1\n  You poured red at Dyers.\n{opening}"
     expect say("bo", "notes") == "Day 1\n  You poured blue at Ivy.\n{opening}"
     expect say("cy", "notes") == "Day 1\n{opening}"
@@ -206,7 +206,7 @@ test "a move times out, and neither a rival's pour nor a question buys more time
 
     // Each turn gets the full time.
     wait(25s)
-    expect say("ann", "open o").starts_with("ann (red) pays 2 to open Outfall: BLUE.\n")
+    expect say("ann", "open o").starts_with("ann (red) pays 1 to open Outfall: BLUE.\n")
     wait(25s)
     expect hear("ann") == ""
   })

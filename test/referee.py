@@ -115,7 +115,7 @@ class Game:
         self.hear(introduction)
 
     def fee(self, street):
-        return 8 if street in self.busy and self.hour in ("08:00", "17:00") else 2
+        return 5 if street in self.busy and self.hour in ("08:00", "17:00") else 1
 
     def hear(self, news):
         for line in news.splitlines():
