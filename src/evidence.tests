@@ -15,7 +15,7 @@ fn routes(clues: [Clue]) -> List<(Street, Street, Bool)> {
 test "a link is proved, supported or untested" {
   var game = Game(sample_network(), [], [:red])
   game.pour(:red, :abbey)
-  for street in [Street.elder, :grove, :grove, :outfall, :nettle] { _ = game.open(:red, street) }
+  for street in [Street.elder, :grove, :grove, :outfall] { _ = game.open(:red, street) }
   expect game.reveal() is none
 
   secrets = finish(edit game)

@@ -42,12 +42,10 @@ test "nobody opens what they can't pay for, and each day brings a new budget" {
   var game = first_morning()
   _ = game.stake(Atlas(), :red, route(:outfall, :king), 10)
   game.pass(:blue)
-  _ = game.stake(Atlas(), :red, route(:outfall, :king), 4)
+  _ = game.stake(Atlas(), :red, route(:outfall, :king), 5)
   game.pass(:blue)
-  while game.board.turns.phase != :working(:five) {
-    _ = game.open(:red, :king)
-    game.pass(:blue)
-  }
+  _ = game.open(:red, :king)
+  game.pass(:blue)
 
   expect game.board.purse(:red) == 4
   expect game.open(:red, :king) fails :too_poor(5)
@@ -57,7 +55,7 @@ test "nobody opens what they can't pay for, and each day brings a new budget" {
 
 test "the budget also comes when a day ends because someone left" {
   var game = first_morning()
-  game.pass_until(1, :working(:seven))
+  game.pass_until(1, :working(:five))
   game.pass(:red)
   game.retire(:blue)
   expect (game.board.purse(:red), game.board.purse(:blue)) == (40, 20)
@@ -125,7 +123,7 @@ test "the game ends as soon as every right claim follows from the settled ones" 
     _ = game.stake(atlas, :red, route(street, next), 1)
   }
 
-  expect game.board.turns.phase == :over and game.board.turns.day == 2
+  expect game.board.turns.phase == :over and game.board.turns.day == 3
   for from in Street.all {
     for through in Street.all.filter(street => drains.drains_through(from, street)) {
       expect game.board.odds(atlas, route(from, through)).against == 0

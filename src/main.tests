@@ -147,7 +147,7 @@ test "a game goes on without someone who drops, and a newcomer can only watch" w
     expect say("cy", "pass") == "! You're only watching until the next game.\n"
 
     _ = say("ann", "pass\n".repeat(20))
-    expect hear("cy").contains("Coins: ann (red) 60, bo (blue) 20 and out.\nann (red) wins!")
+    expect hear("cy").contains("Coins: ann (red) 80, bo (blue) 20 and out.\nann (red) wins!")
     expect say("cy", "start").starts_with("The survey begins, with ann (red), cy (blue).\n")
   })
 }
@@ -202,7 +202,7 @@ test "a move times out, and neither a rival's pour nor a question buys more time
     _ = say("bo", "pour a")
     expect not say("ann", "map").contains("out of time")
     wait(5s)
-    expect hear("ann").starts_with("ann (red) runs out of time.\n\n== Day 1 of 3, 08:00.")
+    expect hear("ann").starts_with("ann (red) runs out of time.\n\n== Day 1 of 4, 08:00.")
 
     // Each turn gets the full time.
     wait(25s)
@@ -236,7 +236,7 @@ test "a player who was put out stays to watch, and can then leave" with scenario
 
     expect say("bo", "pass").ends_with("! You're only watching until the next game.\n")
     _ = say("bo", "leave")
-    expect say("ann", "pass").contains("15:00")
+    expect say("ann", "pass").contains("17:00")
   })
 }
 

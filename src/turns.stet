@@ -1,7 +1,7 @@
 // The game's calendar, and whose move it is. Everyone pours at dawn, in any order, and then each
 // inspector gets one turn in each working hour.
 
-pub const last_day = 3
+pub const last_day = 4
 
 pub type Day = Int where 1 <= it <= last_day
 
@@ -10,11 +10,9 @@ pub type Color = red | blue | green | yellow | purple | orange
 
 pub table Hour | clock: Str | is_rush: Bool {
   eight        | "08:00"    | true
-  ten          | "10:00"    | false
-  noon         | "12:00"    | false
-  three        | "15:00"    | false
+  eleven       | "11:00"    | false
+  two          | "14:00"    | false
   five         | "17:00"    | true
-  seven        | "19:00"    | false
 }
 
 pub type Phase = dawn | working(Hour) | over

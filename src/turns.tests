@@ -9,7 +9,7 @@ test "everyone is due at dawn, and then one at a time" {
   expect turns.phase == :working(:eight) and turns.due() == [:blue]
 }
 
-test "a game is three days of six turns each, and another inspector leads each day" {
+test "a game is four days of four turns each, and another inspector leads each day" {
   var turns = Turns([:red, :blue]), order = ""
   while turns.phase != :over {
     color = turns.due()[0]
@@ -17,7 +17,7 @@ test "a game is three days of six turns each, and another inspector leads each d
     turns.end_move(color)
   }
 
-  expect order == "..rbrbrbrbrbrb..brbrbrbrbrbr..rbrbrbrbrbrb"
+  expect order == "..rbrbrbrb..brbrbrbr..rbrbrbrb..brbrbrbr"
   expect turns.due() == []
 }
 

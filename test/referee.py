@@ -119,7 +119,7 @@ class Game:
 
     def hear(self, news):
         for line in news.splitlines():
-            if found := re.match(r"== Day (\d) of 3, (dawn|\d\d:00)", line):
+            if found := re.match(r"== Day (\d) of 4, (dawn|\d\d:00)", line):
                 self.day, self.hour = int(found[1]), found[2]
                 if self.hour == "dawn":
                     self.purses = {color: coins + 20 for color, coins in self.purses.items()}
