@@ -23,8 +23,10 @@ fn gather(players: [Str]) {
 test "players hear who comes to their town and who goes, and no other town does" with scenarios {
   with_server(() => {
     expect hear("ann").starts_with("DYE DOWN THE DRAIN\n")
-    expect say("ann", "join soke ann\r") == "ann joins. In town: ann.\n"
-    expect say("cy", "join fenby cy").ends_with("cy joins. In town: cy.\n")
+    expect say("ann", "join soke ann\r")
+      == "ann joins. In town: ann.\nType start when everyone is here.\n"
+    expect say("cy", "join fenby cy")
+      .ends_with("cy joins. In town: cy.\nType start when everyone is here.\n")
     _ = say("bo", "join soke bo")
     expect hear("ann") == "bo joins. In town: ann, bo.\n"
 
@@ -50,7 +52,9 @@ test "a mistake gets advice, and the connection stays open until quit" with scen
 test "of players who want one name at the same time, just one gets it" with scenarios {
   with_server(() => {
     replies = simulate(only: [], () => tasks.map_index(3, i => say("c{i}", "join soke ann")))
-    expect replies.count(reply => reply.ends_with("ann joins. In town: ann.\n")) == 1
+    expect replies.count(
+      reply => reply.ends_with("In town: ann.\nType start when everyone is here.\n")
+    ) == 1
     expect replies.count(reply => reply.ends_with("! That name is taken.\n")) == 2
   })
 }
@@ -60,7 +64,8 @@ test "a town holds six" with scenarios {
     gather(["a", "b", "c", "d", "e", "f"])
     expect say("g", "join soke g").ends_with("! That town is full.\n")
     _ = say("a", "quit")
-    expect say("g", "join soke g") == "g joins. In town: b, c, d, e, f, g.\n"
+    expect say("g", "join soke g")
+      == "g joins. In town: b, c, d, e, f, g.\nType start when everyone is here.\n"
   })
 }
 
@@ -143,7 +148,7 @@ test "a game goes on without someone who drops, and a newcomer can only watch" w
     expect hear("ann").ends_with("or pass\n")
 
     expect say("cy", "join soke bo").ends_with("! That name is taken.\n")
-    _ = say("cy", "join soke cy")
+    expect say("cy", "join soke cy").ends_with("You can watch it, and play in the next.\n")
     expect say("cy", "pass") == "! You're only watching until the next game.\n"
 
     _ = say("ann", "pass\n".repeat(20))

@@ -17,6 +17,10 @@ pub fn write(names: Names, secrets: Secrets, links: [Evidence]) -> Text {
   for color in names.keys() { lines.push(pours(names, color, secrets)) }
   lines.push("\nThe evidence for each link:")
   for evidence in links { lines.push("  {link(evidence, cited)}") }
+  if links.any(evidence => evidence.support is :likely(_, _)) {
+    lines.push("A percentage is how many of the networks that fit all the evidence have that link.")
+  }
+
   if not cited.is_empty() { lines.push("\nThe clues:") }
   for at, clue in cited {
     lines.push("{"{at + 1}".pad_start(4)}. {describe(names, clue)}")

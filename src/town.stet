@@ -40,7 +40,14 @@ pub fn Town.join(edit self, client: ClientId, name: Name) -> List<Letter> fails 
   if @is_name_taken(name) { fail Refused { reason: "That name is taken." } }
 
   @members.push(Member { client, name })
+  hint = if @survey is none {
+    "Type start when everyone is here."
+  } else {
+    "A game is under way. You can watch it, and play in the next."
+  }
+
   @to_everyone("{name} joins. In town: {@members.map(member => member.name).join(", ")}.")
+    + [Letter { to: client, text: hint }]
 }
 
 // The name of an inspector who left stays on the board until the game ends.
