@@ -48,10 +48,16 @@ pub fn gather_clues(board: Board, pours: [Pour]) -> List<Clue> {
 pub fn explain(atlas: Atlas, board: Board, secrets: Secrets) -> List<Evidence> {
   clues = gather_clues(board, secrets.pours)
   findings = clues.map(clue => clue.finding)
-  possible = atlas.networks.filter(network => fits(network, findings))
+
+  // These are positions in the atlas. With few clues, a copy of the networks would take megabytes.
+  var possible = List<u32>()
+  for at, network in atlas.networks {
+    if fits(network, findings) { possible.push(u32(at)) }
+  }
+
   Street.all.filter_map(from => {
     link = Link { from, to: try secrets.drains.next(from) }
-    in_favor = possible.count(network => link.is_in(network))
+    in_favor = possible.count(at => link.is_in(atlas.networks[at]))
     support: Support = if in_favor == possible.size {
       :proved(pick_proof(atlas, link, clues))
     } else {
