@@ -13,6 +13,7 @@ pub fn Atlas.new() -> Atlas {
 }
 
 // Adds every way to finish `pipes`, given the first `laid` of them.
+// allow(may-not-terminate): each call lays one more street's pipe, and stops after the last.
 fn lay_pipes(
   neighbors: [List<Street>],
   edit pipes: Pipes,

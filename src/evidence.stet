@@ -46,6 +46,13 @@ pub fn gather_clues(board: Board, pours: [Pour]) -> List<Clue> {
 
 // Returns the evidence for each link of the real network, in the order of the streets.
 pub fn explain(atlas: Atlas, board: Board, secrets: Secrets) -> List<Evidence> {
+  claim every evidence in result { evidence.link.is_in(secrets.drains) }
+  claim every evidence in result {
+    if evidence.support is :proved(cited) {
+      every network in atlas.networks { not is_alternative(network, evidence.link, cited) }
+    }
+  }
+
   clues = gather_clues(board, secrets.pours)
   findings = clues.map(clue => clue.finding)
 
@@ -83,6 +90,8 @@ fn is_alternative(network: Network, link: Link, clues: [Clue]) -> Bool {
 
 // Given clues that force the link, returns some that still do, of which none can be left out.
 fn pick_proof(atlas: Atlas, link: Link, clues: [Clue]) -> List<Clue> {
+  claim every network in atlas.networks { not is_alternative(network, link, result) }
+
   // Clues about the link's own streets make the plainest proofs, so they're tried first.
   ranked = clues.sorted_by(clue => {
     route = clue.finding.route
@@ -90,7 +99,9 @@ fn pick_proof(atlas: Atlas, link: Link, clues: [Clue]) -> List<Clue> {
   })
 
   var needed = List<Clue>()
-  for network in atlas.networks {
+  for done, network in atlas.networks {
+    invariant every earlier in atlas.networks[..done] { not is_alternative(earlier, link, needed) }
+
     if not is_alternative(network, link, needed) { continue }
     clue = ranked.first_where(each => not each.finding.is_true_of(network))
       else panic("the clues force the link")
@@ -99,6 +110,8 @@ fn pick_proof(atlas: Atlas, link: Link, clues: [Clue]) -> List<Clue> {
 
   // A later clue may have made an earlier one needless.
   for at in reverse 0..needed.size {
+    invariant every network in atlas.networks { not is_alternative(network, link, needed) }
+
     rest = needed[..at] + needed[at + 1..]
     if not atlas.networks.any(network => is_alternative(network, link, rest)) { needed = rest }
   }

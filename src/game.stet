@@ -46,6 +46,8 @@ pub type Game { pub readonly board: Board, drains: Network, pours: List<Pour> = 
   }
   // Every claim has been judged by the real drains.
   claim every settlement in @board.settlements { settlement.finding.is_true_of(@drains) }
+  // The drains never move, and no pour is ever changed or forgotten.
+  claim every method { @drains == old @drains and @pours.starts_with(old @pours) }
 
 spec fn reaches(drains: Network, pours: [Pour], day: Day, color: Color, street: Street) -> Bool {
   any pour in pours {
@@ -77,7 +79,12 @@ pub fn Board.fee(self, street: Street, hour: Hour) -> Size {
   if hour.is_rush and @busy.has(street) { rush_fee } else { usual_fee }
 }
 
-pub fn Board.findings(self) -> List<Finding> { @settlements.map(settlement => settlement.finding) }
+pub fn Board.findings(self) -> List<Finding> {
+  claim result.size == @settlements.size
+  claim every at, settlement in @settlements { result[at] == settlement.finding }
+
+  @settlements.map(settlement => settlement.finding)
+}
 
 pub fn Board.odds(self, atlas: Atlas, route: Route) -> Odds { Odds.of(atlas, @findings(), route) }
 
@@ -122,6 +129,10 @@ spec fn only_pays(before: Board, after: Board, mover: Color, amount: Int) -> Boo
   }
 }
 
+spec fn may_spend(board: Board, color: Color, coins: Int) -> Bool {
+  board.turns.is_due(color) and board.purses.get(color) is some(purse) and coins <= purse
+}
+
 fn Board.end_move(edit self, color: Color) {
   day = @turns.day
   @turns.end_move(color)
@@ -162,7 +173,13 @@ fn Game.colors_at(self, street: Street) -> List<Color> {
 
 pub fn Game.open(edit self, color: Color, street: Street) -> Opening fails Refusal {
   claim if fails { identical(self, old self) }
-  claim if succeeds { (old @board.turns).is_due(color) and result.street == street }
+  claim succeeds
+    == (old @board.turns.phase is :working(hour)
+      and may_spend(old @board, color, (old @board).fee(street, hour)))
+  claim if succeeds {
+    result.street == street and @board.openings == old @board.openings + [result]
+  }
+
   claim if succeeds { old @board.turns.phase == :working(result.hour) }
   claim if succeeds { result.fee == (old @board).fee(street, result.hour) }
   claim if succeeds { only_pays(old @board, @board, color, -result.fee) }
@@ -195,7 +212,11 @@ pub fn Game.open(edit self, color: Color, street: Street) -> Opening fails Refus
 pub fn Game.stake(edit self, atlas: Atlas, color: Color, route: Route, stake: Stake) -> Settlement
     fails Refusal {
   claim if fails { identical(self, old self) }
-  claim if succeeds { (old @board.turns).is_due(color) and result.stake == stake }
+  claim succeeds == (old @board.turns.phase is :working(_) and may_spend(old @board, color, stake))
+  claim if succeeds {
+    result.stake == stake and result.odds == (old @board).odds(atlas, route)
+  }
+
   claim if succeeds { @board.settlements == old @board.settlements + [result] }
   claim if succeeds {
     result.finding == Finding { route, is_true: flows(@drains, route.from, route.through) }
@@ -206,9 +227,13 @@ pub fn Game.stake(edit self, atlas: Atlas, color: Color, route: Route, stake: St
   // A claim that follows from the settled ones neither earns nor costs anything.
   claim if succeeds and follows(route, (old @board).findings()) { result.gain() == 0 }
 
-  // A right claim never loses money, and a wrong one loses just its stake.
+  // A right claim wins its prize, and a wrong one loses just its stake.
   claim if succeeds {
-    if result.finding.is_true { result.gain() >= 0 } else { result.gain() == -stake }
+    if result.finding.is_true {
+      result.gain() == result.odds.prize(stake)
+    } else {
+      result.gain() == -stake
+    }
   }
 
   _ = @board.check_turn(color)

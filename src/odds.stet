@@ -41,11 +41,21 @@ pub spec fn follows(route: Route, findings: [Finding]) -> Bool {
 // Of the networks that fit the findings, how many have a route and how many don't.
 pub data Odds { in_favor: Size, against: Size }
 
+spec fn tally(networks: [Network], findings: [Finding], route: Route, is_true: Bool) -> Int {
+  networks.count(
+    each => agrees(each, findings) and flows(each, route.from, route.through) == is_true
+  )
+}
+
 pub fn Odds.of(atlas: Atlas, findings: [Finding], route: Route) -> Odds {
   claim if follows(route, findings) { result.against == 0 }
+  claim result.in_favor == tally(atlas.networks, findings, route, true)
+  claim result.against == tally(atlas.networks, findings, route, false)
 
   var odds = Odds { in_favor: 0, against: 0 }
-  for network in atlas.networks {
+  for at, network in atlas.networks {
+    invariant odds.in_favor == tally(atlas.networks[..at], findings, route, true)
+    invariant odds.against == tally(atlas.networks[..at], findings, route, false)
     invariant if follows(route, findings) { odds.against == 0 }
 
     if not fits(network, findings) { continue }
