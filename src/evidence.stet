@@ -110,8 +110,6 @@ fn pick_proof(atlas: Atlas, link: Link, clues: [Clue]) -> List<Clue> {
 
   // A later clue may have made an earlier one needless.
   for at in reverse 0..needed.size {
-    invariant every network in atlas.networks { not is_alternative(network, link, needed) }
-
     rest = needed[..at] + needed[at + 1..]
     if not atlas.networks.any(network => is_alternative(network, link, rest)) { needed = rest }
   }

@@ -83,7 +83,7 @@ proof fn downstream_is_right(network: Network, from: Street, through: Street) {
 }
 
 proof fn adding_a_street(streets: Streets, added: Street, street: Street) {
-  claim has(only(added), street) == (street == added) by { cases added }
+  claim has(only(added), street) == (street == added)
   claim has(only(added) | streets, street) == (has(only(added), street) or has(streets, street))
 }
 

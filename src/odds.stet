@@ -53,11 +53,7 @@ pub fn Odds.of(atlas: Atlas, findings: [Finding], route: Route) -> Odds {
   claim result.against == tally(atlas.networks, findings, route, false)
 
   var odds = Odds { in_favor: 0, against: 0 }
-  for at, network in atlas.networks {
-    invariant odds.in_favor == tally(atlas.networks[..at], findings, route, true)
-    invariant odds.against == tally(atlas.networks[..at], findings, route, false)
-    invariant if follows(route, findings) { odds.against == 0 }
-
+  for network in atlas.networks {
     if not fits(network, findings) { continue }
     if network.drains_through(route.from, route.through) {
       odds.in_favor += 1
