@@ -7,6 +7,8 @@
 - **When is a claim settled?** At once, in public. The network is revealed when the game ends.
 - **What's the evidence for a link that nobody tested?** The reveal says that there's none, and
   doesn't make any up.
+- **May a player who drops come back to their seat?** No. There are no accounts, so they can only
+  watch, under another name, until the next game.
 
 ## Rules that must always hold
 1. Every drain reaches the outfall by exactly one path.
@@ -18,3 +20,19 @@
 7. The reveal shows the real network, and the evidence that it gives for a link is true.
 
 ## Other rules that a user would notice
+- A name, of a player or a town, is 1 to 16 ASCII letters or digits. Case is ignored everywhere.
+- Anyone who knows a town's name may join it, up to six members, and any member may start a game.
+  Someone who joins during a game watches it. A town vanishes with its last member.
+- Colors go by the order of joining, as does the first day's order of turns. The lead passes on each day.
+- Six streets are drawn as busy for each game. The Outfall never is.
+- Passing at dawn pours no dye that day, and rivals are told so.
+- A street drains through itself. Claiming that, or the Outfall, takes the turn and earns nothing.
+- A claim that's already ruled out is accepted, and loses. A right claim at very short odds can round
+  down to no coins. `odds` shows both in advance.
+- Coins carry over from day to day, and a tie is a shared win.
+- A move that times out is a pass, and three in a row put the player out of that game.
+- A player who leaves, drops or is put out can't win. Their dye runs for the rest of that day, and
+  their name can't be taken until the game ends.
+- A refused command is answered with a line that begins `! `, and costs nothing. A request for a move
+  begins `> `.
+- A connection is closed after a line of over 256 bytes, an hour of silence, or 64 KB of unread news.

@@ -11,7 +11,7 @@ type MoveTime = Duration where 1s <= it <= 5m
 
 data Options is cli.Cli {
   listen: net.Address,       // where players connect
-  move_time: MoveTime = 2m,  // how long a player has for each move, from 1s to 5m
+  move_time: MoveTime = 2m,  // how long a player has for each move
 }
 
 // The exit code is 2 for a bad option, and 1 for any other failure.
