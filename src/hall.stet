@@ -29,8 +29,8 @@ fn Hall.visit_tables(edit self, edit visitor: Visitor) {
   @towns.visit(edit visitor)
 }
 
-pub fn new() -> SharedState<Hall> {
-  shared_state.new(Hall { atlas: Frozen.of(Atlas()) }, Hall.visit_tables)
+pub fn new(take atlas: Atlas) -> SharedState<Hall> {
+  shared_state.new(Hall { atlas: Frozen.of(atlas) }, Hall.visit_tables)
 }
 
 // Wakes a client's task when there's something in its outbox.

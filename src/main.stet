@@ -3,6 +3,7 @@ import cli
 import net
 import tasks
 import server/listener
+import ./atlas { Atlas }
 import ./hall { Shared }
 import ./talk
 
@@ -15,9 +16,11 @@ data Options is cli.Cli {
 }
 
 // The exit code is 2 for a bad option, and 1 for any other failure.
-fn main() {
-  Options { listen: address, move_time } = cli.read<Options>("drains")
-  with Shared = hall.new() {
+fn main() { serve(cli.read<Options>("drains"), Atlas()) }
+
+fn serve(options: Options, take atlas: Atlas) {
+  Options { listen: address, move_time } = options
+  with Shared = hall.new(atlas) {
     has_listened = listener.serve(
       address.host,
       address.port,

@@ -2,9 +2,18 @@
 // its player.
 import tasks
 import server/scenarios { checkpoint, close, send_sigterm, wait, write_bytes }
+import ./samples { ready_atlas }
 
-fn with_server(scenario: fn()) {
-  scenarios.run(main, settings: ["--listen", "127.0.0.1:8090", "--move-time", "30s"], scenario)
+const flags: List<Str> = ["--listen", "127.0.0.1:8090", "--move-time", "30s"]
+
+fn with_server(scenario: fn()) { scenarios.run(main, settings: flags, scenario) }
+
+// Listing the networks would be most of each run, and leave a simulation time for only a few.
+fn with_quick_server(scenario: fn()) {
+  scenarios.run(() => {
+    serve(cli.read<Options>("drains"), ready_atlas)
+    0
+  }, settings: flags, scenario)
 }
 
 // Types a line, and returns all that has arrived for that player since they last looked.
@@ -50,7 +59,7 @@ test "a mistake gets advice, and the connection stays open until quit" with scen
 }
 
 test "of players who want one name at the same time, just one gets it" with scenarios {
-  with_server(() => {
+  with_quick_server(() => {
     replies = simulate(only: [], () => tasks.map_index(3, i => say("c{i}", "join soke ann")))
     expect replies.count(
       reply => reply.ends_with("In town: ann.\nType start when everyone is here.\n")
@@ -126,7 +135,7 @@ test "a refused move is told only to the player who tried it" with scenarios {
 }
 
 test "when everyone acts at once, the game starts once and each pours once" with scenarios {
-  with_server(() => {
+  with_quick_server(() => {
     players: List<Str> = ["ann", "bo", "cy"]
     gather(players)
     replies =
@@ -137,6 +146,32 @@ test "when everyone acts at once, the game starts once and each pours once" with
       expect heard.count("08:00") == 1 and heard.count("Only you know") == 1
       expect heard.contains("went in at Abbey")
     }
+  })
+}
+
+test "when moves race with a player who drops, nobody moves early or twice" with scenarios {
+  with_quick_server(() => {
+    begin(["ann", "bo", "cy"])
+    for name in ["ann", "bo", "cy"] { _ = say(name, "pass") }
+    _ = hear("ann")
+
+    (to_ann, _, to_cy) = simulate(
+      only: [],
+      () => tasks.all(
+        () => say("ann", "open o"),
+        () => { _ = say("bo", "quit") },
+        () => say("cy", "open o\nopen o"),
+      ),
+    )
+
+    // Cy's turn comes only once Ann has moved and Bo has gone, and then only once.
+    (before, after) = (to_ann + hear("ann")).cut_text("cy (green) pays")
+    expect before.count("ann (red) pays") == 1 and before.count("bo leaves town") == 1
+    expect not (after else "").contains("pays")
+    expect (to_cy + hear("cy")).count("! It isn't your move.") == if after is none { 2 } else { 1 }
+    expect say("ann", "map").contains(
+      if after is none { "Waiting for cy (green)." } else { "> Your turn, with 19 coins" }
+    )
   })
 }
 

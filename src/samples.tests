@@ -1,4 +1,5 @@
 // A town that tests in several modules use.
+import ./atlas { Atlas }
 import ./network { Network, Pipes }
 import ./street { Street, street_count }
 
@@ -28,3 +29,6 @@ pub fn sample_pipes() -> Pipes {
 pub fn sample_network() -> Network {
   Network.of(sample_pipes()) else panic("the sample is a tree")
 }
+
+// The build works this out once, for tests that run many times.
+pub const ready_atlas: Atlas = Atlas()
