@@ -1,6 +1,9 @@
 # Notes
 
 ## Open questions about the spec
+- **When does a game end early?** When the settled claims leave only one network. It used to end once
+  every right claim followed, but that depends on the real drains, so a game that went on told
+  everyone that a right claim was left. Early endings are rarer now, as they can take wrong claims.
 - **What does a claim "follow" from?** We take the widest reading. A claim follows if it's true in
   every network that fits the street map and the claims settled so far, whether those were right or
   wrong. Dye that everyone has seen doesn't count, since the spec names only settled claims.
@@ -18,6 +21,7 @@
 5. My claim is judged by the real drains, and only my own moves spend my coins.
 6. A busy street costs more to open in rush hour, and nobody moves out of turn.
 7. The reveal shows the real network, and the evidence that it gives for a link is true.
+8. Until the game is over, nobody learns of the real drains except by the openings and the verdicts.
 
 ## Other rules that a user would notice
 - A name, of a player or a town, is 1 to 16 ASCII letters or digits. Case is ignored everywhere.

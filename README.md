@@ -29,7 +29,7 @@ minutes unless `--move-time` says otherwise. Games are kept in memory only, and 
 - A claim is settled at once. A wrong one loses its stake of 1 to 10. A right one wins fair odds, up
   to 5 to 1, counted over the networks that fit the claims settled so far. So guessing doesn't pay
   on average, a claim that already follows earns nothing, and your edge is what the dye told you.
-- The richest inspector wins. The game ends early if every right claim already follows.
+- The richest inspector wins. The game ends early if the settled claims leave only one network.
 
 Part of one game's final report:
 

@@ -208,7 +208,7 @@ pub fn Game.open(edit self, color: Color, street: Street) -> Opening fails Refus
   opening
 }
 
-// Settles a claim at once. The game ends early if that leaves nothing to win.
+// Settles a claim at once. The game ends early if that leaves nothing to find out.
 pub fn Game.stake(edit self, atlas: Atlas, color: Color, route: Route, stake: Stake) -> Settlement
     fails Refusal {
   claim if fails { identical(self, old self) }
@@ -252,22 +252,16 @@ pub fn Game.stake(edit self, atlas: Atlas, color: Color, route: Route, stake: St
 
   @board.purses[color] = purse + settlement.gain()
   @board.settlements.push(settlement)
-  if is_mapped(atlas, @drains, @board.findings()) {
-    @board.turns.end_game()
-  } else {
-    @board.end_move(color)
-  }
+  if is_mapped(atlas, @board.findings()) { @board.turns.end_game() } else { @board.end_move(color) }
 
   settlement
 }
 
-// Whether every right claim now follows. Other networks may still fit, since only a wrong claim can
-// show that a street runs straight into the outfall.
-fn is_mapped(atlas: Atlas, drains: Network, findings: [Finding]) -> Bool {
-  atlas.networks.all(other => {
-    not fits(other, findings)
-      or Street.all.all(street => other.drains_through(street, drains.next(street) else street))
-  })
+// This mustn't look at the real drains, or the game's going on would be a clue to them.
+fn is_mapped(atlas: Atlas, findings: [Finding]) -> Bool {
+  first =
+    atlas.networks.find_where(network => fits(network, findings)) else panic("the real drains fit")
+  not atlas.networks[first + 1..].any(network => fits(network, findings))
 }
 
 // At dawn, this means pouring no dye that day.

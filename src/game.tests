@@ -1,4 +1,4 @@
-import ./samples { sample_network }
+import ./samples { ready_atlas, sample_network, sample_pipes }
 
 // It's 08:00 on the first day. Red is in Abbey's drain and blue is in Dyers', and King is busy.
 fn first_morning() -> Game {
@@ -111,16 +111,40 @@ test "a stake needs a turn, and the coins to cover it" {
   expect game.stake(atlas, :red, route(:abbey, :baker), 1) fails :too_poor(1)
 }
 
-test "the game ends as soon as every right claim follows from the settled ones" {
-  (atlas, drains) = (Atlas(), sample_network())
-  var game = Game(drains, [], [:red])
-  for street in Street.all {
-    next = drains.next(street) else continue
+// Whoever's turn is next stakes a coin on the route.
+fn Game.stake_one(edit self, route: Route) {
+  while @board.turns.phase == :dawn { @pass(@board.turns.due()[0]) }
+  _ = @stake(ready_atlas, @board.turns.due()[0], route, 1)
+}
 
-    // Ivy drains into Market, which leaves Market only one way out.
-    if next == :outfall or street == :market { continue }
-    if game.board.turns.phase == :dawn { game.pass(:red) }
-    _ = game.stake(atlas, :red, route(street, next), 1)
+// Claims the sample town's links. In that town every right claim then follows, but the players
+// can't know it, since a street such as Pump might still run round by Lamb.
+fn claim_sample_links(drains: Network) -> Game {
+  var game = Game(drains, [], [:red, :blue])
+  for street in Street.all {
+    if sample_network().next(street) is some(next) { game.stake_one(route(street, next)) }
+  }
+
+  game
+}
+
+test "whether the game goes on doesn't give away the last link" {
+  var pipes = sample_pipes()
+  pipes[Int(Street.pump)] = :lamb
+  straight = claim_sample_links(sample_network())
+  round = claim_sample_links(Network.of(pipes) else panic("it's still a tree"))
+  expect straight.board.findings() == round.board.findings()
+  expect straight.board.turns == round.board.turns
+}
+
+test "the game ends as soon as the settled claims leave one network" {
+  (atlas, drains) = (ready_atlas, sample_network())
+  var game = claim_sample_links(drains)
+  for from in Street.all {
+    for through in from.neighbors() {
+      odds = game.board.odds(atlas, route(from, through))
+      if odds.in_favor > 0 and odds.against > 0 { game.stake_one(route(from, through)) }
+    }
   }
 
   expect game.board.turns.phase == :over and game.board.turns.day == 3
