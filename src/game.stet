@@ -5,7 +5,7 @@ import ./atlas { Atlas }
 import ./network { Network, flows }
 import ./odds { Finding, Odds, Route, Stake, agrees, fits, follows }
 import ./street { Street }
-import ./turns { Color, Day, Hour, Turns }
+import ./turns { Color, Day, Hour, Turns, goes_round, is_no_earlier }
 
 pub const daily_budget = 20
 pub const usual_fee = 1
@@ -48,6 +48,7 @@ pub type Game { pub readonly board: Board, drains: Network, pours: List<Pour> = 
   claim every settlement in @board.settlements { settlement.finding.is_true_of(@drains) }
   // The drains never move, and no pour is ever changed or forgotten.
   claim every method { @drains == old @drains and @pours.starts_with(old @pours) }
+  claim every method { is_no_earlier(@board.turns, old @board.turns) }
 
 spec fn reaches(drains: Network, pours: [Pour], day: Day, color: Color, street: Street) -> Bool {
   any pour in pours {
@@ -58,6 +59,8 @@ spec fn reaches(drains: Network, pours: [Pour], day: Day, color: Color, street: 
 pub type Refusal = not_your_move | pour_first | not_dawn | too_poor(Size)
 
 pub fn Game.new(drains: Network, busy: [Street], colors: [Color]) -> Game {
+  claim result.board.turns == Turns(colors)
+
   purses: Map<Color, Size> = Map.of(colors, color => (color, daily_budget))
   Game { board: Board { busy: copy busy, turns: Turns(colors), purses }, drains }
 }
@@ -75,6 +78,7 @@ pub fn Board.purse(self, color: Color) -> Size {
 
 pub fn Board.fee(self, street: Street, hour: Hour) -> Size {
   claim (result > usual_fee) == (hour.is_rush and @busy.has(street))
+  claim result == if hour is :eight | :five and @busy.has(street) { 5 } else { 1 }
 
   if hour.is_rush and @busy.has(street) { rush_fee } else { usual_fee }
 }
@@ -133,6 +137,11 @@ spec fn may_spend(board: Board, color: Color, coins: Int) -> Bool {
   board.turns.is_due(color) and board.purses.get(color) is some(purse) and coins <= purse
 }
 
+// Whether a move was the mover's to make, and handed the turn on.
+spec fn takes_turn(before: Board, after: Board, mover: Color) -> Bool {
+  before.turns.is_due(mover) and goes_round(before.turns, after.turns, mover, before.turns.playing)
+}
+
 fn Board.end_move(edit self, color: Color) {
   day = @turns.day
   @turns.end_move(color)
@@ -149,6 +158,7 @@ pub fn Game.pour(edit self, color: Color, street: Street) fails Refusal {
     }
 
   claim only_pays(old @board, @board, color, 0)
+  claim if fails { identical(self, old self) } else { takes_turn(old @board, @board, color) }
 
   if @board.turns.phase != :dawn { fail Refusal.not_dawn }
   if not @board.turns.is_due(color) { fail Refusal.not_your_move }
@@ -172,7 +182,7 @@ fn Game.colors_at(self, street: Street) -> List<Color> {
 }
 
 pub fn Game.open(edit self, color: Color, street: Street) -> Opening fails Refusal {
-  claim if fails { identical(self, old self) }
+  claim if fails { identical(self, old self) } else { takes_turn(old @board, @board, color) }
   claim succeeds
     == (old @board.turns.phase is :working(hour)
       and may_spend(old @board, color, (old @board).fee(street, hour)))
@@ -224,6 +234,14 @@ pub fn Game.stake(edit self, atlas: Atlas, color: Color, route: Route, stake: St
 
   claim if succeeds { only_pays(old @board, @board, color, result.gain()) }
 
+  claim if succeeds {
+    if is_mapped(atlas, @board.findings()) {
+      @board.turns.phase == :over and @board.turns.playing == old @board.turns.playing
+    } else {
+      takes_turn(old @board, @board, color)
+    }
+  }
+
   // A claim that follows from the settled ones neither earns nor costs anything.
   claim if succeeds and follows(route, (old @board).findings()) { result.gain() == 0 }
 
@@ -268,6 +286,7 @@ fn is_mapped(atlas: Atlas, findings: [Finding]) -> Bool {
 pub fn Game.pass(edit self, color: Color) fails Refusal {
   claim succeeds == (old @board.turns).is_due(color)
   claim only_pays(old @board, @board, color, 0)
+  claim if fails { identical(self, old self) } else { takes_turn(old @board, @board, color) }
 
   if not @board.turns.is_due(color) { fail Refusal.not_your_move }
   @board.end_move(color)
@@ -276,6 +295,12 @@ pub fn Game.pass(edit self, color: Color) fails Refusal {
 // Dye that the inspector has poured today keeps running.
 pub fn Game.retire(edit self, color: Color) {
   claim only_pays(old @board, @board, color, 0)
+  claim goes_round(
+    old @board.turns,
+    @board.turns,
+    color,
+    (old @board.turns.playing).filter(other => other != color),
+  )
 
   day = @board.turns.day
   @board.turns.retire(color)

@@ -23,14 +23,59 @@ pub type Turns {
   pub readonly playing: List<Color>,  // those who haven't left, in today's order
   pub readonly waiting: List<Color>,  // those who have yet to move in this phase, in the same order
 }
+  // Until the game is over there's a move to wait for, and never from someone who has left.
+  claim @waiting.is_empty() == (@phase == :over)
+  claim every color in @waiting { @playing.has(color) }
+  // Time never runs backward, and nobody gets a second move in one phase.
+  claim every method { is_no_earlier(self, old self) }
+
+pub spec fn is_no_earlier(after: Turns, before: Turns) -> Bool {
+  if after.day != before.day { return after.day > before.day and before.phase != :over }
+  if after.phase != before.phase { return rank(after.phase) > rank(before.phase) }
+  every color in after.waiting { before.waiting.has(color) }
+}
+
+spec fn rank(phase: Phase) -> Int {
+  match phase {
+    :dawn => 0
+    :working(hour) => 1 + Int(hour)
+    :over => 5
+  }
+}
+
+// What has to happen when `mover` is done, and `playing` are still in the game. The others keep
+// their places in the queue. Once they've all moved, the next phase begins with everyone queued in
+// the day's order, and each new day sends the leader to the back.
+pub spec fn goes_round(before: Turns, after: Turns, mover: Color, playing: [Color]) -> Bool {
+  others = before.waiting.filter(color => color != mover)
+  is_same_day = after.day == before.day and after.playing == playing
+  if playing.is_empty() { return is_same_day and after.phase == :over }
+  if not others.is_empty() {
+    return is_same_day and after.phase == before.phase and after.waiting == others
+  }
+
+  if before.phase == :working(:five) and before.day < last_day {
+    return (after.day == before.day + 1 and after.phase == :dawn)
+      and after.playing == playing[1..] + playing[..1]
+      and after.waiting == after.playing
+  }
+
+  is_same_day
+    and rank(after.phase) == min(rank(before.phase) + 1, rank(:over))
+    and (after.phase == :over or after.waiting == playing)
+}
 
 pub fn Turns.new(colors: [Color]) -> Turns {
   require not colors.is_empty()
+  claim result.day == 1 and result.phase == :dawn
+  claim result.playing == colors and result.waiting == colors
 
   Turns { playing: copy colors, waiting: copy colors }
 }
 
 pub fn Turns.is_due(self, color: Color) -> Bool {
+  claim result == (@waiting.has(color) and (@phase == :dawn or @waiting[0] == color))
+
   match @phase {
     :dawn => @waiting.has(color)
     :working(_) => @waiting.first() == color
@@ -39,40 +84,50 @@ pub fn Turns.is_due(self, color: Color) -> Bool {
 }
 
 // Those whose move it is.
-pub fn Turns.due(self) -> List<Color> { @waiting.filter(color => @is_due(color)) }
+pub fn Turns.due(self) -> List<Color> {
+  claim every color: Color { result.has(color) == @is_due(color) }
+
+  @waiting.filter(color => @is_due(color))
+}
 
 pub fn Turns.end_move(edit self, color: Color) {
-  @waiting.retain(other => other != color)
-  if @waiting.is_empty() { @begin_next_phase() }
+  claim goes_round(old self, self, color, old @playing)
+
+  self = @after_move(color, copy @playing)
 }
 
 // The game goes on without this inspector, and ends if they were the last.
 pub fn Turns.retire(edit self, color: Color) {
-  @playing.retain(other => other != color)
-  if @playing.is_empty() { @end_game() } else { @end_move(color) }
+  claim goes_round(old self, self, color, (old @playing).filter(other => other != color))
+
+  self = @after_move(color, @playing.filter(other => other != color))
 }
 
-pub fn Turns.end_game(edit self) {
-  @phase = :over
-  @waiting.clear()
+pub fn Turns.end_game(edit self) { self = game_over(@day, @playing) }
+
+fn game_over(day: Day, take playing: List<Color>) -> Turns {
+  Turns { day, phase: :over, playing, waiting: [] }
 }
 
-fn Turns.begin_next_phase(edit self) {
+fn Turns.after_move(self, mover: Color, take playing: List<Color>) -> Turns {
+  proved require every color in @playing { color == mover or playing.has(color) }
+  claim goes_round(self, result, mover, playing)
+
+  waiting = @waiting.filter(color => color != mover)
+  if not waiting.is_empty() { return Turns { day: @day, phase: @phase, playing, waiting } }
+  if playing.is_empty() { return game_over(@day, playing) }
+
   next_hour = match @phase {
     :dawn => Hour.all.first()
     :working(hour) => Hour.all.get(Int(hour) + 1)
-    :over => return
+    :over => return game_over(@day, playing)
   }
 
   if next_hour is some(hour) {
-    @phase = :working(hour)
-  } else if @day < last_day {
-    @day += 1
-    @phase = :dawn
-    @playing = @playing[1..] + @playing[..1]  // Moving first is an advantage, so it's passed on.
-  } else {
-    return @end_game()
+    return Turns { day: @day, phase: :working(hour), playing, waiting: playing }
   }
 
-  @waiting = @playing
+  if @day == last_day { return game_over(@day, playing) }
+  order = playing[1..] + playing[..1]  // Moving first is an advantage, so it's passed on.
+  Turns { day: @day + 1, phase: :dawn, playing: order, waiting: order }
 }
