@@ -46,6 +46,18 @@ pub type Game { pub readonly board: Board, drains: Network, pours: List<Pour> = 
   }
   // Every claim has been judged by the real drains.
   claim every settlement in @board.settlements { settlement.finding.is_true_of(@drains) }
+  // No claim has ever been paid that followed from those before it.
+  claim every at, settlement in @board.settlements {
+    if follows(settlement.finding.route, findings_of(@board.settlements[..at])) {
+      settlement.odds.against == 0
+    }
+  }
+  // Nothing that's on the board is ever changed or taken off it.
+  claim every method {
+    @board.settlements.starts_with(old @board.settlements)
+      and @board.openings.starts_with(old @board.openings)
+      and @board.busy == old @board.busy
+  }
   // The drains never move, and no pour is ever changed or forgotten.
   claim every method { @drains == old @drains and @pours.starts_with(old @pours) }
   claim every method { is_no_earlier(@board.turns, old @board.turns) }
@@ -56,10 +68,20 @@ spec fn reaches(drains: Network, pours: [Pour], day: Day, color: Color, street: 
   }
 }
 
+spec fn findings_of(settlements: [Settlement]) -> [Finding] {
+  settlements.map(settlement => settlement.finding)
+}
+
+// How many things have been recorded. None is ever removed, so a move that adds none leaves all the
+// records as they were.
+spec fn record_count(game: Game) -> Int {
+  game.pours.size + game.board.openings.size + game.board.settlements.size
+}
+
 pub type Refusal = not_your_move | pour_first | not_dawn | too_poor(Size)
 
 pub fn Game.new(drains: Network, busy: [Street], colors: [Color]) -> Game {
-  claim result.board.turns == Turns(colors)
+  claim result.board.turns == Turns(colors) and record_count(result) == 0
 
   purses: Map<Color, Size> = Map.of(colors, color => (color, daily_budget))
   Game { board: Board { busy: copy busy, turns: Turns(colors), purses }, drains }
@@ -84,6 +106,7 @@ pub fn Board.fee(self, street: Street, hour: Hour) -> Size {
 }
 
 pub fn Board.findings(self) -> List<Finding> {
+  claim result == findings_of(@settlements)
   claim result.size == @settlements.size
   claim every at, settlement in @settlements { result[at] == settlement.finding }
 
@@ -149,6 +172,7 @@ fn Board.end_move(edit self, color: Color) {
 }
 
 pub fn Game.pour(edit self, color: Color, street: Street) fails Refusal {
+  claim if succeeds { record_count(self) == record_count(old self) + 1 }
   claim succeeds == (old @board.turns.phase == :dawn and (old @board.turns).is_due(color))
   claim @pours
     == if fails {
@@ -182,6 +206,7 @@ fn Game.colors_at(self, street: Street) -> List<Color> {
 }
 
 pub fn Game.open(edit self, color: Color, street: Street) -> Opening fails Refusal {
+  claim if succeeds { record_count(self) == record_count(old self) + 1 }
   claim if fails { identical(self, old self) } else { takes_turn(old @board, @board, color) }
   claim succeeds
     == (old @board.turns.phase is :working(hour)
@@ -190,6 +215,7 @@ pub fn Game.open(edit self, color: Color, street: Street) -> Opening fails Refus
     result.street == street and @board.openings == old @board.openings + [result]
   }
 
+  claim if succeeds { result.by == color and result.day == old @board.turns.day }
   claim if succeeds { old @board.turns.phase == :working(result.hour) }
   claim if succeeds { result.fee == (old @board).fee(street, result.hour) }
   claim if succeeds { only_pays(old @board, @board, color, -result.fee) }
@@ -221,12 +247,14 @@ pub fn Game.open(edit self, color: Color, street: Street) -> Opening fails Refus
 // Settles a claim at once. The game ends early if that leaves nothing to find out.
 pub fn Game.stake(edit self, atlas: Atlas, color: Color, route: Route, stake: Stake) -> Settlement
     fails Refusal {
+  claim if succeeds { record_count(self) == record_count(old self) + 1 }
   claim if fails { identical(self, old self) }
   claim succeeds == (old @board.turns.phase is :working(_) and may_spend(old @board, color, stake))
   claim if succeeds {
     result.stake == stake and result.odds == (old @board).odds(atlas, route)
   }
 
+  claim if succeeds { result.by == color and result.day == old @board.turns.day }
   claim if succeeds { @board.settlements == old @board.settlements + [result] }
   claim if succeeds {
     result.finding == Finding { route, is_true: flows(@drains, route.from, route.through) }
@@ -284,6 +312,7 @@ fn is_mapped(atlas: Atlas, findings: [Finding]) -> Bool {
 
 // At dawn, this means pouring no dye that day.
 pub fn Game.pass(edit self, color: Color) fails Refusal {
+  claim record_count(self) == record_count(old self)
   claim succeeds == (old @board.turns).is_due(color)
   claim only_pays(old @board, @board, color, 0)
   claim if fails { identical(self, old self) } else { takes_turn(old @board, @board, color) }
@@ -294,6 +323,7 @@ pub fn Game.pass(edit self, color: Color) fails Refusal {
 
 // Dye that the inspector has poured today keeps running.
 pub fn Game.retire(edit self, color: Color) {
+  claim record_count(self) == record_count(old self)
   claim only_pays(old @board, @board, color, 0)
   claim goes_round(
     old @board.turns,
