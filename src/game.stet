@@ -263,7 +263,7 @@ pub fn Game.stake(edit self, atlas: Atlas, color: Color, route: Route, stake: St
   claim if succeeds { only_pays(old @board, @board, color, result.gain()) }
 
   claim if succeeds {
-    if is_mapped(atlas, @board.findings()) {
+    if leave_one_network(@board.findings()) {
       @board.turns.phase == :over and @board.turns.playing == old @board.turns.playing
     } else {
       takes_turn(old @board, @board, color)
@@ -305,9 +305,19 @@ pub fn Game.stake(edit self, atlas: Atlas, color: Color, route: Route, stake: St
 
 // This mustn't look at the real drains, or the game's going on would be a clue to them.
 fn is_mapped(atlas: Atlas, findings: [Finding]) -> Bool {
+  claim result == leave_one_network(findings)
+
   first =
     atlas.networks.find_where(network => fits(network, findings)) else panic("the real drains fit")
   not atlas.networks[first + 1..].any(network => fits(network, findings))
+}
+
+spec fn leave_one_network(findings: [Finding]) -> Bool {
+  every one: Network {
+    every other: Network {
+      if agrees(one, findings) and agrees(other, findings) { one == other }
+    }
+  }
 }
 
 // At dawn, this means pouring no dye that day.

@@ -1,7 +1,7 @@
 // One way that a town's drains could be laid: a tree whose root is the outfall.
 import ./street { Street, street_count }
 
-// The street that each street's drain leads to. The outfall's own entry is ignored.
+// The street that each street's drain leads to. The outfall's own entry is the outfall.
 pub type Pipes = [Street; street_count]
 
 // A set of streets, with a bit for each. Counting odds asks each of 100,000 networks about several
@@ -12,7 +12,11 @@ fn only(street: Street) -> Streets { u16(1) << Int(street) }
 
 fn has(streets: Streets, street: Street) -> Bool { (streets & only(street)) != 0 }
 
-pub type Network { pipes: Pipes, depth: [u8; street_count], downstream: [Streets; street_count] }
+pub type Network {
+  pub readonly pipes: Pipes,
+  depth: [u8; street_count],
+  downstream: [Streets; street_count],
+}
   claim every street: Street { is_sound_at(@pipes, @depth, @downstream, street) }
 
 // Each drain leads to a neighbor that's one step nearer the outfall, so there can't be a loop.
@@ -23,7 +27,9 @@ fn is_sound_at(
   street: Street,
 ) -> Bool {
   (at, next) = (Int(street), Int(pipes[Int(street)]))
-  if street == :outfall { return depth[at] == 0 and downstream[at] == only(street) }
+  if street == :outfall {
+    return pipes[at] == :outfall and depth[at] == 0 and downstream[at] == only(street)
+  }
 
   street.is_beside(pipes[at])
     and Int(depth[at]) == Int(depth[next]) + 1
@@ -32,6 +38,8 @@ fn is_sound_at(
 
 // Returns none if the pipes have a loop, or join streets that aren't neighbors.
 pub fn Network.of(pipes: Pipes) -> Network? {
+  claim if result is some(network) { network.pipes == pipes }
+
   var depth: [u8; street_count] = [0; street_count]
   var downstream: [Streets; street_count] = [0; street_count]
   for from in Street.all {
@@ -122,4 +130,25 @@ pub proof fn routes_join_up(network: Network, from: Street, middle: Street, end:
   if from != :outfall {
     routes_join_up(network, network.pipes[Int(from)], middle, end)
   }
+}
+
+// The other fields are only worked out from the pipes.
+pub proof fn pipes_decide_the_network(one: Network, other: Network) {
+  require one.pipes == other.pipes
+  claim one == other
+
+  prove every at in 0..street_count {
+    one.depth[at] == other.depth[at] and one.downstream[at] == other.downstream[at]
+  } by {
+    pipes_decide_the_path(one, other, Street.all[at])
+  }
+}
+
+proof fn pipes_decide_the_path(one: Network, other: Network, from: Street) {
+  require one.pipes == other.pipes
+  decreases one.depth[Int(from)]
+  claim one.depth[Int(from)] == other.depth[Int(from)]
+  claim one.downstream[Int(from)] == other.downstream[Int(from)]
+
+  if from != :outfall { pipes_decide_the_path(one, other, one.pipes[Int(from)]) }
 }

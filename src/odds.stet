@@ -48,12 +48,18 @@ spec fn tally(networks: [Network], findings: [Finding], route: Route, is_true: B
 }
 
 pub fn Odds.of(atlas: Atlas, findings: [Finding], route: Route) -> Odds {
-  claim if follows(route, findings) { result.against == 0 }
+  claim (result.against == 0) == follows(route, findings)
   claim result.in_favor == tally(atlas.networks, findings, route, true)
   claim result.against == tally(atlas.networks, findings, route, false)
 
   var odds = Odds { in_favor: 0, against: 0 }
-  for network in atlas.networks {
+  for done, network in atlas.networks {
+    invariant every earlier in atlas.networks[..done] {
+      if odds.against == 0 and agrees(earlier, findings) {
+        flows(earlier, route.from, route.through)
+      }
+    }
+
     if not fits(network, findings) { continue }
     if network.drains_through(route.from, route.through) {
       odds.in_favor += 1

@@ -32,7 +32,12 @@ pub fn Street.is_beside(self, other: Street) -> Bool {
   (@row() - other.row()).abs() + (@column() - other.column()).abs() == 1
 }
 
-pub fn Street.neighbors(self) -> List<Street> { Street.all.filter(other => @is_beside(other)) }
+pub fn Street.neighbors(self) -> List<Street> {
+  claim every other: Street { result.has(other) == @is_beside(other) }
+  claim result.all_distinct(other => other)
+
+  Street.all.filter(other => @is_beside(other))
+}
 
 test "the map doesn't wrap around, and has no diagonals" {
   expect Street.all.size == street_count
