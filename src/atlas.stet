@@ -103,7 +103,13 @@ fn follow(pipes: Pipes, laid: Int, from: Street) -> Street {
   end
 }
 
-pub fn Atlas.draw(self) -> Network { @networks[Random.below(@networks.size)] }
+// The odds are fair only if every network is equally likely.
+pub fn Atlas.draw(self) -> Network {
+  claim Random.below.calls.size == 1
+  claim any Random.below(count) returned at { count == @networks.size and result == @networks[at] }
+
+  @networks[Random.below(@networks.size)]
+}
 
 // By Kirchhoff's theorem, a grid of 4 by 4 has 100,352 spanning trees.
 test "the atlas has every network once" {

@@ -87,11 +87,20 @@ pub fn Game.new(drains: Network, busy: [Street], colors: [Color]) -> Game {
   Game { board: Board { busy: copy busy, turns: Turns(colors), purses }, drains }
 }
 
-// The busy streets are drawn apart from the drains, so they give no hint of them.
+// The drains are one fair draw, and the busy streets are drawn apart, so they give no hint of them.
 pub fn Game.generate(atlas: Atlas, colors: [Color]) -> Game {
+  claim Atlas.draw.calls.size == 1 and draw_busy_streets.calls.size == 1
+  claim any Atlas.draw(_) returned drains { result.drains == drains }
+  claim any draw_busy_streets() returned busy { result.board.busy == busy }
+
+  busy = draw_busy_streets()
+  Game(atlas.draw(), busy, colors)
+}
+
+fn draw_busy_streets() -> List<Street> {
   var rng = random.new(Random.below(Int.max_value()))
   busy = rng.sample(Street.all.filter(street => street != :outfall), busy_street_count)
-  Game(atlas.draw(), Street.all.filter(street => busy.has(street)), colors)
+  Street.all.filter(street => busy.has(street))
 }
 
 pub fn Board.purse(self, color: Color) -> Size {

@@ -162,3 +162,19 @@ test "a tie is shared, and someone who left can't win" {
   game.retire(:blue)
   expect game.board.winners() == [:red]
 }
+
+// In 4,000 games a route's share strays by 0.8 points or less on average, so 4 is a wide margin.
+test "each route is in as many generated towns as the odds say" {
+  games = List.filled_by(4000, _ => Game.generate(ready_atlas, [:red]))
+  for from in Street.all {
+    for through in from.neighbors() {
+      drawn = games.count(game => game.drains.drains_through(from, through))
+      odds = Odds.of(ready_atlas, [], route(from, through))
+      expect (100 * drawn / 4000 - 100 * odds.in_favor / 100_352).abs() <= 4
+    }
+  }
+
+  expect Set.of(games.map(game => game.drains.pipes)).size > 3800
+  expect games.all(game => game.board.busy.size == 6 and not game.board.busy.has(:outfall))
+  expect Set.of(games.flat_map(game => game.board.busy)).size == 15
+}
