@@ -1,7 +1,7 @@
 // Works out, once a game is over, what its dye and claims showed about each link of the network.
 import ./atlas { Atlas }
-import ./game { Board, Opening, Pour, Secrets, Settlement }
-import ./network { Network }
+import ./game { Board, Opening, Pour, Secrets, Settlement, accounts_for }
+import ./network { Network, flows }
 import ./odds { Finding, Odds, Route, fits }
 import ./street { Street }
 
@@ -19,6 +19,12 @@ pub type Support =
 
 pub data Evidence { link: Link, support: Support }
 
+pub fn Support.clues(self) -> [Clue] {
+  match self {
+    :proved(clues) | :likely(_, clues) => clues
+  }
+}
+
 fn Link.is_in(self, network: Network) -> Bool { network.next(@from) == @to }
 
 fn dye_clue(pour: Pour, opening: Opening) -> Clue {
@@ -26,8 +32,24 @@ fn dye_clue(pour: Pour, opening: Opening) -> Clue {
   Clue { finding: Finding { route, is_true: opening.colors.has(pour.color) }, source: :dye(pour) }
 }
 
+// Whether the clue reports something that was seen in this game.
+spec fn happened(clue: Clue, board: Board, pours: [Pour]) -> Bool {
+  match clue.source {
+    :claim(settlement) => board.settlements.has(settlement) and settlement.finding == clue.finding
+    :dye(pour) => pours.has(pour)
+      and pour.street == clue.finding.route.from
+      and any opening in board.openings {
+        opening.day == pour.day
+          and opening.street == clue.finding.route.through
+          and opening.colors.has(pour.color) == clue.finding.is_true
+      }
+  }
+}
+
 // Returns one clue for each route that the game tested, apart from those that every network has.
 pub fn gather_clues(board: Board, pours: [Pour]) -> List<Clue> {
+  claim every clue in result { happened(clue, board, pours) }
+
   dyes = board.openings.flat_map(opening => {
     pours.filter(pour => pour.day == opening.day).map(pour => dye_clue(pour, opening))
   })
@@ -46,34 +68,60 @@ pub fn gather_clues(board: Board, pours: [Pour]) -> List<Clue> {
 
 // Returns the evidence for each link of the real network, in the order of the streets.
 pub fn explain(atlas: Atlas, board: Board, secrets: Secrets) -> List<Evidence> {
+  proved require accounts_for(secrets, board)
+  claim result.size == 15
+  claim every street: Street {
+    street == :outfall or any evidence in result { evidence.link.from == street }
+  }
+
   claim every evidence in result { evidence.link.is_in(secrets.drains) }
   claim every evidence in result {
+    every clue in evidence.support.clues() {
+      happened(clue, board, secrets.pours) and clue.finding.is_true_of(secrets.drains)
+    }
+  }
+
+  claim every evidence in result {
     if evidence.support is :proved(cited) {
-      every network in atlas.networks { not is_alternative(network, evidence.link, cited) }
+      every network: Network { not is_alternative(network, evidence.link, cited) }
     }
   }
 
   clues = gather_clues(board, secrets.pours)
-  findings = clues.map(clue => clue.finding)
+  prove every clue in clues { clue.finding.is_true_of(secrets.drains) }
+  possible = positions_that_fit(atlas, clues.map(clue => clue.finding))
+  Street.all.filter(street => street != :outfall).map(from => {
+    link = Link { from, to: secrets.drains.pipes[Int(from)] }
+    Evidence { link, support: weigh(atlas, possible, secrets.drains, link, clues) }
+  })
+}
 
-  // These are positions in the atlas. With few clues, a copy of the networks would take megabytes.
+// With few clues, a copy of the networks themselves would take megabytes.
+fn positions_that_fit(atlas: Atlas, findings: [Finding]) -> List<u32> {
   var possible = List<u32>()
   for at, network in atlas.networks {
     if fits(network, findings) { possible.push(u32(at)) }
   }
 
-  Street.all.filter_map(from => {
-    link = Link { from, to: try secrets.drains.next(from) }
-    in_favor = possible.count(at => link.is_in(atlas.networks[at]))
-    support: Support = if in_favor == possible.size {
-      :proved(pick_proof(atlas, link, clues))
-    } else {
-      odds = Odds { in_favor, against: possible.size - in_favor }
-      :likely(odds, clues.filter(clue => crosses(secrets.drains, clue.finding, link)))
-    }
+  possible
+}
 
-    Evidence { link, support }
-  })
+// `possible` has the positions in the atlas of the networks that fit the clues.
+fn weigh(atlas: Atlas, possible: [u32], drains: Network, link: Link, clues: [Clue]) -> Support {
+  claim every clue in result.clues() { clues.has(clue) }
+  claim if result is :proved(cited) {
+    every network: Network { not is_alternative(network, link, cited) }
+  }
+
+  claim if result is :likely(_, cited) {
+    every clue in cited { crosses(drains, clue.finding, link) }
+  }
+
+  in_favor = possible.count(at => link.is_in(atlas.networks[at]))
+  if in_favor == possible.size { return :proved(pick_proof(atlas, link, clues)) }
+
+  odds = Odds { in_favor, against: possible.size - in_favor }
+  :likely(odds, clues.filter(clue => crosses(drains, clue.finding, link)))
 }
 
 // Whether the finding is of water that ran through the link on its way.
@@ -91,6 +139,7 @@ fn is_alternative(network: Network, link: Link, clues: [Clue]) -> Bool {
 // Given clues that force the link, returns some that still do, of which none can be left out.
 fn pick_proof(atlas: Atlas, link: Link, clues: [Clue]) -> List<Clue> {
   claim every network in atlas.networks { not is_alternative(network, link, result) }
+  claim every clue in result { clues.has(clue) }
 
   // Clues about the link's own streets make the plainest proofs, so they're tried first.
   ranked = clues.sorted_by(clue => {

@@ -40,10 +40,16 @@ pub data Board {
 }
 
 pub type Game { pub readonly board: Board, drains: Network, pours: List<Pour> = [] }
-  // No color has ever been seen anywhere but at or downstream of where it was poured that day.
+  // Every opening has shown just the colors that were poured that day at or upstream of it.
   claim every opening in @board.openings {
-    every color in opening.colors { reaches(@drains, @pours, opening.day, color, opening.street) }
+    every color: Color {
+      opening.colors.has(color) == reaches(@drains, @pours, opening.day, color, opening.street)
+    }
   }
+  // Each color is poured at most once a day, and before any of that day's openings.
+  claim @pours.all_distinct(pour => (pour.day, pour.color))
+  claim every pour in @pours { is_past_pouring(@board.turns, pour.day, pour.color) }
+  claim every opening in @board.openings { is_past_dawn(@board.turns, opening.day) }
   // Every claim has been judged by the real drains.
   claim every settlement in @board.settlements { settlement.finding.is_true_of(@drains) }
   // No claim has ever been paid that followed from those before it.
@@ -66,6 +72,14 @@ spec fn reaches(drains: Network, pours: [Pour], day: Day, color: Color, street: 
   any pour in pours {
     pour.day == day and pour.color == color and flows(drains, pour.street, street)
   }
+}
+
+spec fn is_past_dawn(turns: Turns, day: Day) -> Bool {
+  day < turns.day or (day == turns.day and turns.phase != :dawn)
+}
+
+spec fn is_past_pouring(turns: Turns, day: Day, color: Color) -> Bool {
+  is_past_dawn(turns, day) or (day == turns.day and not turns.waiting.has(color))
 }
 
 spec fn findings_of(settlements: [Settlement]) -> [Finding] {
@@ -365,10 +379,23 @@ pub fn Game.pours_of(self, color: Color) -> List<Pour> {
 
 pub data Secrets { drains: Network, pours: List<Pour> }
 
+// Whether the secrets account for every color that was or wasn't seen, and for every verdict.
+pub spec fn accounts_for(secrets: Secrets, board: Board) -> Bool {
+  (every settlement in board.settlements { settlement.finding.is_true_of(secrets.drains) })
+    and every opening in board.openings {
+      every pour in secrets.pours {
+        if pour.day == opening.day {
+          opening.colors.has(pour.color) == flows(secrets.drains, pour.street, opening.street)
+        }
+      }
+    }
+}
+
 // This is the only way to the real drains or to a rival's pours.
 pub fn Game.reveal(self) -> Secrets? {
   claim (result is none) == (@board.turns.phase != :over)
   claim if result is some(secrets) { secrets.drains == @drains and secrets.pours == @pours }
+  claim if result is some(secrets) { accounts_for(secrets, @board) }
 
   if @board.turns.phase == :over { Secrets { drains: @drains, pours: @pours } } else { none }
 }

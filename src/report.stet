@@ -1,5 +1,5 @@
 // The final report, which reveals the network, the pours and the evidence for each link.
-import ./evidence { Clue, Evidence, Support }
+import ./evidence { Clue, Evidence }
 import ./game { Secrets }
 import ./maps
 import ./odds { Odds }
@@ -10,7 +10,7 @@ pub fn write(names: Names, secrets: Secrets, links: [Evidence]) -> Text {
   // Clues are numbered in the order that they're first cited.
   var cited = List<Clue>()
   for evidence in links {
-    for clue in clues_of(evidence.support) { cited.push_unique(clue) }
+    for clue in evidence.support.clues() { cited.push_unique(clue) }
   }
 
   var lines: List<Text> = ["The drains ran like this:\n", maps.drains(secrets.drains), ""]
@@ -29,12 +29,6 @@ pub fn write(names: Names, secrets: Secrets, links: [Evidence]) -> Text {
   lines.join("\n") + "\n"
 }
 
-fn clues_of(support: Support) -> [Clue] {
-  match support {
-    :proved(clues) | :likely(_, clues) => clues
-  }
-}
-
 fn pours(names: Names, color: Color, secrets: Secrets) -> Text {
   places = secrets.pours
     .filter(pour => pour.color == color)
@@ -43,7 +37,7 @@ fn pours(names: Names, color: Color, secrets: Secrets) -> Text {
 }
 
 fn link(evidence: Evidence, cited: [Clue]) -> Text {
-  numbers = clues_of(evidence.support).map(clue => (cited.find(clue) else panic("it's cited")) + 1)
+  numbers = evidence.support.clues().map(clue => (cited.find(clue) else panic("it's cited")) + 1)
   citation = "{if numbers.size == 1 { "clue" } else { "clues" }} {numbers.sorted().map(number => "{number}").join(", ")}"
   verdict = match evidence.support {
     :proved(_) => "proved by {citation}"
