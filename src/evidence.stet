@@ -2,7 +2,7 @@
 import ./atlas { Atlas }
 import ./game { Board, Opening, Pour, Secrets, Settlement, accounts_for }
 import ./network { Network, flows }
-import ./odds { Finding, Odds, Route, fits }
+import ./odds { Finding, Odds, Route, agrees, fits }
 import ./street { Street }
 
 // A dye that was or wasn't in a manhole that was opened that day, or a settled claim.
@@ -46,17 +46,37 @@ spec fn happened(clue: Clue, board: Board, pours: [Pour]) -> Bool {
   }
 }
 
+spec fn is_covered(route: Route, clues: [Clue]) -> Bool {
+  route.through == :outfall
+    or route.through == route.from
+    or any clue in clues { clue.finding.route == route }
+}
+
 // Returns one clue for each route that the game tested, apart from those that every network has.
 pub fn gather_clues(board: Board, pours: [Pour]) -> List<Clue> {
   claim every clue in result { happened(clue, board, pours) }
+
+  // Nothing that was seen is left out, unless it's true of every network.
+  claim every settlement in board.settlements { is_covered(settlement.finding.route, result) }
+  claim every opening in board.openings {
+    every pour in pours {
+      if pour.day == opening.day {
+        is_covered(Route { from: pour.street, through: opening.street }, result)
+      }
+    }
+  }
 
   dyes = board.openings.flat_map(opening => {
     pours.filter(pour => pour.day == opening.day).map(pour => dye_clue(pour, opening))
   })
 
   claims = board.settlements.map(each => Clue { finding: each.finding, source: :claim(each) })
+  seen = dyes + claims
   var tested = Set<Route>(), clues = List<Clue>()
-  for clue in dyes + claims {
+  for done, clue in seen {
+    invariant every route in tested { is_covered(route, clues) }
+    invariant every earlier in seen[..done] { is_covered(earlier.finding.route, clues) }
+
     route = clue.finding.route
     if route.through != :outfall and route.through != route.from and tested.add(route) {
       clues.push(clue)
@@ -87,27 +107,58 @@ pub fn explain(atlas: Atlas, board: Board, secrets: Secrets) -> List<Evidence> {
     }
   }
 
+  claim every evidence in result {
+    is_weighed(evidence.support, atlas, evidence.link, gather_clues(board, secrets.pours))
+  }
+
   clues = gather_clues(board, secrets.pours)
   prove every clue in clues { clue.finding.is_true_of(secrets.drains) }
-  possible = positions_that_fit(atlas, clues.map(clue => clue.finding))
+  possible = positions_that_fit(atlas, clues)
   Street.all.filter(street => street != :outfall).map(from => {
     link = Link { from, to: secrets.drains.pipes[Int(from)] }
     Evidence { link, support: weigh(atlas, possible, secrets.drains, link, clues) }
   })
 }
 
+spec fn fits_clues(network: Network, clues: [Clue]) -> Bool {
+  every clue in clues { clue.finding.is_true_of(network) }
+}
+
+// Whether the odds count the networks that fit the clues, with the link and without it. A link is
+// only called likely if there's one without it.
+spec fn is_weighed(support: Support, atlas: Atlas, link: Link, clues: [Clue]) -> Bool {
+  :likely(odds, _) = support else return true
+  possible = atlas.networks.filter(network => fits_clues(network, clues))
+  odds.in_favor == possible.count(network => link.is_in(network))
+    and odds.against == possible.size - odds.in_favor
+    and odds.against > 0
+}
+
+spec fn are_positions_that_fit(positions: [u32], networks: [Network], clues: [Clue]) -> Bool {
+  possible = networks.filter(network => fits_clues(network, clues))
+  positions.size == possible.size
+    and every nth, at in positions { networks.get(at) == possible[nth] }
+}
+
 // With few clues, a copy of the networks themselves would take megabytes.
-fn positions_that_fit(atlas: Atlas, findings: [Finding]) -> List<u32> {
+fn positions_that_fit(atlas: Atlas, clues: [Clue]) -> List<u32> {
+  claim are_positions_that_fit(result, atlas.networks, clues)
+
+  findings = clues.map(clue => clue.finding)
   var possible = List<u32>()
   for at, network in atlas.networks {
+    invariant are_positions_that_fit(possible, atlas.networks[..at], clues)
+
+    prove agrees(network, findings) == fits_clues(network, clues)
     if fits(network, findings) { possible.push(u32(at)) }
   }
 
   possible
 }
 
-// `possible` has the positions in the atlas of the networks that fit the clues.
 fn weigh(atlas: Atlas, possible: [u32], drains: Network, link: Link, clues: [Clue]) -> Support {
+  proved require are_positions_that_fit(possible, atlas.networks, clues)
+  claim is_weighed(result, atlas, link, clues)
   claim every clue in result.clues() { clues.has(clue) }
   claim if result is :proved(cited) {
     every network: Network { not is_alternative(network, link, cited) }
