@@ -1,19 +1,25 @@
 // These tests run the real main on a simulated network and clock. Each connection is named after
 // its player.
+import random
 import tasks
-import server/scenarios { checkpoint, close, send_sigterm, wait, write_bytes }
+import server/scenarios { checkpoint, close, start, send_sigterm, wait, write_bytes }
 import ./samples { ready_atlas }
+import ./street { Street }
 
-const flags: List<Str> = ["--listen", "127.0.0.1:8090", "--move-time", "30s"]
-
-fn with_server(scenario: fn()) { scenarios.run(main, settings: flags, scenario) }
+fn with_server(scenario: fn()) {
+  scenarios.run(main, settings: ["--listen", "127.0.0.1:8090", "--move-time", "30s"], scenario)
+}
 
 // Listing the networks would be most of each run, and leave a simulation time for only a few.
 fn with_quick_server(scenario: fn()) {
-  scenarios.run(() => {
-    serve(cli.read<Options>("drains"), ready_atlas)
-    0
-  }, settings: flags, scenario)
+  scenarios.run(
+    () => {
+      serve(cli.read<Options>("drains"), ready_atlas)
+      0
+    },
+    settings: ["--listen", "127.0.0.1:8090", "--move-time", "4m"],
+    scenario,
+  )
 }
 
 // Types a line, and returns all that has arrived for that player since they last looked.
@@ -296,4 +302,93 @@ test "the network that's revealed is the one that the dye ran through" with scen
       "  Abbey  -> {if went_by_baker { "Baker" } else { "Elder" }}    proved by"
     )
   })
+}
+
+// The next test plays one game in two worlds, whose drains and pours all differ. Each pair has a
+// value for each world.
+type Pair<T> = [T; 2]
+
+// The players are named after their colors.
+const clients: List<Str> = ["red", "blue", "green", "watcher", "outsider"]
+
+// A street that water reaches from each of the sources in both worlds, or else in neither.
+fn pick_alike(edit rng: random.Rng, drains: Pair<Int>, sources: [Pair<Street>]) -> Street {
+  (one, other) = (ready_atlas.networks[drains[0]], ready_atlas.networks[drains[1]])
+  alike = Street.all.filter(
+    street => sources.all(
+      from => one.drains_through(from[0], street) == other.drains_through(from[1], street)
+    )
+  )
+  rng.choice(alike) else panic("everything reaches the outfall")
+}
+
+// Plays at random, with only the openings and claims that come out the same in both worlds. Returns
+// all that anyone is sent before the reveal, apart from the lines that tell them of their own
+// pours.
+fn play_in_world(world: Int, seed: Int) -> List<Text> {
+  var rng = random.new(seed), heard = List<Text>(), todays_pours = List<Pair<Street>>()
+  drains: Pair<Int> = [rng.below(100_352), rng.below(100_352)]
+
+  gather(clients[..3])
+  for draw in [seed, drains[world]] { Random.below.answer_next(draw) }
+  heard.push(say("red", "start"))
+  gather(["watcher"])
+
+  for step in 0..150 {
+    // Red begins by pouring, so that there's always a secret to keep.
+    speaker = clients[
+      if step == 0 {
+        0
+      } else {
+        rng.below(if rng.chance(0.9) { 3 } else { 5 })
+      }
+    ]
+    pour: Pair<Street> = [Street.all[rng.below(16)], Street.all[rng.below(16)]]
+    from = pour[0]
+    line = match if step == 0 { 0 } else { rng.below(20) } {
+      0..=5 => "pour {pour[world].name}"
+      6..=9 => "open {pick_alike(edit rng, drains, todays_pours).name}"
+      10 | 11 => "claim {from.name} {pick_alike(edit rng, drains, [[from, from]]).name} 10"
+      12 => "pass"
+      13 | 14 => "odds {from.name} {pour[1].name}"
+      15 => "map"
+      16 | 17 => "notes"
+      18 => "join soke guest{step}"
+      else => if step < 60 or rng.chance(0.5) { "start" } else { "leave" }
+    }
+
+    if step >= 60 and rng.chance(0.01) { close(clients[rng.below(3)]) }
+
+    // The steps take under three minutes in all, so a move times out only here. Anywhere else, the
+    // network's jitter would decide which step it fell in.
+    if step > 0 and rng.chance(0.02) { wait(4m + 1s) }
+    reply = say(speaker, line)
+    for client in clients {
+      text = if client == speaker { copy reply } else { hear(client) }
+      if text.contains("The survey is over") { return heard }
+      for each_line in text.lines() {
+        if client == speaker and each_line.starts_with("Only you know that it went in at") {
+          todays_pours.push(pour)
+        } else if not each_line.starts_with("  You poured {client} at") {
+          heard.push("{step} {client}: {each_line}")
+        }
+
+        if client == speaker and each_line.contains(", dawn.") { todays_pours.clear() }
+      }
+    }
+  }
+
+  heard
+}
+
+test "nobody is sent anything that depends on a rival's pours or the drains, but what's seen" (
+  seed: u32,
+) with scenarios {
+  set_time_limit(120s)
+  var one = List<Text>(), other = List<Text>()
+  with_quick_server(() => { one = play_in_world(0, seed) })
+  with_quick_server(() => { other = play_in_world(1, seed) })
+
+  for at, line in one { expect other.get(at) == line }
+  expect one.size == other.size and one.any(line => line.contains("pours in secret"))
 }
