@@ -92,18 +92,18 @@ pub fn Hall.join(edit self, edit tx: Tx, client: ClientId, name: Name, player: N
 
 pub fn Hall.carry_out(edit self, edit tx: Tx, client: ClientId, order: Order) fails Refused {
   name = @town_of(client)
-  letters = @towns.at_to_edit(name).carry_out(@atlas.value, client, order)
+  letters = @towns.at_to_edit(name).carry_out(@atlas.value, client, order, Clock.monotonic())
   @deliver(edit tx, letters)
 }
 
 pub fn Hall.late_towns(self, move_time: Duration) -> List<Name> {
-  @towns.keys_where((_, each) => each.is_late(move_time))
+  @towns.keys_where((_, each) => each.is_late(move_time, Clock.monotonic()))
 }
 
 // The town may have emptied, or its player may have moved, since it was found to be late.
 pub fn Hall.hurry(edit self, edit tx: Tx, name: Name, move_time: Duration) {
   edit late_town = @towns.get_to_edit(name) else return
-  letters = late_town.hurry(@atlas.value, move_time)
+  letters = late_town.hurry(@atlas.value, move_time, Clock.monotonic())
   @deliver(edit tx, letters)
 }
 
@@ -112,7 +112,7 @@ pub fn Hall.leave(edit self, edit tx: Tx, client: ClientId) fails Refused {
 }
 
 fn Hall.remove_from_town(edit self, edit tx: Tx, client: ClientId, name: Name) {
-  letters = @towns.at_to_edit(name).leave(@atlas.value, client)
+  letters = @towns.at_to_edit(name).leave(@atlas.value, client, Clock.monotonic())
   if @towns.at(name).is_empty() { @towns.remove(name) }
   @clients.at_to_edit(client).town = none
   @deliver(edit tx, letters)

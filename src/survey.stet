@@ -21,8 +21,8 @@ pub type Survey {
   misses: Map<Color, Int> = Map(),
 }
 
-pub fn Survey.new(atlas: Atlas, names: Names) -> Survey {
-  Survey { game: Game.generate(atlas, names.keys()), names, asked_at: Clock.monotonic() }
+pub fn Survey.new(atlas: Atlas, names: Names, now: MonotonicTime) -> Survey {
+  Survey { game: Game.generate(atlas, names.keys()), names, asked_at: now }
 }
 
 pub fn Survey.introduction(self) -> List<Notice> {
@@ -50,8 +50,13 @@ pub fn Survey.quote(self, atlas: Atlas, route: Route) -> Text {
   words.quote(route, @game.board.odds(atlas, route))
 }
 
-pub fn Survey.play(edit self, atlas: Atlas, color: Color, move: Move) -> List<Notice>
-    fails Refusal {
+pub fn Survey.play(
+  edit self,
+  atlas: Atlas,
+  color: Color,
+  move: Move,
+  now: MonotonicTime,
+) -> List<Notice> fails Refusal {
   before = @game.board.turns
   who = words.inspector(@names, color)
   news: List<Notice> = match move {
@@ -73,26 +78,31 @@ pub fn Survey.play(edit self, atlas: Atlas, color: Color, move: Move) -> List<No
   }
 
   @misses[color] = 0
-  news + @move_on(atlas, before)
+  news + @move_on(atlas, before, now)
 }
 
-pub fn Survey.retire(edit self, atlas: Atlas, color: Color) -> List<Notice> {
+pub fn Survey.retire(edit self, atlas: Atlas, color: Color, now: MonotonicTime) -> List<Notice> {
   before = @game.board.turns
   @game.retire(color)
-  @move_on(atlas, before)
+  @move_on(atlas, before, now)
 }
 
-pub fn Survey.is_late(self, move_time: Duration) -> Bool {
-  Clock.monotonic() - @asked_at >= move_time
+pub fn Survey.is_late(self, move_time: Duration, now: MonotonicTime) -> Bool {
+  now - @asked_at >= move_time
 }
 
 // Passes for those who are due, if their time has run out.
-pub fn Survey.hurry(edit self, atlas: Atlas, move_time: Duration) -> List<Notice> {
-  if not @is_late(move_time) { return [] }
+pub fn Survey.hurry(
+  edit self,
+  atlas: Atlas,
+  move_time: Duration,
+  now: MonotonicTime,
+) -> List<Notice> {
+  if not @is_late(move_time, now) { return [] }
 
   before = @game.board.turns
   news = before.due().map(color => @miss_move(color))
-  news + @move_on(atlas, before)
+  news + @move_on(atlas, before, now)
 }
 
 fn Survey.miss_move(edit self, color: Color) -> Notice {
@@ -108,7 +118,7 @@ fn Survey.miss_move(edit self, color: Color) -> Notice {
 }
 
 // Announces what comes next, now that the turns have moved on from `before`.
-fn Survey.move_on(edit self, atlas: Atlas, before: Turns) -> List<Notice> {
+fn Survey.move_on(edit self, atlas: Atlas, before: Turns, now: MonotonicTime) -> List<Notice> {
   board = @game.board
   heading = Notice.to_all(words.phase_begins(board, @names))
   if @game.reveal() is some(secrets) {
@@ -123,6 +133,6 @@ fn Survey.move_on(edit self, atlas: Atlas, before: Turns) -> List<Notice> {
   is_new_phase = (board.turns.day, board.turns.phase) != (before.day, before.phase)
   if not is_new_phase and board.turns.due().all(color => before.is_due(color)) { return [] }
 
-  @asked_at = Clock.monotonic()
+  @asked_at = now
   if is_new_phase { [heading, :prompt] } else { [:prompt] }
 }

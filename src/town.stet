@@ -56,23 +56,28 @@ fn Town.is_name_taken(self, name: Name) -> Bool {
     or (@survey is some(current) and current.names.any((_, used) => used == name))
 }
 
-pub fn Town.leave(edit self, atlas: Atlas, client: ClientId) -> List<Letter> {
+pub fn Town.leave(edit self, atlas: Atlas, client: ClientId, now: MonotonicTime) -> List<Letter> {
   seat = @seat_of(client)
   member = @members[seat]
   letters = @to_everyone("{member.name} leaves town.")
   @members.remove(seat)
   color = member.color else return letters
   edit current = @survey else panic("members have colors only during a game")
-  notices = current.retire(atlas, color)
+  notices = current.retire(atlas, color, now)
   letters + @announce(notices)
 }
 
-pub fn Town.carry_out(edit self, atlas: Atlas, client: ClientId, order: Order) -> List<Letter>
-    fails Refused {
+pub fn Town.carry_out(
+  edit self,
+  atlas: Atlas,
+  client: ClientId,
+  order: Order,
+  now: MonotonicTime,
+) -> List<Letter> fails Refused {
   color = @members[@seat_of(client)].color
   answer = match order {
-    :start => return @start(atlas)
-    :move(move) => return @play(atlas, color, move)
+    :start => return @start(atlas, now)
+    :move(move) => return @play(atlas, color, move, now)
     :map => @current().overview(color)
     :notes => @current().notebook(color)
     :odds(route) => @current().quote(atlas, route)
@@ -83,7 +88,7 @@ pub fn Town.carry_out(edit self, atlas: Atlas, client: ClientId, order: Order) -
 
 fn Town.current(self) -> read Survey fails Refused { @survey else fail no_game }
 
-fn Town.start(edit self, atlas: Atlas) -> List<Letter> fails Refused {
+fn Town.start(edit self, atlas: Atlas, now: MonotonicTime) -> List<Letter> fails Refused {
   if @survey is not none { fail Refused { reason: "A game is already being played." } }
 
   var names = Names()
@@ -92,27 +97,38 @@ fn Town.start(edit self, atlas: Atlas) -> List<Letter> fails Refused {
     names[Color.all[seat]] = member.name
   }
 
-  @survey = Survey(atlas, names)
+  @survey = Survey(atlas, names, now)
   @announce(@current().introduction())
 }
 
-fn Town.play(edit self, atlas: Atlas, player: Color?, move: Move) -> List<Letter> fails Refused {
+fn Town.play(
+  edit self,
+  atlas: Atlas,
+  player: Color?,
+  move: Move,
+  now: MonotonicTime,
+) -> List<Letter> fails Refused {
   edit current = @survey else fail no_game
   color = player else fail Refused { reason: "You're only watching until the next game." }
-  notices = current.play(atlas, color, move) catch refusal {
+  notices = current.play(atlas, color, move, now) catch refusal {
     fail Refused { reason: words.refusal(refusal) }
   }
 
   @announce(notices)
 }
 
-pub fn Town.is_late(self, move_time: Duration) -> Bool {
-  @survey is some(current) and current.is_late(move_time)
+pub fn Town.is_late(self, move_time: Duration, now: MonotonicTime) -> Bool {
+  @survey is some(current) and current.is_late(move_time, now)
 }
 
-pub fn Town.hurry(edit self, atlas: Atlas, move_time: Duration) -> List<Letter> {
+pub fn Town.hurry(
+  edit self,
+  atlas: Atlas,
+  move_time: Duration,
+  now: MonotonicTime,
+) -> List<Letter> {
   edit current = @survey else return []
-  notices = current.hurry(atlas, move_time)
+  notices = current.hurry(atlas, move_time, now)
   @announce(notices)
 }
 
