@@ -100,11 +100,14 @@ pub fn Hall.late_towns(self, move_time: Duration) -> List<Name> {
   @towns.keys_where((_, each) => each.is_late(move_time, Clock.monotonic()))
 }
 
-// The town may have emptied, or its player may have moved, since it was found to be late.
+// The town may have emptied, or its player may have moved, since it was found to be late. At dawn
+// several players can be late together.
 pub fn Hall.hurry(edit self, edit tx: Tx, name: Name, move_time: Duration) {
-  edit late_town = @towns.get_to_edit(name) else return
-  letters = late_town.hurry(@atlas.value, move_time, Clock.monotonic())
-  @deliver(edit tx, letters)
+  now = Clock.monotonic()
+  while @towns.get(name) is some(late_town) and late_town.is_late(move_time, now) {
+    letters = @towns.at_to_edit(name).hurry(@atlas.value, move_time, now)
+    @deliver(edit tx, letters)
+  }
 }
 
 pub fn Hall.leave(edit self, edit tx: Tx, client: ClientId) fails Refused {

@@ -258,6 +258,19 @@ test "a move times out, and neither a rival's pour nor a question buys more time
   })
 }
 
+test "everyone who is late at dawn runs out of time together" with scenarios {
+  with_server(() => {
+    begin(["ann", "bo", "cy"])
+    _ = say("bo", "pour a")
+    expect write_bytes("bo", "", 31s)
+      .bytes()
+      .utf8_lossy()
+      .starts_with(
+        "ann (red) runs out of time.\ncy (green) runs out of time.\n\n== Day 1 of 4, 08:00."
+      )
+  })
+}
+
 test "three missed moves in a row put a player out, and a move clears the count" with scenarios {
   with_server(() => {
     begin(["ann"])

@@ -91,7 +91,7 @@ pub fn Survey.is_late(self, move_time: Duration, now: MonotonicTime) -> Bool {
   now - @asked_at >= move_time
 }
 
-// Passes for those who are due, if their time has run out.
+// Passes for the first of those who are due, if their time has run out.
 pub fn Survey.hurry(
   edit self,
   atlas: Atlas,
@@ -101,8 +101,8 @@ pub fn Survey.hurry(
   if not @is_late(move_time, now) { return [] }
 
   before = @game.board.turns
-  news = before.due().map(color => @miss_move(color))
-  news + @move_on(atlas, before, now)
+  news = @miss_move(before.due()[0])
+  [news] + @move_on(atlas, before, now)
 }
 
 fn Survey.miss_move(edit self, color: Color) -> Notice {
