@@ -1,5 +1,7 @@
 // The rules of one game. All that's public is on the Board. The real drains and the pours are
 // private to this module, so no other can show them by mistake.
+part proofs/game
+
 import random
 import ./atlas { Atlas }
 import ./network { Network, flows }

@@ -1,4 +1,6 @@
 // A game as its players meet it: with their names, a time limit, and words for all that happens.
+part proofs/survey
+
 import ./atlas { Atlas }
 import ./command { Move }
 import ./evidence

@@ -1,0 +1,18 @@
+// The terms for comparing two games, which need the private fields.
+part of game
+
+// Whether two games look the same to a reader, who has no color if they're only watching. The
+// drains and everyone else's pours may differ in any way.
+pub spec fn look_alike(one: Game, other: Game, reader: Color?) -> Bool {
+  identical(one.board, other.board)
+    and one.pours.filter(pour => pour.color == reader)
+      == other.pours.filter(pour => pour.color == reader)
+}
+
+pub spec fn show_same_colors(one: Game, other: Game, street: Street) -> Bool {
+  one.colors_at(street) == other.colors_at(street)
+}
+
+pub spec fn give_same_verdict(one: Game, other: Game, route: Route) -> Bool {
+  flows(one.drains, route.from, route.through) == flows(other.drains, route.from, route.through)
+}
