@@ -108,6 +108,7 @@ pub fn Game.generate(atlas: Atlas, colors: [Color]) -> Game {
   claim Atlas.draw.calls.size == 1 and draw_busy_streets.calls.size == 1
   claim any Atlas.draw(_) returned drains { result.drains == drains }
   claim any draw_busy_streets() returned busy { result.board.busy == busy }
+  claim identical(result, Game(result.drains, result.board.busy, colors))
 
   busy = draw_busy_streets()
   Game(atlas.draw(), busy, colors)

@@ -4,8 +4,18 @@ import net
 import tasks
 import server/listener
 import ./atlas { Atlas }
+import ./game { Game }
 import ./hall { Shared }
+import ./survey { Survey }
 import ./talk
+import ./town { Town }
+
+// The secrets are reached only through the methods that src/proofs/town.stet is about.
+claim never uses Game.pours_of except [Survey.notebook]
+claim never uses Survey.notebook except [Town.carry_out]
+claim never uses Game.open except [Town.carry_out]
+claim never uses Game.stake except [Town.carry_out]
+claim never uses Game.reveal except [Town.carry_out, Town.leave, Town.hurry]
 
 // Ten moves can come between two of a player's own, and that wait mustn't count as being idle.
 type MoveTime = Duration where 1s <= it <= 5m

@@ -23,8 +23,8 @@ pub type Survey {
   misses: Map<Color, Int> = Map(),
 }
 
-pub fn Survey.new(atlas: Atlas, names: Names, now: MonotonicTime) -> Survey {
-  Survey { game: Game.generate(atlas, names.keys()), names, asked_at: now }
+pub fn Survey.new(take game: Game, names: Names, now: MonotonicTime) -> Survey {
+  Survey { game, names, asked_at: now }
 }
 
 pub fn Survey.introduction(self) -> List<Notice> {
@@ -34,7 +34,9 @@ pub fn Survey.introduction(self) -> List<Notice> {
 
 pub fn Survey.is_over(self) -> Bool { @game.board.turns.phase == :over }
 
-pub fn Survey.is_playing(self, color: Color) -> Bool { @game.board.turns.playing.has(color) }
+pub fn Survey.still_playing(self) -> List<Color> {
+  if @is_over() { [] } else { @game.board.turns.playing }
+}
 
 // In these, `reader` is none for someone who is only watching.
 pub fn Survey.prompt(self, reader: Color?) -> Text { words.prompt(@game.board, @names, reader) }

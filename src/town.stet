@@ -1,7 +1,10 @@
 // A town is a group of players who play together. Its methods decide who is told what, and leave
 // the sending to the hall.
+part proofs/town, proofs/town_lemmas
+
 import ./atlas { Atlas }
 import ./command { Move, Name, Order }
+import ./game { Game }
 import ./survey { Notice, Survey }
 import ./turns { Color }
 import ./words { Names }
@@ -22,6 +25,7 @@ const no_game = Refused { reason: "There's no game yet. Type start." }
 data Member { client: ClientId, name: Name, color: Color? = none }
 
 pub type Town { members: List<Member> = [], survey: Survey? = none }
+  claim @members.all_distinct(member => member.client)
 
 pub fn Town.new() -> Town { Town {} }
 
@@ -36,6 +40,8 @@ fn Town.seat_of(self, client: ClientId) -> Int {
 }
 
 pub fn Town.join(edit self, client: ClientId, name: Name) -> List<Letter> fails Refused {
+  require @members.all(member => member.client != client)
+
   if @members.size >= max_members { fail Refused { reason: "That town is full." } }
   if @is_name_taken(name) { fail Refused { reason: "That name is taken." } }
 
@@ -89,16 +95,34 @@ pub fn Town.carry_out(
 fn Town.current(self) -> read Survey fails Refused { @survey else fail no_game }
 
 fn Town.start(edit self, atlas: Atlas, now: MonotonicTime) -> List<Letter> fails Refused {
-  if @survey is not none { fail Refused { reason: "A game is already being played." } }
+  claim succeeds == (old @survey is none)
+  claim if fails { identical(self, old self) }
 
-  var names = Names()
-  for seat, edit member in @members {
-    member.color = Color.all[seat]
-    names[Color.all[seat]] = member.name
+  if @survey is not none { fail Refused { reason: "A game is already being played." } }
+  @begin(Game.generate(atlas, Color.all[..@members.size]), now)
+}
+
+fn Town.begin(edit self, take game: Game, now: MonotonicTime) -> List<Letter> {
+  fresh = Survey(game, names_by_seat(@members), now)
+  notices = fresh.introduction()
+  self = Town { members: with_colors(copy @members), survey: fresh }
+  @announce(notices)
+}
+
+fn with_colors(take members: List<Member>) -> List<Member> {
+  claim result.size == (old members).size and result.size <= max_members
+  claim every seat, member in result {
+    member == Member { ..(old members)[seat], color: Color.all[seat] }
   }
 
-  @survey = Survey(atlas, names, now)
-  @announce(@current().introduction())
+  for seat, edit member in members { member.color = Color.all[seat] }
+  members
+}
+
+fn names_by_seat(members: [Member]) -> Names {
+  var names = Names()
+  for seat, member in members { names[Color.all[seat]] = member.name }
+  names
 }
 
 fn Town.play(
@@ -135,23 +159,53 @@ pub fn Town.hurry(
 // Addresses a game's notices. Then anyone who's no longer playing goes back to waiting for the next
 // game, and a game that's over is put away.
 fn Town.announce(edit self, notices: [Notice]) -> List<Letter> {
+  claim (@survey is none) == (old @survey is some(before) and before.is_over())
+
   current = @survey else panic("notices come from a game")
-  letters = notices.flat_map(notice => @members.filter_map(member => {
-    text = match notice {
-      :to_all(text) => text
-      :to_one(color, text) => if member.color == color { text } else { return none }
-      :prompt => current.prompt(member.color)
-    }
-
-    Letter { to: member.client, text }
-  }))
-
-  for edit member in @members {
-    if member.color is some(color) and (current.is_over() or not current.is_playing(color)) {
-      member.color = none
-    }
-  }
-
+  letters = address(addressees(@members, current), notices)
+  unseat_all_but(edit @members, current.still_playing())
   if current.is_over() { @survey = none }
   letters
+}
+
+fn unseat_all_but(edit members: List<Member>, playing: [Color]) {
+  claim members.size == (old members).size
+  claim every at, member in members {
+    member == (old members)[at] or member == Member { ..(old members)[at], color: none }
+  }
+
+  for edit member in members {
+    if member.color is some(color) and not playing.has(color) { member.color = none }
+  }
+}
+
+// A member, and what they're told if the game asks for a move.
+data Addressee { member: Member, prompt: Text }
+
+fn addressees(members: [Member], current: Survey) -> List<Addressee> {
+  members.map(member => Addressee { member, prompt: current.prompt(member.color) })
+}
+
+fn address(audience: [Addressee], notices: [Notice]) -> List<Letter> {
+  claim result == all_copies(audience, notices)
+
+  notices.flat_map(notice => {
+    audience.filter(each => is_for(notice, each.member)).map(each => letter_for(each, notice))
+  })
+}
+
+fn is_for(notice: Notice, member: Member) -> Bool {
+  match notice {
+    :to_all(_) | :prompt => true
+    :to_one(color, _) => member.color == color
+  }
+}
+
+fn letter_for(addressee: Addressee, notice: Notice) -> Letter {
+  text = match notice {
+    :to_all(text) | :to_one(_, text) => text
+    :prompt => addressee.prompt
+  }
+
+  Letter { to: addressee.member.client, text }
 }

@@ -16,3 +16,16 @@ pub spec fn show_same_colors(one: Game, other: Game, street: Street) -> Bool {
 pub spec fn give_same_verdict(one: Game, other: Game, route: Route) -> Bool {
   flows(one.drains, route.from, route.through) == flows(other.drains, route.from, route.through)
 }
+
+// Two games that draw the same busy streets begin alike, whatever their drains.
+pub proof fn new_games_look_alike(
+  drains: (Network, Network),
+  busy: [Street],
+  colors: [Color],
+  reader: Color?,
+) {
+  require not colors.is_empty()
+  claim if Game(drains.0, busy, colors) returns one and Game(drains.1, busy, colors) returns other {
+    look_alike(one, other, reader)
+  }
+}
