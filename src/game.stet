@@ -143,6 +143,13 @@ pub fn Board.odds(self, atlas: Atlas, route: Route) -> Odds { Odds.of(atlas, @fi
 
 // The richest of those who stayed to the end. There's more than one in a tie.
 pub fn Board.winners(self) -> List<Color> {
+  claim every color: Color {
+    result.has(color)
+      == (@turns.playing.has(color) and every rival in @turns.playing {
+        (@purses.get(rival) else 0) <= (@purses.get(color) else 0)
+      })
+  }
+
   @turns.playing.filter(color => @turns.playing.all(rival => @purse(rival) <= @purse(color)))
 }
 

@@ -61,6 +61,12 @@ pub fn Survey.play(
   move: Move,
   now: MonotonicTime,
 ) -> List<Notice> fails Refusal {
+  // What's played is the move that was asked for, by the inspector who asked.
+  claim before Game.pour(_, by, street) { by == color and move == :pour(street) }
+  claim before Game.open(_, by, street) { by == color and move == :open(street) }
+  claim before Game.stake(_, _, by, route, stake) { by == color and move == :stake(route, stake) }
+  claim before Game.pass(_, by) { by == color and move == :pass }
+
   before = @game.board.turns
   who = words.inspector(@names, color)
   news: List<Notice> = match move {

@@ -80,6 +80,12 @@ pub fn Town.carry_out(
   order: Order,
   now: MonotonicTime,
 ) -> List<Letter> fails Refused {
+  // Nobody moves for anyone else.
+  claim before Survey.play(_, _, mover, move, _) {
+    order == :move(move)
+      and any member in old @members { member.client == client and member.color == mover }
+  }
+
   color = @members[@seat_of(client)].color
   answer = match order {
     :start => return @start(atlas, now)
