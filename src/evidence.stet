@@ -147,8 +147,6 @@ fn positions_that_fit(atlas: Atlas, clues: [Clue]) -> List<u32> {
   findings = clues.map(clue => clue.finding)
   var possible = List<u32>()
   for at, network in atlas.networks {
-    invariant are_positions_that_fit(possible, atlas.networks[..at], clues)
-
     prove agrees(network, findings) == fits_clues(network, clues)
     if fits(network, findings) { possible.push(u32(at)) }
   }

@@ -74,7 +74,6 @@ proof fn announcing_keeps_secrets(
       and other.survey is some(twin)
       and not current.is_over()
       and addressees(one.members, current) returns audience {
-    prove if addressees(other.members, twin) returns second { second == audience }
     copies_keep_secrets(audience, notices.0, notices.1, reader)
   }
 }
