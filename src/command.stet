@@ -15,7 +15,9 @@ fn is_name(text: Str) -> Bool {
 pub type Command = join(town: Name, player: Name) | leave | quit | help | rules | in_town(Order)
 
 // A command that only makes sense in a town.
-pub type Order = start | move(Move) | map | notes | odds(Route)
+pub type Order = start | move(Move) | ask(Question)
+
+pub type Question = map | notes | odds(Route)
 
 pub type Move = pour(Street) | open(Street) | stake(Route, Stake) | pass
 
@@ -31,9 +33,9 @@ pub fn parse(line: Str) -> Command? fails Mistake {
     ["quit"] => :quit
     ["help"] => :help
     ["rules"] => :rules
-    ["map"] => :in_town(:map)
-    ["notes"] => :in_town(:notes)
-    ["odds", from, through] => :in_town(:odds(parse_route(from, through)))
+    ["map"] => :in_town(:ask(:map))
+    ["notes"] => :in_town(:ask(:notes))
+    ["odds", from, through] => :in_town(:ask(:odds(parse_route(from, through))))
     ["start"] => :in_town(:start)
     ["pour", street] => :in_town(:move(:pour(parse_street(street))))
     ["open", street] => :in_town(:move(:open(parse_street(street))))

@@ -11,8 +11,8 @@ import ./talk
 import ./town { Town }
 
 // The secrets are reached only through the methods that src/proofs/town.stet is about.
-claim never uses Game.pours_of except [Survey.notebook]
-claim never uses Survey.notebook except [Town.carry_out]
+claim never uses Game.pours_of except [Survey.answer]
+claim never uses Survey.answer except [Town.carry_out]
 claim never uses Game.open except [Town.carry_out]
 claim never uses Game.stake except [Town.carry_out]
 claim never uses Game.reveal except [Town.carry_out, Town.leave, Town.hurry]

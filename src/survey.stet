@@ -2,7 +2,7 @@
 part proofs/survey
 
 import ./atlas { Atlas }
-import ./command { Move }
+import ./command { Move, Question }
 import ./evidence
 import ./game { Game, Refusal }
 import ./maps
@@ -41,16 +41,24 @@ pub fn Survey.still_playing(self) -> List<Color> {
 // In these, `reader` is none for someone who is only watching.
 pub fn Survey.prompt(self, reader: Color?) -> Text { words.prompt(@game.board, @names, reader) }
 
-pub fn Survey.overview(self, reader: Color?) -> Text {
+pub fn Survey.answer(self, atlas: Atlas, reader: Color?, question: Question) -> Text {
+  match question {
+    :map => @overview(reader)
+    :notes => @notebook(reader)
+    :odds(route) => @quote(atlas, route)
+  }
+}
+
+fn Survey.overview(self, reader: Color?) -> Text {
   "{maps.streets(@game.board)}\n{words.purses(@game.board, @names)}\n{@prompt(reader)}"
 }
 
-pub fn Survey.notebook(self, reader: Color?) -> Text {
+fn Survey.notebook(self, reader: Color?) -> Text {
   pours = if reader is some(color) { @game.pours_of(color) } else { [] }
   words.notebook(@game.board, @names, pours)
 }
 
-pub fn Survey.quote(self, atlas: Atlas, route: Route) -> Text {
+fn Survey.quote(self, atlas: Atlas, route: Route) -> Text {
   words.quote(route, @game.board.odds(atlas, route))
 }
 

@@ -3,7 +3,7 @@
 part proofs/town, proofs/town_lemmas
 
 import ./atlas { Atlas }
-import ./command { Move, Name, Order }
+import ./command { Move, Name, Order, Question }
 import ./game { Game }
 import ./survey { Notice, Survey }
 import ./turns { Color }
@@ -20,6 +20,7 @@ pub data Letter { to: ClientId, text: Text }
 pub data Refused { reason: Text }
 
 const no_game = Refused { reason: "There's no game yet. Type start." }
+const already_playing = Refused { reason: "A game is already being played." }
 
 // A member with no color is waiting for the next game, and watches any that's being played.
 data Member { client: ClientId, name: Name, color: Color? = none }
@@ -35,8 +36,8 @@ fn Town.to_everyone(self, text: Str) -> List<Letter> {
   @members.map(member => Letter { to: member.client, text })
 }
 
-fn Town.seat_of(self, client: ClientId) -> Int {
-  @members.find_where(member => member.client == client) else panic("the hall knows who is here")
+fn seat_of(members: [Member], client: ClientId) -> Int {
+  members.find_where(member => member.client == client) else panic("the hall knows who is here")
 }
 
 pub fn Town.join(edit self, client: ClientId, name: Name) -> List<Letter> fails Refused {
@@ -63,7 +64,7 @@ fn Town.is_name_taken(self, name: Name) -> Bool {
 }
 
 pub fn Town.leave(edit self, atlas: Atlas, client: ClientId, now: MonotonicTime) -> List<Letter> {
-  seat = @seat_of(client)
+  seat = seat_of(@members, client)
   member = @members[seat]
   letters = @to_everyone("{member.name} leaves town.")
   @members.remove(seat)
@@ -80,31 +81,32 @@ pub fn Town.carry_out(
   order: Order,
   now: MonotonicTime,
 ) -> List<Letter> fails Refused {
+  // During a game, `start` changes nothing and gives nothing away.
+  claim if order == :start and old @survey is not none {
+    identical(self, old self) and fails refused and refused == already_playing
+  }
+
   // Nobody moves for anyone else.
   claim before Survey.play(_, _, mover, move, _) {
     order == :move(move)
       and any member in old @members { member.client == client and member.color == mover }
   }
 
-  color = @members[@seat_of(client)].color
-  answer = match order {
-    :start => return @start(atlas, now)
-    :move(move) => return @play(atlas, color, move, now)
-    :map => @current().overview(color)
-    :notes => @current().notebook(color)
-    :odds(route) => @current().quote(atlas, route)
+  color = @members[seat_of(@members, client)].color
+  match order {
+    :start => @start(atlas, now)
+    :move(move) => @play(atlas, color, move, now)
+    :ask(question) => [Letter { to: client, text: @current().answer(atlas, color, question) }]
   }
-
-  [Letter { to: client, text: answer }]
 }
 
 fn Town.current(self) -> read Survey fails Refused { @survey else fail no_game }
 
 fn Town.start(edit self, atlas: Atlas, now: MonotonicTime) -> List<Letter> fails Refused {
   claim succeeds == (old @survey is none)
-  claim if fails { identical(self, old self) }
+  claim if fails refused { refused == already_playing and identical(self, old self) }
 
-  if @survey is not none { fail Refused { reason: "A game is already being played." } }
+  if @survey is not none { fail already_playing }
   @begin(Game.generate(atlas, Color.all[..@members.size]), now)
 }
 

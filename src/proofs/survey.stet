@@ -34,14 +34,13 @@ pub proof fn answers_keep_secrets(
   other: Survey,
   reader: Color?,
   atlas: Atlas,
-  route: Route,
+  question: Question,
 ) {
   require look_alike(one, other, reader)
-  claim one.introduction() == other.introduction()
-  claim one.prompt(reader) == other.prompt(reader)
-  claim one.overview(reader) == other.overview(reader)
-  claim one.notebook(reader) == other.notebook(reader)
-  claim one.quote(atlas, route) == other.quote(atlas, route)
+  claim if one.answer(atlas, reader, question) returns here
+      and other.answer(atlas, reader, question) returns there {
+    here == there
+  }
 }
 
 // A claim can't call a method that edits, so these run one on a copy.

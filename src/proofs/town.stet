@@ -3,7 +3,7 @@
 // thing that can happen sends that reader the same words and leaves them looking alike, unless an
 // opening or a verdict differs or both games end.
 //
-// Nothing calls this code. Add a proof here for any new pub method of Town that writes letters.
+// Nothing calls this code. Add a proof here for any new kind of Order, or pub method of Town.
 part of town
 
 // Someone who is only watching has no color.
@@ -131,18 +131,20 @@ pub fn asking_keeps_secrets(
   reader: Reader,
   atlas: Atlas,
   client: ClientId,
-  order: Order,
+  question: Question,
   now: MonotonicTime,
 ) -> ProofOnly<Bool> fails nothing {
-  proved require look_alike(one, other, reader) and order is not :move(_)
-  claim result by { cases order }
+  proved require look_alike(one, other, reader)
+  claim result
 
-  spec before = (one, other)
-  here = one.outcome_of(atlas, client, order, now)
-  there = other.outcome_of(atlas, client, order, now)
+  // The reader asks with their color, or with none if they've been put out.
+  if one.survey is some(current) and other.survey is some(twin) {
+    proof survey.answers_keep_secrets(current, twin, reader.color, atlas, question)
+    proof survey.answers_keep_secrets(current, twin, none, atlas, question)
+  }
 
-  // A question changes nothing, so only its answer is left to compare.
-  prove identical((one, other), before)
+  here = one.outcome_of(atlas, client, :ask(question), now)
+  there = other.outcome_of(atlas, client, :ask(question), now)
   proof_only(go_alike(one, other, (here, there), reader))
 }
 
