@@ -27,7 +27,8 @@
 - A name, of a player or a town, is 1 to 16 ASCII letters or digits. Case is ignored everywhere.
 - Anyone who knows a town's name may join it, up to six members, and any member may start a game.
   Someone who joins during a game watches it. A town vanishes with its last member.
-- Colors go by the order of joining, as does the first day's order of turns. The lead passes on each day.
+- Colors go by the order of joining, as does the first day's order of turns. Each new day, whoever is
+  first among those still playing goes to the back.
 - Six streets are drawn as busy for each game. The Outfall never is.
 - Passing at dawn pours no dye that day, and rivals are told so.
 - A street drains through itself. Claiming that, or the Outfall, takes the turn and earns nothing.

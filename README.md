@@ -45,26 +45,52 @@ Part of one game's final report:
        2. Day 2: red dye from Cable didn't show at Baker.
 
 ## What's proved
+These hold for every call that returns. Nothing is proved about panics, or about how long a reply takes.
+
+**The drains**
 - In any network, each street but the outfall leads to one neighbor, reaches the outfall, and never
   flows back to itself. This is checked on each network as it's built, and the proof shows that the
   check is enough and can't be skipped.
+- The list of networks has every one exactly once, and building it ends. A game's drains are one draw
+  from the whole list, made apart from the busy streets. The system's random numbers are trusted.
 - An opening finds exactly the colors that were poured that day at or upstream of its street.
-- A pour leaves the public board, and each rival's own list of pours, the same wherever it goes in.
-  The game gives up its network and its full list of pours only when it's over.
+
+**The secrets**
+- Until a game ends, every message and refusal that a town writes for you is the same wherever your
+  rivals poured and however the drains run, so long as the openings show the same colors and the
+  claims get the same verdicts. That goes for a watcher too, and for the start, moves, questions,
+  joining, leaving and timing out. It's proved one event at a time, in src/proofs/town.stet.
+- That proof stops at a town's addressed messages. The compiler checks that the server reaches the
+  secrets by no other route, but getting each message to the right connection is only tested.
+
+**Claims and coins**
 - A claim is judged by the real drains. If it's true in every network that fits the settled claims,
   it earns nothing. Otherwise it wins the odds above, rounded down, or loses just its stake.
-- A move changes only the mover's purse, apart from the dawn's pay. An opening or a claim is accepted
-  exactly when it's a working hour, the player is due, and they can pay. An opening costs extra
-  exactly when the street is busy and it's rush hour.
-- Each link in the evidence is a real one. Where it's called proved, none of the listed networks that
-  lack the link fits the clues that are cited.
+- No move or departure changes or removes a settled claim, an opening or a pour.
+- A move is played for the member who gave it, and changes only their purse, apart from the dawn's
+  pay. An opening or a claim is accepted exactly when it's a working hour, the player is due, and
+  they can pay. An opening costs 5 for a busy street at 08:00 or 17:00, and otherwise 1.
+
+**Turns**
+- Anyone who hasn't moved may move at dawn, and in a working hour only the next in the day's order.
+  Nobody still playing is skipped or moves twice, the hours come in order, and each new day sends
+  the first in the order to the back.
+- A claim ends the game early exactly when the settled claims leave one network.
+- The winners are the richest of those who stayed.
+
+**The reveal**
+- The evidence has all 15 links of the real network. Each clue that it cites is true, and comes from
+  a claim of that game, or from one of its pours and an opening on the same day.
+- Where a link is called proved, no network that lacks it fits the cited clues. Any other link is
+  really in doubt, and its odds count the networks that fit all that the game tested.
 
 ## What's only tested
-- That the list of networks is complete, which the odds and the evidence rely on.
-- Whose move it is, which hours are rush hours, the time limit, the early ending and who wins.
-- That the evidence covers every link, that its clues are true, and its percentages.
-- Reading commands, the wording of all that's sent, and sending it to the right players. That
-  includes keeping your pours out of your rivals' messages.
+- Reading commands, the wording of all that's sent, and delivering it. That includes writing out
+  the final report and turning its odds into percentages. One test plays a game in two worlds with
+  different drains and pours, and compares every line that each connection receives.
+- The time limit, who is put out, who may join, and that six streets are busy.
+- That a proof in the report has no clue to spare, and that building the list of networks succeeds.
+- Players who act at the same time, in three simulations that vary the order.
 
 test/referee.py plays whole games on the built server, and audits them with its own copy of the
 rules. test/load.py plays 100 six-player games at once. The server uses one core, and a final report
@@ -75,6 +101,7 @@ holds it for up to about 60 ms. A thousand full games at once took 190 MB and 10
 |-|-|
 | street, network, atlas | the map, one tree of drains, and the list of them all |
 | odds, turns, game | the rules, with the secrets private to game |
+| proofs/ | the proofs that compare two games, which nothing calls |
 | evidence | what a finished game showed about each link |
 | command, words, maps, report, help | what players type and read |
 | survey, town, hall, talk, main | a timed game, its group of players, the shared state, a connection and the start |
