@@ -61,7 +61,8 @@ These hold for every call that returns. Nothing is proved about panics, or about
   claims get the same verdicts. That goes for a watcher too, and for the start, moves, questions,
   joining, leaving and timing out. It's proved one event at a time, in src/proofs/town.stet.
 - That proof stops at a town's addressed messages. The compiler checks that the server reaches the
-  secrets by no other route, but getting each message to the right connection is only tested.
+  secrets by no other route, but getting each message to the right connection is only tested. That
+  nobody has two seats in one town is checked at each join.
 
 **Claims and coins**
 - A claim is judged by the real drains. If it's true in every network that fits the settled claims,

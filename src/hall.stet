@@ -85,6 +85,7 @@ pub fn Hall.join(edit self, edit tx: Tx, client: ClientId, name: Name, player: N
     fail Refused { reason: "You're already in {current}. Type leave first." }
   }
 
+  // allow(slow-guard): it looks through at most six members.
   letters = @towns.get_or_insert(name, Town()).join(client, player)
   @clients.at_to_edit(client).town = name
   @deliver(edit tx, letters)

@@ -137,9 +137,11 @@ pub fn asking_keeps_secrets(
   proved require look_alike(one, other, reader)
   claim result
 
-  // The reader asks with their color, or with none if they've been put out.
   if one.survey is some(current) and other.survey is some(twin) {
+    // The reader asks with their color while they're playing.
     proof survey.answers_keep_secrets(current, twin, reader.color, atlas, question)
+
+    // Once they've been put out, they ask with none.
     proof survey.answers_keep_secrets(current, twin, none, atlas, question)
   }
 
