@@ -1,0 +1,96 @@
+#!/usr/bin/env python3
+"""Checks that the built server wastes no time on work that would hold up every other town.
+
+Machines differ, so each time is compared with another that's taken on the same server.
+"""
+import contextlib
+import os
+import socket
+import subprocess
+import time
+
+PORT = int(os.environ["PORT"])
+TOWNS = 250
+
+
+class Client:
+    def __init__(self):
+        self.socket = socket.create_connection(("127.0.0.1", PORT), timeout=60)
+        self.lines = self.socket.makefile()
+
+    def say(self, *lines):
+        """Returns what has arrived, up to the complaint about a line that isn't a command."""
+        self.socket.sendall("\n".join([*lines, ".\n"]).encode())
+        heard = ""
+        while not (reply := self.lines.readline()).startswith("! I don't know"):
+            assert reply and not reply.startswith("!"), (lines, reply)
+            heard += reply
+        return heard
+
+    def hang_up(self):
+        """Returns the server's last words, once it has closed its end too."""
+        self.socket.shutdown(socket.SHUT_WR)
+        return self.last_words()
+
+    def last_words(self):
+        with self.socket, self.lines:
+            return self.lines.read()
+
+
+@contextlib.contextmanager
+def running_server():
+    command = [os.environ["PROGRAM"], "--listen", f"127.0.0.1:{PORT}", "--move-time", "5m"]
+    with subprocess.Popen(command, stdout=subprocess.PIPE) as server:
+        try:
+            assert server.stdout.readline().startswith(b"listening")
+            yield server
+        finally:
+            server.terminate()
+    assert server.returncode == 0
+
+
+def seconds_for(work):
+    began = time.monotonic()
+    work()
+    return time.monotonic() - began
+
+
+def begin(town, players):
+    members = [Client() for _ in range(players)]
+    for seat, member in enumerate(members):
+        member.say(f"join {town} m{seat}")
+    members[0].say("start")
+    return members
+
+
+def seconds_for_a_report():
+    [player] = begin("yardstick", players=1)
+    times = [seconds_for(lambda: player.say(*["pass"] * 20, "start")) for _ in range(9)]
+    player.hang_up()
+    return sorted(times)[4]
+
+
+def drop(_server, clients):
+    for client in clients:
+        client.hang_up()
+
+
+def shut_down(server, clients):
+    server.terminate()
+    for client in clients:
+        assert client.last_words().endswith("The server is shutting down. Goodbye.\n")
+    server.wait()
+
+
+def abandon_games(ending, players):
+    """Nobody is left to read a final report, so this has to be far quicker than writing them."""
+    with running_server() as server:
+        limit = TOWNS * seconds_for_a_report() / 3
+        clients = [member for n in range(TOWNS) for member in begin(f"t{n}", players)]
+        taken = seconds_for(lambda: ending(server, clients))
+    print(f"{ending.__name__}, {players} playing: {taken:.2f} s of {limit:.2f} s")
+    return taken < limit
+
+
+results = [abandon_games(drop, players=1), abandon_games(shut_down, players=1)]
+assert all(results)
