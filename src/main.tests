@@ -198,6 +198,18 @@ test "a game goes on without someone who drops, and a newcomer can only watch" w
   })
 }
 
+test "when the last player drops, a watcher still gets the final report" with scenarios {
+  with_server(() => {
+    begin(["ann"])
+    gather(["bo"])
+    close("ann")
+    heard = hear("bo")
+    expect heard.starts_with("ann leaves town.\n\n== The survey is over.\n")
+    expect heard.lines().count(line => line.contains(" -> ")) == 15
+    expect heard.ends_with("Nobody stayed to the end. Type start to survey a new town.\n")
+  })
+}
+
 test "help and the rules can be read before joining, but there's no map until a game starts"
     with scenarios {
   with_server(() => {

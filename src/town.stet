@@ -4,6 +4,7 @@ part proofs/town, proofs/town_lemmas
 
 import ./atlas { Atlas }
 import ./command { Move, Name, Order, Question }
+import ./evidence
 import ./game { Game }
 import ./survey { Notice, Survey }
 import ./turns { Color }
@@ -64,6 +65,9 @@ fn Town.is_name_taken(self, name: Name) -> Bool {
 }
 
 pub fn Town.leave(edit self, atlas: Atlas, client: ClientId, now: MonotonicTime) -> List<Letter> {
+  // A final report holds up every other town, so none is worked out for an empty one.
+  claim if old @members.size == 1 { evidence.explain never called }
+
   seat = seat_of(@members, client)
   member = @members[seat]
   letters = @to_everyone("{member.name} leaves town.")

@@ -55,11 +55,12 @@ def seconds_for(work):
     return time.monotonic() - began
 
 
-def begin(town, players):
-    members = [Client() for _ in range(players)]
+def begin(town, players, watchers=0):
+    members = [Client() for _ in range(players + watchers)]
     for seat, member in enumerate(members):
         member.say(f"join {town} m{seat}")
-    members[0].say("start")
+        if seat == players - 1:
+            member.say("start")
     return members
 
 
@@ -75,6 +76,21 @@ def drop(_server, clients):
         client.hang_up()
 
 
+def leave(_server, clients):
+    for client in clients:
+        client.say("leave")
+        client.hang_up()
+
+
+def dismissed_for(line):
+    def be_dismissed(_server, clients):
+        for client in clients:
+            client.socket.sendall(f"{line}\n".encode())
+            assert client.hang_up().endswith("Goodbye.\n")
+
+    return be_dismissed
+
+
 def shut_down(server, clients):
     server.terminate()
     for client in clients:
@@ -82,15 +98,24 @@ def shut_down(server, clients):
     server.wait()
 
 
-def abandon_games(ending, players):
+def abandon_games(title, ending, players, watchers=0):
     """Nobody is left to read a final report, so this has to be far quicker than writing them."""
     with running_server() as server:
         limit = TOWNS * seconds_for_a_report() / 3
-        clients = [member for n in range(TOWNS) for member in begin(f"t{n}", players)]
+        clients = [member for n in range(TOWNS) for member in begin(f"t{n}", players, watchers)]
         taken = seconds_for(lambda: ending(server, clients))
-    print(f"{ending.__name__}, {players} playing: {taken:.2f} s of {limit:.2f} s")
+    print(f"{title}, {players} playing and {watchers} watching: {taken:.2f} s of {limit:.2f} s")
     return taken < limit
 
 
-results = [abandon_games(drop, players=1), abandon_games(shut_down, players=1)]
+ENDINGS = {
+    "drop": drop,
+    "leave": leave,
+    "quit": dismissed_for("quit"),
+    "long line": dismissed_for("x" * 300),
+    "shutdown": shut_down,
+}
+
+results = [abandon_games(*ending, players) for ending in ENDINGS.items() for players in (1, 2)]
+results.append(abandon_games("shutdown", shut_down, players=1, watchers=1))
 assert all(results)
