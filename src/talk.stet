@@ -23,6 +23,9 @@ pub const options: listener.Options = listener.Options {
 unique type Session { client: ClientId } cleanup disconnect(client)
 
 fn disconnect(client: ClientId) {
+  // In a shutdown everyone is going, and ending each game with its report would only delay that.
+  if listener.is_draining() { return }
+
   shared_state.change(Shared, (state, tx) => state.disconnect(edit tx, client))
 }
 

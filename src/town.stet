@@ -72,6 +72,11 @@ pub fn Town.leave(edit self, atlas: Atlas, client: ClientId, now: MonotonicTime)
   member = @members[seat]
   letters = @to_everyone("{member.name} leaves town.")
   @members.remove(seat)
+  if @is_empty() {
+    @survey = none
+    return letters
+  }
+
   color = member.color else return letters
   edit current = @survey else panic("members have colors only during a game")
   notices = current.retire(atlas, color, now)

@@ -1,7 +1,7 @@
 #!/usr/bin/env python3
 """Checks that the built server wastes no time on work that would hold up every other town.
 
-Machines differ, so each time is compared with another that's taken on the same server.
+Machines differ, so each time is compared with another that's taken on the same build.
 """
 import contextlib
 import os
@@ -65,9 +65,11 @@ def begin(town, players, watchers=0):
 
 
 def seconds_for_a_report():
-    [player] = begin("yardstick", players=1)
-    times = [seconds_for(lambda: player.say(*["pass"] * 20, "start")) for _ in range(9)]
-    player.hang_up()
+    """This has a server to itself, since one that has been busy lets newcomers in slowly."""
+    with running_server():
+        [player] = begin("yardstick", players=1)
+        times = [seconds_for(lambda: player.say(*["pass"] * 20, "start")) for _ in range(9)]
+        player.hang_up()
     return sorted(times)[4]
 
 
@@ -100,8 +102,8 @@ def shut_down(server, clients):
 
 def abandon_games(title, ending, players, watchers=0):
     """Nobody is left to read a final report, so this has to be far quicker than writing them."""
+    limit = TOWNS * seconds_for_a_report() / 3
     with running_server() as server:
-        limit = TOWNS * seconds_for_a_report() / 3
         clients = [member for n in range(TOWNS) for member in begin(f"t{n}", players, watchers)]
         taken = seconds_for(lambda: ending(server, clients))
     print(f"{title}, {players} playing and {watchers} watching: {taken:.2f} s of {limit:.2f} s")
