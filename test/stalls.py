@@ -4,6 +4,7 @@
 Machines differ, so each time is compared with another that's taken on the same build.
 """
 import contextlib
+import itertools
 import os
 import socket
 import subprocess
@@ -110,6 +111,26 @@ def abandon_games(title, ending, players, watchers=0):
     return taken < limit
 
 
+def pile_up(title, routes):
+    """Six players spend a game on these claims, and a quote must stay about as quick as at first."""
+    with running_server():
+        order = begin("piled", players=6)
+        quotes = []
+        for turn, route in zip(range(95), itertools.cycle(routes)):
+            if turn % 24 == 0:
+                order = order[1:] + order[:1] if turn else order
+                for player in order:
+                    player.say("pass")
+            player = order[turn % 6]
+            quotes.append(seconds_for(lambda: player.say("odds a k")))
+            player.say(f"claim {route} 1")
+        for player in order:
+            player.hang_up()
+    growth = min(quotes[-12:]) / min(quotes[:12])
+    print(f"{title}: a quote takes {growth:.1f} times as long")
+    return growth < 3
+
+
 ENDINGS = {
     "drop": drop,
     "leave": leave,
@@ -120,4 +141,5 @@ ENDINGS = {
 
 results = [abandon_games(*ending, players) for ending in ENDINGS.items() for players in (1, 2)]
 results.append(abandon_games("shutdown", shut_down, players=1, watchers=1))
+results.append(pile_up("repeats", ["a o"]))
 assert all(results)
