@@ -12,6 +12,7 @@ import time
 
 PORT = int(os.environ["PORT"])
 TOWNS = 250
+STREETS = "abcdefghijklmnop"
 
 
 class Client:
@@ -112,10 +113,10 @@ def abandon_games(title, ending, players, watchers=0):
 
 
 def pile_up(title, routes):
-    """Six players spend a game on these claims, and a quote must stay about as quick as at first."""
+    """Six players spend a game on these claims, and neither a quote nor a claim may slow down."""
     with running_server():
         order = begin("piled", players=6)
-        quotes = []
+        quotes, claims = [], []
         for turn, route in zip(range(95), itertools.cycle(routes)):
             if turn % 24 == 0:
                 order = order[1:] + order[:1] if turn else order
@@ -123,12 +124,12 @@ def pile_up(title, routes):
                     player.say("pass")
             player = order[turn % 6]
             quotes.append(seconds_for(lambda: player.say("odds a k")))
-            player.say(f"claim {route} 1")
+            claims.append(seconds_for(lambda: player.say(f"claim {route} 1")))
         for player in order:
             player.hang_up()
-    growth = min(quotes[-12:]) / min(quotes[:12])
-    print(f"{title}: a quote takes {growth:.1f} times as long")
-    return growth < 3
+    growths = [min(times[-12:]) / min(times[:12]) for times in (quotes, claims)]
+    print(f"{title}: a quote takes {growths[0]:.1f} times as long, and a claim {growths[1]:.1f}")
+    return max(growths) < 3
 
 
 ENDINGS = {
@@ -139,7 +140,17 @@ ENDINGS = {
     "shutdown": shut_down,
 }
 
+# These rule out few networks or none, so most fit them all, and the game can't end early.
+ALWAYS_RIGHT = [f"{street} {through}" for street in STREETS for through in (street, "o")]
+ALWAYS_WRONG = [f"o {street}" for street in STREETS if street != "o"]
+PILES = {
+    "repeats": ["a o"],
+    "always right": ALWAYS_RIGHT,
+    "always wrong": ALWAYS_WRONG,
+    "mixed": ALWAYS_RIGHT + ALWAYS_WRONG + [f"k {corner}" for corner in "admp"],
+}
+
 results = [abandon_games(*ending, players) for ending in ENDINGS.items() for players in (1, 2)]
 results.append(abandon_games("shutdown", shut_down, players=1, watchers=1))
-results.append(pile_up("repeats", ["a o"]))
+results += [pile_up(*pile) for pile in PILES.items()]
 assert all(results)
