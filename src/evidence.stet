@@ -2,7 +2,7 @@
 import ./atlas { Atlas }
 import ./game { Board, Opening, Pour, Secrets, Settlement, accounts_for }
 import ./network { Network, flows }
-import ./odds { Finding, Odds, Route, agrees, fits }
+import ./odds { Finding, Odds, Route, agrees, sieve_for }
 import ./street { Street }
 
 // A dye that was or wasn't in a manhole that was opened that day, or a settled claim.
@@ -145,10 +145,11 @@ fn positions_that_fit(atlas: Atlas, clues: [Clue]) -> List<u32> {
   claim are_positions_that_fit(result, atlas.networks, clues)
 
   findings = clues.map(clue => clue.finding)
+  sieve = sieve_for(findings)
   var possible = List<u32>()
   for at, network in atlas.networks {
     prove agrees(network, findings) == fits_clues(network, clues)
-    if fits(network, findings) { possible.push(u32(at)) }
+    if sieve.passes(network) { possible.push(u32(at)) }
   }
 
   possible

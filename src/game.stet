@@ -5,7 +5,7 @@ part proofs/game
 import random
 import ./atlas { Atlas }
 import ./network { Network, flows }
-import ./odds { Finding, Odds, Route, Stake, agrees, fits, follows }
+import ./odds { Finding, Odds, Route, Stake, agrees, follows, sieve_for }
 import ./street { Street }
 import ./turns { Color, Day, Hour, Turns, goes_round, is_no_earlier }
 
@@ -340,9 +340,10 @@ pub fn Game.stake(edit self, atlas: Atlas, color: Color, route: Route, stake: St
 fn is_mapped(atlas: Atlas, findings: [Finding]) -> Bool {
   claim result == leave_one_network(findings)
 
+  sieve = sieve_for(findings)
   first =
-    atlas.networks.find_where(network => fits(network, findings)) else panic("the real drains fit")
-  not atlas.networks[first + 1..].any(network => fits(network, findings))
+    atlas.networks.find_where(network => sieve.passes(network)) else panic("the real drains fit")
+  not atlas.networks[first + 1..].any(network => sieve.passes(network))
 }
 
 spec fn leave_one_network(findings: [Finding]) -> Bool {

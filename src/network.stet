@@ -95,6 +95,50 @@ proof fn adding_a_street(streets: Streets, added: Street, street: Street) {
   claim has(only(added) | streets, street) == (has(only(added), street) or has(streets, street))
 }
 
+// Routes that a network must have, and routes that it must lack. It takes the same time to try a
+// network against any number of them.
+pub type Sieve { required: [Streets; street_count], forbidden: [Streets; street_count] }
+
+pub fn Sieve.new() -> Sieve {
+  claim every network: Network { result.passes(network) }
+
+  Sieve { required: [0; street_count], forbidden: [0; street_count] }
+}
+
+pub fn Sieve.add(edit self, from: Street, through: Street, is_required: Bool) {
+  claim every network: Network {
+    @passes(network)
+      == ((old self).passes(network) and flows(network, from, through) == is_required)
+  }
+
+  at = Int(from)
+  prove every network: Network {
+    has(network.downstream[at], through) == flows(network, from, through)
+  } by {
+    downstream_is_right(network, from, through)
+  }
+
+  if is_required { @required[at] |= only(through) } else { @forbidden[at] |= only(through) }
+}
+
+pub fn Sieve.passes(self, network: Network) -> Bool {
+  claim result == every at in 0..street_count { @faults(network, at) == 0 }
+
+  var faults: Streets = 0
+  for at in 0..street_count {
+    invariant (faults == 0) == every earlier in 0..at { @faults(network, earlier) == 0 }
+
+    faults |= @faults(network, at)
+  }
+
+  faults == 0
+}
+
+// The streets that water from this position ought to pass and doesn't, or passes and oughtn't.
+fn Sieve.faults(self, network: Network, at: Int) -> Streets {
+  (@required[at] & ~network.downstream[at]) | (@forbidden[at] & network.downstream[at])
+}
+
 // With `next`, which gives each street one way out, these two lemmas say that every drain reaches
 // the outfall by exactly one path.
 pub proof fn every_drain_reaches_the_outfall(network: Network, from: Street) {

@@ -1,7 +1,7 @@
 // What a claim is worth. That depends only on the claims that were settled in public, so a quote
 // gives away nothing about the real drains or anyone's dye.
 import ./atlas { Atlas }
-import ./network { Network, flows }
+import ./network { Network, Sieve, flows }
 import ./street { Street }
 
 pub const max_stake = 10
@@ -19,10 +19,15 @@ pub fn Finding.is_true_of(self, network: Network) -> Bool {
   network.drains_through(@route.from, @route.through) == @is_true
 }
 
-pub fn fits(network: Network, findings: [Finding]) -> Bool {
-  claim result == agrees(network, findings)
+pub fn sieve_for(findings: [Finding]) -> Sieve {
+  claim every network: Network { result.passes(network) == agrees(network, findings) }
 
-  findings.all(finding => finding.is_true_of(network))
+  var sieve = Sieve()
+  for finding in findings {
+    sieve.add(finding.route.from, finding.route.through, finding.is_true)
+  }
+
+  sieve
 }
 
 pub spec fn agrees(network: Network, findings: [Finding]) -> Bool {
@@ -52,6 +57,7 @@ pub fn Odds.of(atlas: Atlas, findings: [Finding], route: Route) -> Odds {
   claim result.in_favor == tally(atlas.networks, findings, route, true)
   claim result.against == tally(atlas.networks, findings, route, false)
 
+  sieve = sieve_for(findings)
   var odds = Odds { in_favor: 0, against: 0 }
   for done, network in atlas.networks {
     invariant every earlier in atlas.networks[..done] {
@@ -60,7 +66,7 @@ pub fn Odds.of(atlas: Atlas, findings: [Finding], route: Route) -> Odds {
       }
     }
 
-    if not fits(network, findings) { continue }
+    if not sieve.passes(network) { continue }
     if network.drains_through(route.from, route.through) {
       odds.in_favor += 1
     } else {
