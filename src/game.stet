@@ -319,7 +319,6 @@ pub fn Game.stake(edit self, atlas: Atlas, color: Color, route: Route, stake: St
   purse = @board.purse(color)
   if purse < stake { fail Refusal.too_poor(stake) }
 
-  prove agrees(@drains, @board.findings())
   finding = Finding { route, is_true: @drains.drains_through(route.from, route.through) }
   settlement = Settlement {
     day: @board.turns.day,

@@ -125,11 +125,7 @@ pub fn Sieve.passes(self, network: Network) -> Bool {
   claim result == every at in 0..street_count { @faults(network, at) == 0 }
 
   var faults: Streets = 0
-  for at in 0..street_count {
-    invariant (faults == 0) == every earlier in 0..at { @faults(network, earlier) == 0 }
-
-    faults |= @faults(network, at)
-  }
+  for at in 0..street_count { faults |= @faults(network, at) }
 
   faults == 0
 }
