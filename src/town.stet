@@ -115,6 +115,12 @@ fn Town.start(edit self, atlas: Atlas, now: MonotonicTime) -> List<Letter> fails
   claim succeeds == (old @survey is none)
   claim if fails refused { refused == already_playing and identical(self, old self) }
 
+  // The game that's played is the one that was drawn, and it isn't picked from several.
+  claim Game.generate.calls.size <= 1
+  claim before Town.begin(_, game, _) {
+    any Game.generate(_, _) returned drawn { identical(game, drawn) }
+  }
+
   if @survey is not none { fail already_playing }
   @begin(Game.generate(atlas, Color.all[..@members.size]), now)
 }
