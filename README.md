@@ -47,6 +47,9 @@ Part of one game's final report:
 ## What's proved
 These hold for every call that returns. Nothing is proved about panics, or about how long a reply takes.
 
+The rules on coins, turns and the reveal are proved of the game itself. That the server hands it
+every move, and makes no other but for a timeout or a departure, is only tested.
+
 **The drains**
 - In any network, each street but the outfall leads to one neighbor, reaches the outfall, and never
   flows back to itself. This is checked on each network as it's built, and the proof shows that the
@@ -60,9 +63,9 @@ These hold for every call that returns. Nothing is proved about panics, or about
   rivals poured and however the drains run, so long as the openings show the same colors and the
   claims get the same verdicts. That goes for a watcher too, and for the start, moves, questions,
   joining, leaving and timing out. It's proved one event at a time, in src/proofs/town.stet.
-- That proof stops at a town's addressed messages. The compiler checks that the server reaches the
-  secrets by no other route, but getting each message to the right connection is only tested. That
-  nobody has two seats in one town is checked at each join.
+- That proof stops at a town's addressed messages, and getting each to the right connection is only
+  tested. The compiler checks who calls the methods that give out secrets today, but wouldn't notice
+  a new one. That no connection has two seats in one town is checked at each join.
 
 **Claims and coins**
 - A claim is judged by the real drains. If it's true in every network that fits the settled claims,
@@ -84,6 +87,7 @@ These hold for every call that returns. Nothing is proved about panics, or about
   a claim of that game, or from one of its pours and an opening on the same day.
 - Where a link is called proved, no network that lacks it fits the cited clues. Any other link is
   really in doubt, and its odds count the networks that fit all that the game tested.
+- No report is worked out when the last member of a town leaves it.
 
 ## What's only tested
 - Reading commands, the wording of all that's sent, and delivering it. That includes writing out
@@ -94,8 +98,10 @@ These hold for every call that returns. Nothing is proved about panics, or about
 - Players who act at the same time, in three simulations that vary the order.
 
 test/referee.py plays whole games on the built server, and audits them with its own copy of the
-rules. test/load.py plays 100 six-player games at once. The server uses one core, and a final report
-holds it for up to about 60 ms. A thousand full games at once took 190 MB and 100 s in all.
+rules. test/load.py plays 100 six-player games at once. test/stalls.py checks that abandoned games, a
+shutdown and piles of claims don't hold the server up. The server uses one core. A quote holds it for
+about half a millisecond, and a final report for up to about 60 ms. A thousand full games at once
+took 170 MB and 150 s in all.
 
 ## Where things are
 | In src/ | |
