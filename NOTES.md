@@ -1,6 +1,18 @@
 # Notes
 
 ## Open questions about the spec
+- **Should an hour of silence close someone who is only waiting?** It does now. A watcher who was
+  told to wait for the next game is closed if this one takes over an hour. With 5-minute moves and
+  five slow rivals, a player can be closed before their third miss. The alternative is no limit in a
+  town with a game, which lets a silent watcher keep one of its six places.
+- **Will strangers reach the server?** Nothing limits a client's pace, and a town has no password.
+  Anyone who knows its name can fill its places, or flood it by joining and leaving. Games that end
+  together also hold up the rest: 400 of them, each with a watcher, took 3 s. The alternative is a
+  limit on each client's pace, and a way to close a town.
+- **Who leads after the leader leaves?** If they leave during a day, the next in line goes to the back
+  at dawn, perhaps without having led. The alternative is to send nobody to the back that day.
+- **Should the reveal list every clue?** It lists those that prove a link or crossed it, though its
+  percentages use them all. Dye seen at the Outfall isn't listed, since any network would show it.
 - **When does a game end early?** When the settled claims leave only one network. It used to end once
   every right claim followed, but that depends on the real drains, so a game that went on told
   everyone that a right claim was left. Early endings are rarer now, as they can take wrong claims.
@@ -40,4 +52,5 @@
   their name can't be taken until the game ends.
 - A refused command is answered with a line that begins `! `, and costs nothing. A request for a move
   begins `> `.
+- A shutdown ends every game with a goodbye, and with no report or winner.
 - A connection is closed after a line of over 256 bytes, an hour of silence, or 64 KB of unread news.
