@@ -5,25 +5,10 @@
   told to wait for the next game is closed if this one takes over an hour. With 5-minute moves and
   five slow rivals, a player can be closed before their third miss. The alternative is no limit in a
   town with a game, which lets a silent watcher keep one of its six places.
-- **Will strangers reach the server?** Nothing limits a client's pace, and a town has no password.
-  Anyone who knows its name can fill its places, or flood it by joining and leaving. Games that end
-  together also hold up the rest: 400 of them, each with a watcher, took 3 s. The alternative is a
-  limit on each client's pace, and a way to close a town.
 - **Who leads after the leader leaves?** If they leave during a day, the next in line goes to the back
   at dawn, perhaps without having led. The alternative is to send nobody to the back that day.
 - **Should the reveal list every clue?** It lists those that prove a link or crossed it, though its
   percentages use them all. Dye seen at the Outfall isn't listed, since any network would show it.
-- **When does a game end early?** When the settled claims leave only one network. It used to end once
-  every right claim followed, but that depends on the real drains, so a game that went on told
-  everyone that a right claim was left. Early endings are rarer now, as they can take wrong claims.
-- **What does a claim "follow" from?** We take the widest reading. A claim follows if it's true in
-  every network that fits the street map and the claims settled so far, whether those were right or
-  wrong. Dye that everyone has seen doesn't count, since the spec names only settled claims.
-- **When is a claim settled?** At once, in public. The network is revealed when the game ends.
-- **What's the evidence for a link that nobody tested?** The reveal says that there's none, and
-  doesn't make any up.
-- **May a player who drops come back to their seat?** No. There are no accounts, so they can only
-  watch, under another name, until the next game.
 
 ## Rules that must always hold
 1. Every drain reaches the outfall by exactly one path.
@@ -39,17 +24,25 @@
 - A name, of a player or a town, is 1 to 16 ASCII letters or digits. Case is ignored everywhere.
 - Anyone who knows a town's name may join it, up to six members, and any member may start a game.
   Someone who joins during a game watches it. A town vanishes with its last member.
+- The server is for friends, so nothing limits a client's pace, and a town has no password.
 - Colors go by the order of joining, as does the first day's order of turns. Each new day, whoever is
   first among those still playing goes to the back.
 - Six streets are drawn as busy for each game. The Outfall never is.
 - Passing at dawn pours no dye that day, and rivals are told so.
+- A claim is settled at once, in public. The network is revealed when the game ends.
+- A claim "follows" if it's true in every network that fits the street map and the claims settled so
+  far, whether those were right or wrong. Dye that everyone has seen doesn't count.
 - A street drains through itself. Claiming that, or the Outfall, takes the turn and earns nothing.
 - A claim that's already ruled out is accepted, and loses. A right claim at very short odds can round
   down to no coins. `odds` shows both in advance.
+- A game ends early when the settled claims leave only one network, which can take wrong claims.
+- The reveal says that a link nobody tested has no evidence, and doesn't make any up.
 - Coins carry over from day to day, and a tie is a shared win.
 - A move that times out is a pass, and three in a row put the player out of that game.
 - A player who leaves, drops or is put out can't win. Their dye runs for the rest of that day, and
   their name can't be taken until the game ends.
+- A player who drops has no way back to their seat. They can watch, under another name, until the
+  next game.
 - A refused command is answered with a line that begins `! `, and costs nothing. A request for a move
   begins `> `.
 - A shutdown ends every game with a goodbye, and with no report or winner.

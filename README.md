@@ -20,6 +20,9 @@ Each player connects with any line-by-line client, such as `nc 127.0.0.1 7000`, 
 `rules` and `help` teach the rest, and `map` and `notes` show what's known so far. A move has two
 minutes unless `--move-time` says otherwise. Games are kept in memory only, and nothing is encrypted.
 
+The server is for friends, and isn't meant to face strangers. A town has no password and nothing
+limits a client's pace, so anyone who can reach it can fill a town or flood it.
+
 ## The game
 - There are 16 streets on a grid, and each drains into a neighbor. That allows 100,352 networks, and
   a game draws one at random.
