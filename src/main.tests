@@ -311,6 +311,72 @@ test "a player who was put out stays to watch, and can then leave" with scenario
   })
 }
 
+// Everyone passes whenever they're asked, until the game is over. Returns each day's order at
+// 08:00.
+fn pass_to_the_end(players: [Str]) -> List<Text> {
+  var heard = ""
+  while not heard.contains("The survey is over") {
+    for player in players {
+      reply = say(player, "pass")
+      if player == players[0] { heard.add(reply) }
+    }
+  }
+
+  heard.split_text("== ").filter(hour => hour.contains(", 08:00.")).map(hour => {
+    passes = hour.lines().filter(line => line.ends_with(" passes."))
+    "{hour.first_bytes(5)}: {passes.map(line => line.cut(' ').0).join(", ")}"
+  })
+}
+
+test "when the leader leaves near the end of a day, the next in line leads the next"
+    with scenarios {
+  with_quick_server(() => {
+    begin(["ann", "bo", "cy"])
+    for _ in 0..4 {
+      for player in ["ann", "bo", "cy"] { _ = say(player, "pass") }
+    }
+
+    expect say("ann", "pass\nleave").contains("17:00")
+    _ = hear("bo")
+    expect pass_to_the_end(["bo", "cy"]) == ["Day 2: bo, cy", "Day 3: cy, bo", "Day 4: bo, cy"]
+  })
+}
+
+test "someone who leaves at dawn was never that day's leader" with scenarios {
+  with_quick_server(() => {
+    begin(["ann", "bo", "cy"])
+    _ = say("ann", "leave")
+    expect pass_to_the_end(["bo", "cy"]).starts_with(["Day 1: bo, cy", "Day 2: cy, bo"])
+  })
+}
+
+test "the leader still goes to the back when a rival leaves" with scenarios {
+  with_quick_server(() => {
+    begin(["ann", "bo", "cy"])
+    for _ in 0..2 {
+      for player in ["ann", "bo", "cy"] { _ = say(player, "pass") }
+    }
+
+    expect say("bo", "leave").contains("11:00")
+    _ = hear("ann")
+    expect pass_to_the_end(["ann", "cy"])[0] == "Day 2: cy, ann"
+  })
+}
+
+test "when the leader is put out, the next in line leads the next day" with scenarios {
+  with_server(() => {
+    begin(["ann", "bo", "cy"])
+    _ = say("ann", "pass")
+    for _ in 0..3 {
+      for player in ["bo", "cy"] { _ = say(player, "pass") }
+      wait(31s)
+    }
+
+    expect hear("bo").contains("14:00.\nWaiting for ann (red).\nann (red) has missed 3 moves")
+    expect pass_to_the_end(["bo", "cy"])[0] == "Day 2: bo, cy"
+  })
+}
+
 test "the network that's revealed is the one that the dye ran through" with scenarios {
   with_server(() => {
     begin(["ann", "bo"])
