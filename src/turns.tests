@@ -50,3 +50,42 @@ test "until the game is over, someone who's still playing is due" (steps: List<S
     expect turns.due().all(color => turns.playing.has(color))
   }
 }
+
+// Someone goes, this many moves after the last departure.
+data Departure { color: Color, moves_later: Gap }
+type Gap = Int where 0 <= it <= 35
+
+// Plays a whole game, and returns the turns as they stood after each move or departure.
+fn history(departures: [Departure]) -> List<Turns> {
+  var turns = Turns(Color.all), seen: List<Turns> = [turns], gone = 0, moves = 0
+  while turns.due().last() is some(mover) {
+    if departures.get(gone) is some(next) and next.moves_later == moves {
+      turns.retire(next.color)
+      gone += 1
+      moves = 0
+    } else {
+      turns.end_move(mover)
+      moves += 1
+    }
+
+    seen.push(turns)
+  }
+
+  seen
+}
+
+test "whoever goes, and whenever, each day is led by the one who has waited longest" (
+  departures: List<Departure>,
+) {
+  var leaders = List<Color>()
+  for turns in history(departures) {
+    if turns.phase != :working(:eight) or leaders.size == turns.day { continue }
+
+    // Those who have never led come first, in the order that they joined.
+    line = turns.playing.sorted_by(
+      color => (leaders.find_last_where(leader => leader == color) else -1, Int(color))
+    )
+    expect turns.playing == line and turns.due() == line[..1]
+    leaders.push(line[0])
+  }
+}
