@@ -5,8 +5,6 @@
   told to wait for the next game is closed if this one takes over an hour. With 5-minute moves and
   five slow rivals, a player can be closed before their third miss. The alternative is no limit in a
   town with a game, which lets a silent watcher keep one of its six places.
-- **Who leads after the leader leaves?** If they leave during a day, the next in line goes to the back
-  at dawn, perhaps without having led. The alternative is to send nobody to the back that day.
 - **Should the reveal list every clue?** It lists those that prove a link or crossed it, though its
   percentages use them all. Dye seen at the Outfall isn't listed, since any network would show it.
 
@@ -19,14 +17,16 @@
 6. A busy street costs more to open in rush hour, and nobody moves out of turn.
 7. The reveal shows the real network, and the evidence that it gives for a link is true.
 8. Until the game is over, nobody learns of the real drains except by the openings and the verdicts.
+9. A rival's going never costs me my day in the lead.
 
 ## Other rules that a user would notice
 - A name, of a player or a town, is 1 to 16 ASCII letters or digits. Case is ignored everywhere.
 - Anyone who knows a town's name may join it, up to six members, and any member may start a game.
   Someone who joins during a game watches it. A town vanishes with its last member.
 - The server is for friends, so nothing limits a client's pace, and a town has no password.
-- Colors go by the order of joining, as does the first day's order of turns. Each new day, whoever is
-  first among those still playing goes to the back.
+- Colors go by the order of joining, as does the first day's order of turns.
+- A day's leader is whoever is first in the order when 08:00 begins, and goes to the back at the next
+  dawn. If they've left, dropped or been put out by then, nobody goes to the back.
 - Six streets are drawn as busy for each game. The Outfall never is.
 - Passing at dawn pours no dye that day, and rivals are told so.
 - A claim is settled at once, in public. The network is revealed when the game ends.

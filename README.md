@@ -80,8 +80,9 @@ every move, and makes no other but for a timeout or a departure, is only tested.
 
 **Turns**
 - Anyone who hasn't moved may move at dawn, and in a working hour only the next in the day's order.
-  Nobody still playing is skipped or moves twice, the hours come in order, and each new day sends
-  the first in the order to the back.
+  Nobody still playing is skipped or moves twice, and the hours come in order.
+- Whoever is first at 08:00 goes to the back at the next dawn, if they're still playing, and the rest
+  keep their order. Whoever else goes, the first in line stays first until they've led a day.
 - A claim ends the game early exactly when the settled claims leave one network.
 - The winners are the richest of those who stayed.
 
