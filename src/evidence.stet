@@ -46,10 +46,16 @@ spec fn happened(clue: Clue, board: Board, pours: [Pour]) -> Bool {
   }
 }
 
+spec fn is_in_every_network(route: Route) -> Bool {
+  route.through == :outfall or route.through == route.from
+}
+
 spec fn is_covered(route: Route, clues: [Clue]) -> Bool {
-  route.through == :outfall
-    or route.through == route.from
-    or any clue in clues { clue.finding.route == route }
+  is_in_every_network(route) or has_route(clues, route)
+}
+
+spec fn has_route(clues: [Clue], route: Route) -> Bool {
+  any clue in clues { clue.finding.route == route }
 }
 
 // Returns one clue for each route that the game tested, apart from those that every network has.
@@ -111,6 +117,17 @@ pub fn explain(atlas: Atlas, board: Board, secrets: Secrets) -> List<Evidence> {
     is_weighed(evidence.support, atlas, evidence.link, gather_clues(board, secrets.pours))
   }
 
+  // An unproved link cites all that was traced through it, and nothing else.
+  claim every evidence in result {
+    if evidence.support is :likely(_, cited) {
+      cites_all_dye(cited, evidence.link, board, secrets)
+        and cites_all_claims(cited, evidence.link, board, secrets.drains)
+        and every clue in cited {
+          clue.finding.is_true and runs_through(secrets.drains, clue.finding.route, evidence.link)
+        }
+    }
+  }
+
   clues = gather_clues(board, secrets.pours)
   prove every clue in clues { clue.finding.is_true_of(secrets.drains) }
   possible = positions_that_fit(atlas, clues)
@@ -118,6 +135,30 @@ pub fn explain(atlas: Atlas, board: Board, secrets: Secrets) -> List<Evidence> {
     link = Link { from, to: secrets.drains.pipes[Int(from)] }
     Evidence { link, support: weigh(atlas, possible, secrets.drains, link, clues) }
   })
+}
+
+// Whether water on this route passes along the link.
+spec fn runs_through(drains: Network, route: Route, link: Link) -> Bool {
+  flows(drains, route.from, link.from) and flows(drains, link.to, route.through)
+}
+
+spec fn cites_all_dye(cited: [Clue], link: Link, board: Board, secrets: Secrets) -> Bool {
+  every opening in board.openings {
+    every pour in secrets.pours {
+      route = Route { from: pour.street, through: opening.street }
+      was_seen = pour.day == opening.day and opening.colors.has(pour.color)
+      if was_seen and runs_through(secrets.drains, route, link) { has_route(cited, route) }
+    }
+  }
+}
+
+spec fn cites_all_claims(cited: [Clue], link: Link, board: Board, drains: Network) -> Bool {
+  every settlement in board.settlements {
+    route = settlement.finding.route
+    if settlement.finding.is_true and runs_through(drains, route, link) {
+      is_in_every_network(route) or has_route(cited, route)
+    }
+  }
 }
 
 spec fn fits_clues(network: Network, clues: [Clue]) -> Bool {

@@ -94,12 +94,14 @@ class Player:
 
 
 class Guesser(Player):
-    """Ignores the dye, and opens or claims at random."""
+    """Ignores the dye, and opens or claims at random. It favors the Outfall, which others shun."""
 
     def choose(self, game):
         if game.hour == "dawn":
             return super().choose(game)
         purse, (street, other) = game.purses[self.color], random.sample(STREETS, 2)
+        if random.random() < 0.2:
+            street, other = random.choice([(OUTFALL, other), (street, OUTFALL)])
         if purse >= game.fee(street) and random.random() < 0.5:
             return f"open {street}"
         return f"claim {street} {other} {random.randint(1, min(purse, 10))}" if purse else "pass"
@@ -155,15 +157,31 @@ def audit(game, players, ending):
             assert players[COLORS.index(dye[2])].pours[int(dye[1])] == street, text
             assert any(each[:2] == (int(dye[1]), through) for each in game.openings), text
         else:
-            assert clue in game.verdicts, text
+            assert clue in game.verdicts and HAVE_ROUTE[street, through] != EVERY_NETWORK, text
         assert (through in real[street]) == is_true, text
 
+    dyes = [((player.pours[day], street), player.color in colors)
+            for day, street, colors in game.openings for player in players]
+    possible = game.public
+    for dye in dyes:
+        possible = narrow(possible, *dye)
+    traces = dyes + [(route, is_true) for route, is_true in game.verdicts if HAVE_ROUTE[route] != EVERY_NETWORK]
+
     for street, into, support in links:
+        cited = [clues[number] for number in re.findall(r"\d+", support.partition("clue")[2])]
+        alternatives = networks_where(n[street][1] != into for n in NETWORKS)
         if support.startswith("proved"):
-            alternatives = networks_where(n[street][1] != into for n in NETWORKS)
-            for number in re.findall(r"\d+", support):
-                alternatives = narrow(alternatives, *clues[number])
+            for route, is_true in cited:
+                assert HAVE_ROUTE[route] != EVERY_NETWORK, (street, support)
+                alternatives = narrow(alternatives, route, is_true)
             assert not alternatives, (street, support)
+        else:
+            percent = 100 * size(possible & ~alternatives) // size(possible)
+            assert support.startswith(f"{percent or 'under 1'}% likely"), (street, support, percent)
+            crossed = {((start, end), True) for (start, end), is_true in traces
+                       if is_true and street in real[start].partition(end)[0]}
+            assert sorted(cited) == sorted(crossed), (street, support, crossed)
+            assert ("nothing was traced" in support) == (not crossed), (street, support)
 
     richest = [color for color, coins in game.purses.items() if coins == max(game.purses.values())]
     assert re.findall(r"\((\w+)\)", ending.splitlines()[-1]) == richest
