@@ -5,8 +5,6 @@
   told to wait for the next game is closed if this one takes over an hour. With 5-minute moves and
   five slow rivals, a player can be closed before their third miss. The alternative is no limit in a
   town with a game, which lets a silent watcher keep one of its six places.
-- **Should the reveal list every clue?** It lists those that prove a link or crossed it, though its
-  percentages use them all. Dye seen at the Outfall isn't listed, since any network would show it.
 
 ## Rules that must always hold
 1. Every drain reaches the outfall by exactly one path.
@@ -15,7 +13,7 @@
 4. A claim that already follows from the settled claims earns nothing.
 5. My claim is judged by the real drains, and only my own moves spend my coins.
 6. A busy street costs more to open in rush hour, and nobody moves out of turn.
-7. The reveal shows the real network, and the evidence that it gives for a link is true.
+7. The reveal shows the real network, and all that the report says of a link is true.
 8. Until the game is over, nobody learns of the real drains except by the openings and the verdicts.
 9. A rival's going never costs me my day in the lead.
 
@@ -37,6 +35,11 @@
   down to no coins. `odds` shows both in advance.
 - A game ends early when the settled claims leave only one network, which can take wrong claims.
 - The reveal says that a link nobody tested has no evidence, and doesn't make any up.
+- Dye that showed at the Outfall is a clue, and is cited for each unproved link that it crossed. It
+  changes no percentage, and is never part of a proof. A claim that's true of every network isn't a
+  clue. A route that was tested twice gives one clue.
+- The report lists only the clues that it cites. Its percentages count every opening and claim,
+  listed or not, and it says so.
 - Coins carry over from day to day, and a tie is a shared win.
 - A move that times out is a pass, and three in a row put the player out of that game.
 - A player who leaves, drops or is put out can't win. Their dye runs for the rest of that day, and

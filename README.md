@@ -89,8 +89,12 @@ every move, and makes no other but for a timeout or a departure, is only tested.
 **The reveal**
 - The evidence has all 15 links of the real network. Each clue that it cites is true, and comes from
   a claim of that game, or from one of its pours and an opening on the same day.
-- Where a link is called proved, no network that lacks it fits the cited clues. Any other link is
-  really in doubt, and its odds count the networks that fit all that the game tested.
+- Where a link is called proved, no network that lacks it fits the cited clues, and each of them
+  rules some network out. Any other link is really in doubt, and its odds count the networks that fit
+  all that the game tested.
+- An unproved link cites the route of every dye that was seen after running through it, even at the
+  Outfall, and of every right claim that passes along it, unless every network fits that claim. It
+  cites nothing else.
 - No report is worked out when the last member of a town leaves it.
 
 ## What's only tested

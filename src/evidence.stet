@@ -50,24 +50,27 @@ spec fn is_in_every_network(route: Route) -> Bool {
   route.through == :outfall or route.through == route.from
 }
 
-spec fn is_covered(route: Route, clues: [Clue]) -> Bool {
-  is_in_every_network(route) or has_route(clues, route)
-}
-
 spec fn has_route(clues: [Clue], route: Route) -> Bool {
   any clue in clues { clue.finding.route == route }
 }
 
-// Returns one clue for each route that the game tested, apart from those that every network has.
+// Returns one clue for each route that the game tested. Dye counts even where every network would
+// show it, since it was seen to run there. A claim that every network fits traces nothing.
 pub fn gather_clues(board: Board, pours: [Pour]) -> List<Clue> {
   claim every clue in result { happened(clue, board, pours) }
+  claim every clue in result {
+    clue.source is :dye(_) or not is_in_every_network(clue.finding.route)
+  }
 
-  // Nothing that was seen is left out, unless it's true of every network.
-  claim every settlement in board.settlements { is_covered(settlement.finding.route, result) }
+  // Nothing else is left out.
+  claim every settlement in board.settlements {
+    is_in_every_network(settlement.finding.route) or has_route(result, settlement.finding.route)
+  }
+
   claim every opening in board.openings {
     every pour in pours {
       if pour.day == opening.day {
-        is_covered(Route { from: pour.street, through: opening.street }, result)
+        has_route(result, Route { from: pour.street, through: opening.street })
       }
     }
   }
@@ -76,20 +79,23 @@ pub fn gather_clues(board: Board, pours: [Pour]) -> List<Clue> {
     pours.filter(pour => pour.day == opening.day).map(pour => dye_clue(pour, opening))
   })
 
-  claims = board.settlements.map(each => Clue { finding: each.finding, source: :claim(each) })
+  claims = board.settlements
+    .filter(each => could_be_wrong(each.finding.route))
+    .map(each => Clue { finding: each.finding, source: :claim(each) })
   seen = dyes + claims
   var tested = Set<Route>(), clues = List<Clue>()
   for done, clue in seen {
-    invariant every route in tested { is_covered(route, clues) }
-    invariant every earlier in seen[..done] { is_covered(earlier.finding.route, clues) }
+    invariant every route in tested { has_route(clues, route) }
+    invariant every earlier in seen[..done] { has_route(clues, earlier.finding.route) }
 
-    route = clue.finding.route
-    if route.through != :outfall and route.through != route.from and tested.add(route) {
-      clues.push(clue)
-    }
+    if tested.add(clue.finding.route) { clues.push(clue) }
   }
 
   clues
+}
+
+fn could_be_wrong(route: Route) -> Bool {
+  route.through != :outfall and route.through != route.from
 }
 
 // Returns the evidence for each link of the real network, in the order of the streets.
@@ -109,7 +115,8 @@ pub fn explain(atlas: Atlas, board: Board, secrets: Secrets) -> List<Evidence> {
 
   claim every evidence in result {
     if evidence.support is :proved(cited) {
-      every network: Network { not is_alternative(network, evidence.link, cited) }
+      (every network: Network { not is_alternative(network, evidence.link, cited) })
+        and every clue in cited { rules_something_out(clue) }
     }
   }
 
@@ -117,24 +124,27 @@ pub fn explain(atlas: Atlas, board: Board, secrets: Secrets) -> List<Evidence> {
     is_weighed(evidence.support, atlas, evidence.link, gather_clues(board, secrets.pours))
   }
 
-  // An unproved link cites all that was traced through it, and nothing else.
-  claim every evidence in result {
-    if evidence.support is :likely(_, cited) {
-      cites_all_dye(cited, evidence.link, board, secrets)
-        and cites_all_claims(cited, evidence.link, board, secrets.drains)
-        and every clue in cited {
-          clue.finding.is_true and runs_through(secrets.drains, clue.finding.route, evidence.link)
-        }
-    }
-  }
+  claim every evidence in result { is_traced(evidence, board, secrets) }
 
   clues = gather_clues(board, secrets.pours)
   prove every clue in clues { clue.finding.is_true_of(secrets.drains) }
   possible = positions_that_fit(atlas, clues)
   Street.all.filter(street => street != :outfall).map(from => {
     link = Link { from, to: secrets.drains.pipes[Int(from)] }
-    Evidence { link, support: weigh(atlas, possible, secrets.drains, link, clues) }
+    evidence = Evidence { link, support: weigh(atlas, possible, secrets.drains, link, clues) }
+    prove is_traced(evidence, board, secrets)
+    evidence
   })
+}
+
+// Whether an unproved link cites all that was traced through it, and nothing else.
+spec fn is_traced(evidence: Evidence, board: Board, secrets: Secrets) -> Bool {
+  :likely(_, cited) = evidence.support else return true
+  cites_all_dye(cited, evidence.link, board, secrets)
+    and cites_all_claims(cited, evidence.link, board, secrets.drains)
+    and every clue in cited {
+      clue.finding.is_true and runs_through(secrets.drains, clue.finding.route, evidence.link)
+    }
 }
 
 // Whether water on this route passes along the link.
@@ -163,6 +173,11 @@ spec fn cites_all_claims(cited: [Clue], link: Link, board: Board, drains: Networ
 
 spec fn fits_clues(network: Network, clues: [Clue]) -> Bool {
   every clue in clues { clue.finding.is_true_of(network) }
+}
+
+// Dye that showed at the Outfall doesn't, so it's never part of a proof.
+spec fn rules_something_out(clue: Clue) -> Bool {
+  any network: Network { not clue.finding.is_true_of(network) }
 }
 
 // Whether the odds count the networks that fit the clues, with the link and without it. A link is
@@ -201,11 +216,12 @@ fn weigh(atlas: Atlas, possible: [u32], drains: Network, link: Link, clues: [Clu
   claim is_weighed(result, atlas, link, clues)
   claim every clue in result.clues() { clues.has(clue) }
   claim if result is :proved(cited) {
-    every network: Network { not is_alternative(network, link, cited) }
+    (every network: Network { not is_alternative(network, link, cited) })
+      and every clue in cited { rules_something_out(clue) }
   }
 
   claim if result is :likely(_, cited) {
-    every clue in cited { crosses(drains, clue.finding, link) }
+    every clue in clues { cited.has(clue) == crosses(drains, clue.finding, link) }
   }
 
   in_favor = possible.count(at => link.is_in(atlas.networks[at]))
@@ -230,7 +246,7 @@ fn is_alternative(network: Network, link: Link, clues: [Clue]) -> Bool {
 // Given clues that force the link, returns some that still do, of which none can be left out.
 fn pick_proof(atlas: Atlas, link: Link, clues: [Clue]) -> List<Clue> {
   claim every network in atlas.networks { not is_alternative(network, link, result) }
-  claim every clue in result { clues.has(clue) }
+  claim every clue in result { clues.has(clue) and rules_something_out(clue) }
 
   // Clues about the link's own streets make the plainest proofs, so they're tried first.
   ranked = clues.sorted_by(clue => {

@@ -29,7 +29,7 @@ test "a link is proved, supported or untested" {
 
   expect evidence[Int(Street.forge)].support is :likely(odds, crossed)
     and odds.against > 0
-    and routes(crossed) == [(:abbey, :grove, true)]
+    and routes(crossed) == [(:abbey, :grove, true), (:abbey, :outfall, true)]
   expect evidence[Int(Street.ivy)].support is :likely(_, [])
 }
 

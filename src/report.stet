@@ -18,7 +18,9 @@ pub fn write(names: Names, secrets: Secrets, links: [Evidence]) -> Text {
   lines.push("\nThe evidence for each link:")
   for evidence in links { lines.push("  {link(evidence, cited)}") }
   if links.any(evidence => evidence.support is :likely(_, _)) {
-    lines.push("A percentage is how many of the networks that fit all the evidence have that link.")
+    lines.push(
+      "A percentage is how many of the networks that fit every opening and claim, listed or not, have that link."
+    )
   }
 
   if not cited.is_empty() { lines.push("\nThe clues:") }

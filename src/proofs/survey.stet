@@ -123,4 +123,13 @@ pub proof fn playing_keeps_secrets(
   } by {
     cases moves.0
   }
+
+  if played(one, atlas, color, moves.0, now) returns here
+      and played(other, atlas, color, moves.1, now) returns there {
+    prove here.refusal == there.refusal by { cases moves.0 }
+    if here.refusal is none and turns_out_alike(one, other, moves.0) {
+      prove game.look_alike(here.survey.game, there.survey.game, reader) by { cases moves.0 }
+      prove look_alike(here.survey, there.survey, reader) by { cases moves.0 }
+    }
+  }
 }
