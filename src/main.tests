@@ -11,13 +11,15 @@ fn with_server(scenario: fn()) {
 }
 
 // Listing the networks would be most of each run, and leave a simulation time for only a few.
-fn with_quick_server(scenario: fn()) {
+fn with_quick_server(scenario: fn()) { with_move_time("4m", scenario) }
+
+fn with_move_time(move_time: Str, scenario: fn()) {
   scenarios.run(
     () => {
       serve(cli.read<Options>("drains"), ready_atlas)
       0
     },
-    settings: ["--listen", "127.0.0.1:8090", "--move-time", "4m"],
+    settings: ["--listen", "127.0.0.1:8090", "--move-time", move_time],
     scenario,
   )
 }
@@ -374,6 +376,83 @@ test "when the leader is put out, the next in line leads the next day" with scen
 
     expect hear("bo").contains("14:00.\nWaiting for ann (red).\nann (red) has missed 3 moves")
     expect pass_to_the_end(["bo", "cy"])[0] == "Day 2: bo, cy"
+  })
+}
+
+const silent_goodbye = "You've been silent for too long. Goodbye.\n"
+
+// Returns all that has arrived for a player, who must still be connected.
+fn hear_while_open(player: Str) -> Text {
+  reply = write_bytes(player, "", 200ms)
+  expect not reply.is_closed()
+  reply.bytes().utf8_lossy()
+}
+
+// Returns all that has arrived for a player, who must have been closed.
+fn hear_last_words(player: Str) -> Text {
+  reply = write_bytes(player, "", 200ms)
+  expect reply.is_closed()
+  reply.bytes().utf8_lossy()
+}
+
+test "a silent watcher sees a long game out, and then has a fresh hour" with scenarios {
+  with_quick_server(() => {
+    players: List<Str> = ["a", "b", "c", "d", "e"]
+    begin(players)
+    gather(["di"])
+    for day in 0..4 {
+      wait(1m)
+      for player in players { _ = say(player, "pass") }
+      for turn in 0..20 {
+        wait(1m)
+        _ = say(players[(day + turn) % 5], "pass")
+      }
+    }
+
+    expect hear_while_open("di").ends_with("Type start to survey a new town.\n")
+    wait(59m)
+    expect not hear_while_open("di").contains("Goodbye")
+    wait(2m)
+    expect hear_last_words("di").ends_with(silent_goodbye)
+  })
+}
+
+test "a silent player is closed only after their third miss" with scenarios {
+  comes_back = each(true, false)
+  with_move_time("5m", () => {
+    rivals: List<Str> = ["b", "c", "d", "e", "f"]
+    begin(["ann"] + rivals)
+    for player in ["ann"] + rivals { _ = say(player, "pass") }
+    _ = say("ann", "pass")
+    _ = say("loner", "join fenby loner")
+
+    for round in 0..3 {
+      if round > 0 {
+        wait(5m + 1s)
+        expect hear_while_open("ann").contains("ann (red) runs out of time.")
+      }
+
+      for at, rival in rivals {
+        wait(4m)
+        _ = say(rival, "pass")
+
+        // These moves come at 58 and 62 minutes.
+        if (round, at) == (2, 1) { expect hear_while_open("loner") == "" }
+        if (round, at) == (2, 2) { expect hear_last_words("loner") == silent_goodbye }
+      }
+    }
+
+    asked = hear_while_open("ann").cut_text("== Day 1 of 4, 17:00.").1
+    expect (asked else "").contains("> Your turn")
+    if comes_back {
+      expect say("ann", "pass").starts_with("ann (red) passes.\n")
+    } else {
+      wait(5m + 1s)
+      expect hear_last_words("ann")
+        == "ann (red) has missed 3 moves in a row, and is out of this game.\n"
+          + "Waiting for b (blue).\n{silent_goodbye}"
+      expect hear("b").ends_with("or pass\nann leaves town.\n")
+    }
   })
 }
 
