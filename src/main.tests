@@ -562,3 +562,84 @@ test "nobody is sent anything that depends on a rival's pours or the drains, but
   for at, line in one { expect other.get(at) == line }
   expect one.size == other.size and one.any(line => line.contains("pours in secret"))
 }
+
+// What someone can tell of their own hour, from what they've typed and been told.
+data Guest {
+  name: Text = "",
+  is_in_game: Bool = false,
+  is_awake: Bool = true,
+  // Their hour began between these two times.
+  earliest: MonotonicTime,
+  latest: MonotonicTime,
+  listened_at: MonotonicTime,
+}
+
+fn connect_guest(connection: Str) -> Guest {
+  earliest = Clock.monotonic()
+  _ = hear(connection)
+  Guest { earliest, latest: Clock.monotonic(), listened_at: Clock.monotonic() }
+}
+
+// Types the bytes, which may be none, and checks that the guest is closed just when they should be.
+// The seconds of slack are for the network and the server's timer.
+fn Guest.attend(edit self, connection: Str, bytes: Str) {
+  typed_at = Clock.monotonic()
+  reply = write_bytes(connection, bytes, 200ms)
+  (heard, now) = (reply.bytes().utf8_lossy(), Clock.monotonic())
+  for line in heard.lines() {
+    if line.starts_with("The survey begins") or line.starts_with("A game is under way") {
+      @is_in_game = true
+    } else if line == "{@name} leaves town."
+        or (line.starts_with("{@name} (") and line.ends_with("out of this game.")) {
+      @is_in_game = false
+    } else if line == "== The survey is over." and @is_in_game {
+      self = Guest { ..self, is_in_game: false, earliest: @listened_at - 1s, latest: now }
+    }
+  }
+
+  @listened_at = now
+  if reply.is_closed() {
+    expect heard.ends_with(silent_goodbye) and not @is_in_game and now - @earliest >= 1h
+    close(connection)
+    self = Guest { ..connect_guest(connection), is_awake: @is_awake }
+  } else if bytes.ends_with("\n") {
+    self = Guest { ..self, earliest: typed_at, latest: now }
+  } else {
+    expect @is_in_game or typed_at - @latest < 1h + 1s
+  }
+}
+
+// Six guests doze and wake at random, over several slow games.
+test "silence closes everyone on the hour, and never anyone who is in a game" (seed: u32)
+    with scenarios {
+  set_time_limit(120s)
+  var rng = random.new(seed)
+  with_move_time("5m", () => {
+    var guests = List.filled_by(6, seat => connect_guest("c{seat}"))
+    for round in 0..80 {
+      for seat, edit guest in guests {
+        connection = "c{seat}"
+        guest.attend(connection, "")
+        if rng.chance(if guest.is_awake { 0.08 } else { 0.03 }) {
+          guest.is_awake = not guest.is_awake
+        }
+
+        if not guest.is_awake {
+          // Part of a line isn't a line. It's only a space, so it doesn't spoil the next.
+          if rng.chance(0.05) { guest.attend(connection, " ") }
+        } else if guest.name == "" {
+          guest.name = "g{round}x{seat}"
+          guest.attend(connection, "join soke {guest.name}\n")
+        } else {
+          line = rng.choice(["pass", "pass", "pass", "pass", "start", "map", "dig", ""])
+            else panic("there are some")
+          is_leaving = rng.chance(0.02)
+          guest.attend(connection, if is_leaving { "leave\n" } else { "{line}\n" })
+          if is_leaving { guest.name = "" }
+        }
+      }
+
+      wait(Duration.from_seconds(rng.between(30, 290)))
+    }
+  })
+}
