@@ -1,10 +1,9 @@
 # Notes
 
 ## Open questions about the spec
-- **Should an hour of silence close someone who is only waiting?** It does now. A watcher who was
-  told to wait for the next game is closed if this one takes over an hour. With 5-minute moves and
-  five slow rivals, a player can be closed before their third miss. The alternative is no limit in a
-  town with a game, which lets a silent watcher keep one of its six places.
+- **Does a fresh hour outlast being put out of the next game?** It does now. Someone who sees one game
+  out in silence, and is put out of the next, is closed an hour after the first ended. The alternative
+  is to go back to their last line, which could close them minutes after their hour started afresh.
 
 ## Rules that must always hold
 1. Every drain reaches the outfall by exactly one path.
@@ -16,6 +15,8 @@
 7. The reveal shows the real network, and all that the report says of a link is true.
 8. Until the game is over, nobody learns of the real drains except by the openings and the verdicts.
 9. A rival's going never costs me my day in the lead.
+10. Silence never closes me while I'm still playing in a game, or watching one that was under way when
+    I joined the town.
 
 ## Other rules that a user would notice
 - A name, of a player or a town, is 1 to 16 ASCII letters or digits. Case is ignored everywhere.
@@ -49,4 +50,8 @@
 - A refused command is answered with a line that begins `! `, and costs nothing. A request for a move
   begins `> `.
 - A shutdown ends every game with a goodbye, and with no report or winner.
-- A connection is closed after a line of over 256 bytes, an hour of silence, or 64 KB of unread news.
+- A connection is closed after a line of over 256 bytes, or 64 KB of unread news.
+- Anyone who isn't kept by rule 10 is closed an hour after their last line. A blank or refused line
+  counts, and part of a line doesn't. Those who were kept to a game's end start their hour afresh.
+- A player who is put out is no longer kept, and gets no fresh hour when that game ends. If their hour
+  is already up, they're told that they're out, and then get the goodbye for silence.

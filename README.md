@@ -18,7 +18,9 @@ Each player connects with any line-by-line client, such as `nc 127.0.0.1 7000`, 
     claim abbey grove 10   on your turn: Abbey drains through Grove, for 10 coins
 
 `rules` and `help` teach the rest, and `map` and `notes` show what's known so far. A move has two
-minutes unless `--move-time` says otherwise. Games are kept in memory only, and nothing is encrypted.
+minutes unless `--move-time` says otherwise. An hour of silence closes a connection, but never while
+you're playing a game, or watching one that you joined during. Games are kept in memory only, and
+nothing is encrypted.
 
 The server is for friends, and isn't meant to face strangers. A town has no password and nothing
 limits a client's pace, so anyone who can reach it can fill a town or flood it.
@@ -65,7 +67,7 @@ every move, and makes no other but for a timeout or a departure, is only tested.
 - Until a game ends, every message and refusal that a town writes for you is the same wherever your
   rivals poured and however the drains run, so long as the openings show the same colors and the
   claims get the same verdicts. That goes for a watcher too, and for the start, moves, questions,
-  joining, leaving and timing out. It's proved one event at a time, in src/proofs/town.stet.
+  joining, leaving, timing out and the timing of silence. It's proved one event at a time, in src/proofs/town.stet.
 - That proof stops at a town's addressed messages, and getting each to the right connection is only
   tested. The compiler checks who calls the methods that give out secrets today, but wouldn't notice
   a new one. That no connection has two seats in one town is checked at each join.
@@ -102,8 +104,9 @@ every move, and makes no other but for a timeout or a departure, is only tested.
   the final report and turning its odds into percentages. One test plays a game in two worlds with
   different drains and pours, and compares every line that each connection receives.
 - The time limit, who is put out, who may join, and that six streets are busy.
+- Who is closed for silence, and when. One test has six guests doze and wake at random for hours.
 - That a proof in the report has no clue to spare, and that building the list of networks succeeds.
-- Players who act at the same time, in three simulations that vary the order.
+- Players who act at the same time, in four simulations that vary the order.
 
 test/referee.py plays whole games on the built server, and audits them with its own copy of the
 rules. test/load.py plays 100 six-player games at once. test/stalls.py checks that abandoned games, a

@@ -7,14 +7,17 @@ import ./command { Name, Order }
 import ./town { ClientId, Letter, Refused, Town }
 
 const max_outbox_size = 64 << 10  // A client that falls further behind than this is disconnected.
+const max_silence = 1h
 const output_added = tasks.Notify.new()
+
+pub const silence_goodbye = "You've been silent for too long. Goodbye."
 
 pub shared port Shared = SharedState<Hall>
 
 // What a client has yet to be sent. If `is_last` is set, its connection ends after that.
 pub data Outbox { text: Text = "", is_last: Bool = false }
 
-data Client { town: Name? = none, outbox: Outbox = Outbox {} }
+data Client { last_line_at: MonotonicTime, town: Name? = none, outbox: Outbox = Outbox {} }
 
 // A town lasts only while someone is in it, so the listener's limit on clients bounds both tables.
 pub type Hall {
@@ -65,8 +68,12 @@ fn Hall.deliver(edit self, edit tx: Tx, letters: [Letter]) {
 pub fn Hall.connect(edit self) -> ClientId {
   client = ClientId(@next_id)
   @next_id += 1
-  @clients.put(client, Client {})
+  @clients.put(client, Client { last_line_at: Clock.monotonic() })
   client
+}
+
+pub fn Hall.note_line(edit self, client: ClientId) {
+  @clients.at_to_edit(client).last_line_at = Clock.monotonic()
 }
 
 // This is safe to repeat, as a cleanup has to be.
@@ -122,7 +129,28 @@ fn Hall.remove_from_town(edit self, edit tx: Tx, client: ClientId, name: Name) {
   @deliver(edit tx, letters)
 }
 
-// Keeps every game moving, until the server stops.
+fn Hall.is_too_silent(self, client: ClientId, state: Client, now: MonotonicTime) -> Bool {
+  if now - state.last_line_at < max_silence { return false }
+  name = state.town else return true
+  @towns.at(name).silent_since(client, state.last_line_at) is some(since)
+    and now - since >= max_silence
+}
+
+fn Hall.silent_clients(self) -> List<ClientId> {
+  now = Clock.monotonic()
+  @clients.keys_where((client, state) => @is_too_silent(client, state, now))
+}
+
+// They leave their town at once, so that no game can start with them before their connection ends.
+fn Hall.dismiss_silent_clients(edit self, edit tx: Tx) {
+  for client in @silent_clients() {
+    @dismiss(edit tx, client, silence_goodbye)
+    if @clients.at(client).town is some(name) { @remove_from_town(edit tx, client, name) }
+  }
+}
+
+// Keeps every game moving, and closes those who've been silent for too long, until the server
+// stops.
 pub fn keep_time(move_time: Duration) {
   while tasks.sleep(250ms) is :woke {
     for name in shared_state.read(Shared, state => state.late_towns(move_time)) {
@@ -131,6 +159,12 @@ pub fn keep_time(move_time: Duration) {
       }) catch why {
         Log.line("couldn't move a late game on: {why}")
       }
+    }
+
+    tasks.isolated(() => {
+      shared_state.change(Shared, (state, tx) => state.dismiss_silent_clients(edit tx))
+    }) catch why {
+      Log.line("couldn't close the silent connections: {why}")
     }
   }
 }

@@ -17,7 +17,6 @@ claim never uses Game.open except [Town.carry_out]
 claim never uses Game.stake except [Town.carry_out]
 claim never uses Game.reveal except [Town.carry_out, Town.leave, Town.hurry]
 
-// Ten moves can come between two of a player's own, and that wait mustn't count as being idle.
 type MoveTime = Duration where 1s <= it <= 5m
 
 data Options is cli.Cli {

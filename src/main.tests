@@ -1,6 +1,7 @@
 // These tests run the real main on a simulated network and clock. Each connection is named after
 // its player.
 import random
+import sim
 import tasks
 import server/scenarios { checkpoint, close, start, send_sigterm, wait, write_bytes }
 import ./samples { ready_atlas }
@@ -452,6 +453,45 @@ test "a silent player is closed only after their third miss" with scenarios {
         == "ann (red) has missed 3 moves in a row, and is out of this game.\n"
           + "Waiting for b (blue).\n{silent_goodbye}"
       expect hear("b").ends_with("or pass\nann leaves town.\n")
+    }
+  })
+}
+
+test "being put out of the next game doesn't cut a fresh hour short" with scenarios {
+  with_quick_server(() => {
+    begin(["ann"])
+    gather(["di"])
+    for _ in 0..20 {
+      wait(3m + 30s)
+      _ = say("ann", "pass")
+    }
+
+    _ = say("ann", "start")
+    wait(59m)
+    expect hear_while_open("di").contains("di (blue) has missed 3 moves")
+    wait(2m)
+    expect hear_last_words("di").ends_with(silent_goodbye)
+  })
+}
+
+test "when a start races with the end of someone's hour, they either play or go first"
+    with scenarios {
+  with_quick_server(() => {
+    gather(["ann", "bo"])
+    wait(30m, jumps: 2)
+    _ = say("ann", "")
+    wait(30m - 1s, jumps: 2)
+    to_ann = simulate(only: [], () => {
+      _ = tasks.sleep(Duration.from_ms(50 * Sim.below(20)))
+      say("ann", "start")
+    })
+
+    wait(1s)
+    if to_ann.starts_with("bo leaves town.\n") {
+      expect hear_last_words("bo") == silent_goodbye
+      expect (to_ann + hear("ann")).contains("The survey begins, with ann (red).")
+    } else {
+      expect hear_while_open("bo").starts_with("The survey begins, with ann (red), bo (blue).")
     }
   })
 }

@@ -34,9 +34,8 @@ pub fn Survey.introduction(self) -> List<Notice> {
 
 pub fn Survey.is_over(self) -> Bool { @game.board.turns.phase == :over }
 
-pub fn Survey.still_playing(self) -> List<Color> {
-  if @is_over() { [] } else { @game.board.turns.playing }
-}
+// Once the game is over, these are the inspectors who stayed to the end.
+pub fn Survey.still_playing(self) -> [Color] { @game.board.turns.playing }
 
 // In these, `reader` is none for someone who is only watching.
 pub fn Survey.prompt(self, reader: Color?) -> Text { words.prompt(@game.board, @names, reader) }

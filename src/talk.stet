@@ -12,7 +12,7 @@ import ./town { ClientId, Refused }
 const max_line_size = 256
 
 pub const options: listener.Options = listener.Options {
-  idle_timeout: 1h,
+  idle_timeout: forever,  // The hall times silence, since it knows who is in a game.
   shutdown_timeout: 4s,
   files_per_connection: 0,
   memory_per_connection: 160 << 10,  // a full outbox, another that's being sent, and a town
@@ -45,6 +45,7 @@ pub fn handle_connection(edit connection: listener.Connection) {
       () => shared_state.read(Shared, state => state.has_output(client)),
     ) else continue
 
+    shared_state.change(Shared, (state, _) => state.note_line(client))
     answer(client, line.utf8_lossy())
   }
 }
@@ -81,7 +82,7 @@ pub fn send_goodbye(socket: net.Conn, reason: listener.EndReason) {
   goodbye = match reason {
     :full => "The server is full. Try again later.\n"
     :draining => "The server is shutting down. Goodbye.\n"
-    :idle => "You've been silent for too long. Goodbye.\n"
+    :idle => "{hall.silence_goodbye}\n"
     :too_long => "That line is too long. Goodbye.\n"
     :stopped(_) | :closed | :aborted => return
   }

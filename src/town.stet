@@ -24,7 +24,16 @@ const no_game = Refused { reason: "There's no game yet. Type start." }
 const already_playing = Refused { reason: "A game is already being played." }
 
 // A member with no color is waiting for the next game, and watches any that's being played.
-data Member { client: ClientId, name: Name, color: Color? = none }
+data Member {
+  client: ClientId,
+  name: Name,
+  color: Color? = none,
+  is_latecomer: Bool = false,          // whether they joined during the game that's being played
+  released_at: MonotonicTime? = none,  // when the last game that they saw out ended
+}
+
+// A player who has been put out may go on watching, but the game no longer keeps them here.
+fn Member.is_in_game(self) -> Bool { @color is not none or @is_latecomer }
 
 pub type Town { members: List<Member> = [], survey: Survey? = none }
   claim @members.all_distinct(member => member.client)
@@ -47,7 +56,7 @@ pub fn Town.join(edit self, client: ClientId, name: Name) -> List<Letter> fails 
   if @members.size >= max_members { fail Refused { reason: "That town is full." } }
   if @is_name_taken(name) { fail Refused { reason: "That name is taken." } }
 
-  @members.push(Member { client, name })
+  @members.push(Member { client, name, is_latecomer: @survey is not none })
   hint = if @survey is none {
     "Type start when everyone is here."
   } else {
@@ -80,7 +89,7 @@ pub fn Town.leave(edit self, atlas: Atlas, client: ClientId, now: MonotonicTime)
   color = member.color else return letters
   edit current = @survey else panic("members have colors only during a game")
   notices = current.retire(atlas, color, now)
-  letters + @announce(notices)
+  letters + @announce(notices, now)
 }
 
 pub fn Town.carry_out(
@@ -129,7 +138,7 @@ fn Town.begin(edit self, take game: Game, now: MonotonicTime) -> List<Letter> {
   fresh = Survey(game, names_by_seat(@members), now)
   notices = fresh.introduction()
   self = Town { members: with_colors(copy @members), survey: fresh }
-  @announce(notices)
+  @announce(notices, now)
 }
 
 fn with_colors(take members: List<Member>) -> List<Member> {
@@ -161,7 +170,14 @@ fn Town.play(
     fail Refused { reason: words.refusal(refusal) }
   }
 
-  @announce(notices)
+  @announce(notices, now)
+}
+
+// When a member's silence counts from, or none if they're in a game, where it doesn't count at all.
+pub fn Town.silent_since(self, client: ClientId, last_line_at: MonotonicTime) -> MonotonicTime? {
+  member = @members[seat_of(@members, client)]
+  if member.is_in_game() { return none }
+  max(last_line_at, member.released_at else last_line_at)
 }
 
 pub fn Town.is_late(self, move_time: Duration, now: MonotonicTime) -> Bool {
@@ -176,19 +192,27 @@ pub fn Town.hurry(
 ) -> List<Letter> {
   edit current = @survey else return []
   notices = current.hurry(atlas, move_time, now)
-  @announce(notices)
+  @announce(notices, now)
 }
 
 // Addresses a game's notices. Then anyone who's no longer playing goes back to waiting for the next
 // game, and a game that's over is put away.
-fn Town.announce(edit self, notices: [Notice]) -> List<Letter> {
+fn Town.announce(edit self, notices: [Notice], now: MonotonicTime) -> List<Letter> {
   claim (@survey is none) == (old @survey is some(before) and before.is_over())
 
   current = @survey else panic("notices come from a game")
   letters = address(addressees(@members, current), notices)
   unseat_all_but(edit @members, current.still_playing())
-  if current.is_over() { @survey = none }
+  if current.is_over() {
+    self = Town { members: @members.map(member => released(member, now)) }
+  }
+
   letters
+}
+
+fn released(member: Member, now: MonotonicTime) -> Member {
+  if not member.is_in_game() { return member }
+  Member { client: member.client, name: member.name, released_at: now }
 }
 
 fn unseat_all_but(edit members: List<Member>, playing: [Color]) {

@@ -125,6 +125,20 @@ pub fn hurrying_keeps_secrets(
   proof_only(go_alike(one, other, (:sent(here), :sent(there)), reader))
 }
 
+pub proof fn silence_keeps_secrets(
+  one: Town,
+  other: Town,
+  reader: Reader,
+  client: ClientId,
+  last_line_at: MonotonicTime,
+) {
+  require look_alike(one, other, reader)
+  claim if one.silent_since(client, last_line_at) returns here
+      and other.silent_since(client, last_line_at) returns there {
+    here == there
+  }
+}
+
 pub fn asking_keeps_secrets(
   take one: Town,
   take other: Town,

@@ -30,8 +30,8 @@ proof fn copies_keep_secrets(
 // A claim can't call a method that edits, so these run one on a copy.
 data Step { town: Town, outcome: Outcome }
 
-fn announced(take town: Town, notices: [Notice]) -> Step {
-  letters = town.announce(notices)
+fn announced(take town: Town, notices: [Notice], now: MonotonicTime) -> Step {
+  letters = town.announce(notices, now)
   Step { town, outcome: :sent(letters) }
 }
 
@@ -62,11 +62,13 @@ proof fn announcing_keeps_secrets(
   other: Town,
   notices: (List<Notice>, List<Notice>),
   reader: Reader,
+  now: MonotonicTime,
 ) {
   require look_alike(one, other, reader)
   require one.survey is some(current)
     and (current.is_over() or survey.read_alike(notices.0, notices.1, reader.color))
-  claim if announced(one, notices.0) returns here and announced(other, notices.1) returns there {
+  claim if announced(one, notices.0, now) returns here
+      and announced(other, notices.1, now) returns there {
     step_alike(here, there, reader)
   }
 
@@ -103,6 +105,7 @@ proof fn introducing_keeps_secrets(
         Town { members, survey: twin },
         (first, second),
         reader,
+        now,
       )
     }
   }
@@ -131,6 +134,7 @@ proof fn timing_out_keeps_secrets(
         Town { ..other, survey: second.survey },
         (first.notices, second.notices),
         reader,
+        now,
       )
     }
   }
@@ -165,6 +169,7 @@ proof fn playing_keeps_secrets(
         Town { ..other, survey: second.survey },
         (first.notices, second.notices),
         reader,
+        now,
       )
     }
   }
