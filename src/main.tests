@@ -314,6 +314,26 @@ test "a player who was put out stays to watch, and can then leave" with scenario
   })
 }
 
+test "a player with no coins plays on after a rival's claim" with scenarios {
+  with_server(() => {
+    begin(["ann", "bo"])
+    for player in ["ann", "bo"] { _ = say(player, "pass") }
+    for _ in 0..2 {
+      _ = say("ann", "pass")
+      expect say("bo", "claim outfall abbey 10").contains("WRONG, and loses 10 coins")
+    }
+
+    expect say("ann", "claim abbey outfall 1").contains("14:00")
+    expect hear("bo")
+      .ends_with("> Your turn, with 0 coins: open STREET, claim FROM THROUGH STAKE, or pass\n")
+    expect say("bo", "pass").starts_with("bo (blue) passes.\n")
+    _ = say("ann", "pass")
+    expect say("bo", "pass").ends_with(
+      "Coins: ann (red) 40, bo (blue) 20.\n> Choose a drain for your blue dye: pour STREET\n"
+    )
+  })
+}
+
 // Everyone passes whenever they're asked, until the game is over. Returns each day's order at
 // 08:00.
 fn pass_to_the_end(players: [Str]) -> List<Text> {
