@@ -17,6 +17,8 @@
 9. A rival's going never costs me my day in the lead.
 10. Silence never closes me while I'm still playing in a game, or watching one that was under way when
     I joined the town.
+11. I'm put out of a game only by leaving, dropping, or missing three moves in a row, and never by a
+    rival's move or by silence alone.
 
 ## Other rules that a user would notice
 - A name, of a player or a town, is 1 to 16 ASCII letters or digits. Case is ignored everywhere.

@@ -85,6 +85,11 @@ every move, and makes no other but for a timeout or a departure, is only tested.
   Nobody still playing is skipped or moves twice, and the hours come in order.
 - Whoever is first at 08:00 goes to the back at the next dawn, if they're still playing, and the rest
   keep their order. Whoever else goes, the first in line stays first until they've led a day.
+- No move, accepted or refused, puts anyone out. A departure puts out only the color that left. A
+  timeout counts only against the first player who is due, once their time is up, and puts them out
+  only at their third miss. A move clears the mover's misses, and nothing else changes the count.
+- While a game goes on, a town takes nobody's seat but for those two reasons. That the server
+  reports only real departures, and starts each move's clock on time, is only tested.
 - A claim ends the game early exactly when the settled claims leave one network.
 - The winners are the richest of those who stayed.
 
@@ -103,7 +108,7 @@ every move, and makes no other but for a timeout or a departure, is only tested.
 - Reading commands, the wording of all that's sent, and delivering it. That includes writing out
   the final report and turning its odds into percentages. One test plays a game in two worlds with
   different drains and pours, and compares every line that each connection receives.
-- The time limit, who is put out, who may join, and that six streets are busy.
+- The time limit, who may join, and that six streets are busy.
 - Who is closed for silence, and when. One test has six guests doze and wake at random for hours.
 - That a proof in the report has no clue to spare, and that building the list of networks succeeds.
 - Players who act at the same time, in four simulations that vary the order.
@@ -119,7 +124,7 @@ took 170 MB and 150 s in all.
 |-|-|
 | street, network, atlas | the map, one tree of drains, and the list of them all |
 | odds, turns, game | the rules, with the secrets private to game |
-| proofs/ | the proofs that compare two games, which nothing calls |
+| proofs/ | the proofs about secrets and about who is put out, which nothing calls |
 | evidence | what a finished game showed about each link |
 | command, words, maps, report, help | what players type and read |
 | survey, town, hall, talk, main | a timed game, its group of players, the shared state, a connection and the start |

@@ -17,6 +17,11 @@ claim never uses Game.open except [Town.carry_out]
 claim never uses Game.stake except [Town.carry_out]
 claim never uses Game.reveal except [Town.carry_out, Town.leave, Town.hurry]
 
+// Players are put out only by the methods that src/proofs/staying.stet and Town's claims cover.
+claim never uses Game.retire except [Survey.retire, Survey.hurry]
+claim never uses Survey.retire except [Town.leave]
+claim never uses Survey.hurry except [Town.hurry]
+
 type MoveTime = Duration where 1s <= it <= 5m
 
 data Options is cli.Cli {

@@ -1,5 +1,5 @@
 // A game as its players meet it: with their names, a time limit, and words for all that happens.
-part proofs/survey
+part proofs/survey, proofs/staying
 
 import ./atlas { Atlas }
 import ./command { Move, Question }
@@ -123,6 +123,12 @@ pub fn Survey.hurry(
 }
 
 fn Survey.miss_move(edit self, color: Color) -> Notice {
+  claim every other: Color {
+    is_in(self, other)
+        == (is_in(old self, other) and not (other == color and misses_of(old self, color) == 2))
+      and misses_of(self, other) <= misses_of(old self, other) + if other == color { 1 } else { 0 }
+  }
+
   who = words.inspector(@names, color)
   @misses.increment(color)
   if @misses.get(color) == max_misses {
@@ -136,6 +142,8 @@ fn Survey.miss_move(edit self, color: Color) -> Notice {
 
 // Announces what comes next, now that the turns have moved on from `before`.
 fn Survey.move_on(edit self, atlas: Atlas, before: Turns, now: MonotonicTime) -> List<Notice> {
+  claim identical(self, Survey { ..old self, asked_at: @asked_at })
+
   board = @game.board
   heading = Notice.to_all(words.phase_begins(board, @names))
   if @game.reveal() is some(secrets) {

@@ -37,6 +37,20 @@ fn Member.is_in_game(self) -> Bool { @color is not none or @is_latecomer }
 
 pub type Town { members: List<Member> = [], survey: Survey? = none }
   claim @members.all_distinct(member => member.client)
+  // Only a departure or a timeout costs anyone their seat in a game that goes on.
+  claim every method except [leave, hurry, begin] {
+    every member in old @members { keeps_seat(old self, self, member) }
+  }
+
+// Whether a member who was playing still is, in the same color, unless the game has ended.
+spec fn keeps_seat(before: Town, after: Town, member: Member) -> Bool {
+  if member.color is some(color)
+      and before.survey is some(was)
+      and survey.is_in(was, color)
+      and after.survey is some(current) {
+    after.members.has(member) and survey.is_in(current, color)
+  }
+}
 
 pub fn Town.new() -> Town { Town {} }
 
@@ -76,6 +90,13 @@ fn Town.is_name_taken(self, name: Name) -> Bool {
 pub fn Town.leave(edit self, atlas: Atlas, client: ClientId, now: MonotonicTime) -> List<Letter> {
   // A final report holds up every other town, so none is worked out for an empty one.
   claim if old @members.size == 1 { evidence.explain never called }
+
+  // The only color that goes out of the game is the leaver's.
+  claim every leaver in old @members {
+    every member in old @members {
+      leaver.client != client or member.color == leaver.color or keeps_seat(old self, self, member)
+    }
+  }
 
   seat = seat_of(@members, client)
   member = @members[seat]
@@ -190,6 +211,13 @@ pub fn Town.hurry(
   move_time: Duration,
   now: MonotonicTime,
 ) -> List<Letter> {
+  claim every member in old @members {
+    keeps_seat(old self, self, member)
+      or (member.color is some(color)
+        and old @survey is some(was)
+        and survey.misses_third(was, color, move_time, now))
+  }
+
   edit current = @survey else return []
   notices = current.hurry(atlas, move_time, now)
   @announce(notices, now)
@@ -218,7 +246,13 @@ fn released(member: Member, now: MonotonicTime) -> Member {
 fn unseat_all_but(edit members: List<Member>, playing: [Color]) {
   claim members.size == (old members).size
   claim every at, member in members {
-    member == (old members)[at] or member == Member { ..(old members)[at], color: none }
+    was = (old members)[at]
+    member
+      == if was.color is some(color) and playing.has(color) {
+        was
+      } else {
+        Member { ..was, color: none }
+      }
   }
 
   for edit member in members {

@@ -101,6 +101,7 @@ pub fn Turns.is_due(self, color: Color) -> Bool {
 // Those whose move it is.
 pub fn Turns.due(self) -> List<Color> {
   claim every color: Color { result.has(color) == @is_due(color) }
+  claim result.first() == @waiting.first()
 
   @waiting.filter(color => @is_due(color))
 }

@@ -105,6 +105,7 @@ pub fn leaving_keeps_secrets(
   proved require look_alike(one, other, reader)
   claim result
 
+  proof unfold Town.leave
   (here, there) = (one.leave(atlas, client, now), other.leave(atlas, client, now))
   proof_only(go_alike(one, other, (:sent(here), :sent(there)), reader))
 }
