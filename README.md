@@ -109,6 +109,7 @@ every move, and makes no other but for a timeout or a departure, is only tested.
   the final report and turning its odds into percentages. One test plays a game in two worlds with
   different drains and pours, and compares every line that each connection receives.
 - The time limit, who may join, and that six streets are busy.
+- Who is put out, from end to end: one test plays careless games, and keeps its own count of misses.
 - Who is closed for silence, and when. One test has six guests doze and wake at random for hours.
 - That a proof in the report has no clue to spare, and that building the list of networks succeeds.
 - Players who act at the same time, in four simulations that vary the order.

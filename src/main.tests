@@ -703,3 +703,61 @@ test "silence closes everyone on the hour, and never anyone who is in a game" (s
     }
   })
 }
+
+// Returns the players that a line of coins shows as out. They're named after their colors.
+fn shown_as_out(text: Str) -> Set<Text> {
+  coins =
+    text.lines().last_where(line => line.starts_with("Coins: ")) else panic("the coins are shown")
+  entries = coins.trim_prefix("Coins: ").split_text(", ")
+  Set.of(entries.filter(entry => entry.contains(" and out")).map(entry => copy entry.cut(' ').0))
+}
+
+// The moves are careless, so that players go broke and are refused. A watcher reads the board.
+test "whatever anyone does, players are out just when they go or miss three moves in a row" (
+  seed: u32,
+) with scenarios {
+  set_time_limit(120s)
+  var rng = random.new(seed), misses = Map<Text, Int>(), out = Set<Text>()
+  players: List<Str> = ["red", "blue", "green", "yellow"]
+  with_quick_server(() => {
+    begin(players)
+    gather(["watcher"])
+    loop {
+      board = say("watcher", "map")
+      expect shown_as_out(board) == out
+      if board.contains("The survey is over") { break }
+
+      waiting = board.lines().last() else panic("the map ends with who is due")
+      due = players.filter(player => waiting.contains("({player})"))
+      player = rng.choice(if rng.chance(0.8) { due } else { players }) else panic("someone is due")
+      if rng.chance(if misses.get(due[0]) is 1 | 2 { 0.5 } else { 0.1 }) {
+        wait(4m + 1s)
+        for late in due {
+          misses.increment(late)
+          if misses[late] == 3 { out.add(late) }
+        }
+      } else if out.has(player) {
+        continue
+      } else if rng.chance(0.01) {
+        if rng.chance(0.5) { close(player) } else { _ = say(player, "leave") }
+        _ = tasks.sleep(1s)
+        out.add(player)
+      } else {
+        (street, other) = (Street.all[rng.below(16)].name, Street.all[rng.below(16)].name)
+        (line, is_move) = match rng.below(10) {
+          0 | 1 => ("pour {street}", true)
+          2 | 3 => ("open {street}", true)
+          4 | 5 => ("claim outfall {street} 10", true)
+          6 => ("claim {street} {other} {rng.between(1, 10)}", true)
+          7 => ("pass", true)
+          8 => ("notes", false)
+          else => ("start", false)
+        }
+
+        refusal = say(player, line).lines().first_where(each => each.starts_with("! "))
+        expect refusal != "! You're only watching until the next game."
+        if is_move and refusal is none { misses[player] = 0 }
+      }
+    }
+  })
+}
