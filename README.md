@@ -67,7 +67,8 @@ every move, and makes no other but for a timeout or a departure, is only tested.
 - Until a game ends, every message and refusal that a town writes for you is the same wherever your
   rivals poured and however the drains run, so long as the openings show the same colors and the
   claims get the same verdicts. That goes for a watcher too, and for the start, moves, questions,
-  joining, leaving, timing out and the timing of silence. It's proved one event at a time, in src/proofs/town.stet.
+  joining, leaving, timing out and the timing of silence. It's proved one event at a time, in
+  src/proofs/town.stet.
 - That proof stops at a town's addressed messages, and getting each to the right connection is only
   tested. The compiler checks who calls the methods that give out secrets today, but wouldn't notice
   a new one. That no connection has two seats in one town is checked at each join.
@@ -87,7 +88,7 @@ every move, and makes no other but for a timeout or a departure, is only tested.
   keep their order. Whoever else goes, the first in line stays first until they've led a day.
 - No move, accepted or refused, puts anyone out. A departure puts out only the color that left. A
   timeout counts only against the first player who is due, once their time is up, and puts them out
-  only at their third miss. A move clears the mover's misses, and nothing else changes the count.
+  only at their third miss. An accepted move clears the mover's misses, and adds to nobody's.
 - While a game goes on, a town takes nobody's seat but for those two reasons. That the server
   reports only real departures, and starts each move's clock on time, is only tested.
 - A claim ends the game early exactly when the settled claims leave one network.
