@@ -1,9 +1,7 @@
 # Notes
 
 ## Open questions about the spec
-- **Does a fresh hour outlast being put out of the next game?** It does now. Someone who sees one game
-  out in silence, and is put out of the next, is closed an hour after the first ended. The alternative
-  is to go back to their last line, which could close them minutes after their hour started afresh.
+None.
 
 ## Rules that must always hold
 1. Every drain reaches the outfall by exactly one path.
@@ -19,13 +17,19 @@
     I joined the town.
 11. I'm put out of a game only by leaving, dropping, or missing three moves in a row, and never by a
     rival's move or by silence alone.
+12. A computer knows only what a person in its seat would. Its choices never depend on a rival's pours
+    or the real drains, except through the openings and the verdicts.
+13. A computer is bound by every rule that binds me, and its pours are as secret as mine, even from
+    whoever hired it.
+14. A computer never stalls a game, and never keeps an empty town alive.
 
 ## Other rules that a user would notice
 - A name, of a player or a town, is 1 to 16 ASCII letters or digits. Case is ignored everywhere.
-- Anyone who knows a town's name may join it, up to six members, and any member may start a game.
-  Someone who joins during a game watches it. A town vanishes with its last member.
+- Anyone who knows a town's name may join it, up to six members, and any person there may start a
+  game. Someone who joins during a game watches it. A town vanishes with its last person, and so do
+  its computers, with no report.
 - The server is for friends, so nothing limits a client's pace, and a town has no password.
-- Colors go by the order of joining, as does the first day's order of turns.
+- Colors go by the order of joining or being hired, as does the first day's order of turns.
 - A day's leader is whoever is first in the order when 08:00 begins, and goes to the back at the next
   dawn. If they've left, dropped or been put out by then, nobody goes to the back.
 - Six streets are drawn as busy for each game. The Outfall never is.
@@ -57,3 +61,19 @@
   counts, and part of a line doesn't. Those who were kept to a game's end start their hour afresh.
 - A player who is put out is no longer kept, and gets no fresh hour when that game ends. If their hour
   is already up, they're told that they're out, and then get the goodbye for silence.
+- Being put out of the next game doesn't cut a fresh hour short.
+- Between games, any person in a town may hire a computer or fire one, whoever hired it. A person
+  can't be fired. A computer takes a place and a name, and stays from game to game.
+- Between games, someone who joins a full town replaces the computer that was hired last, and goes
+  last in the order. A refused join replaces nobody, even if the name that it wanted is that
+  computer's. During a game, a full town stays full.
+- Computers play on to the report while any person is in town, even one who is only watching.
+- A computer pours every dawn, and no street gets over a quarter of its first-day pours. It never
+  opens a street that's been opened that day, or makes a claim that would win nothing.
+- A novice goes only by its own dye, in anyone's openings, and by the settled claims. It claims only
+  what those make certain. Against one person who only passes, it averages 100 to 130 coins.
+- An expert also reads its rivals' colors, and takes risks. Against one person who only passes it
+  averages at least 150 coins, and it finishes ahead of a novice in at least two games of three.
+- On a quiet server, a computer moves within half a second of being due. It never runs out of time,
+  and its thinking never comes out of a person's time. While ten towns each play five experts flat
+  out, `odds` in another town is answered within half a second.
