@@ -135,6 +135,34 @@ fn Sieve.faults(self, network: Network, at: Int) -> Streets {
   (@required[at] & ~network.downstream[at]) | (@forbidden[at] & network.downstream[at])
 }
 
+// Counts the networks that have each route. Asking each network about all 256 routes would take ten
+// times as long, so this only counts how often each byte of `downstream` has each value.
+pub type Census {
+  pub readonly total: Size = 0,
+  tallies: [[Tally; 2]; street_count] = [[[0; 256]; 2]; street_count],
+}
+
+type Tally = [Size; 256]
+
+pub fn Census.new() -> Census { Census {} }
+
+pub fn Census.add(edit self, network: Network) {
+  @total += 1
+  for at, streets in network.downstream {
+    @tallies[at][0][streets & 255] += 1
+    @tallies[at][1][streets >> 8] += 1
+  }
+}
+
+pub fn Census.count(self, from: Street, through: Street) -> Size {
+  var count: Size = 0
+  for byte, times in @tallies[Int(from)][Int(through) / 8] {
+    if ((byte >> (Int(through) % 8)) & 1) == 1 { count += times }
+  }
+
+  count
+}
+
 // With `next`, which gives each street one way out, these two lemmas say that every drain reaches
 // the outfall by exactly one path.
 pub proof fn every_drain_reaches_the_outfall(network: Network, from: Street) {

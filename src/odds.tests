@@ -48,3 +48,20 @@ test "a prize is fair odds, rounded down, up to five to one" {
   expect Odds { in_favor: 2, against: 9 }.prize(10) == 45
   expect Odds { in_favor: 1, against: 99 }.prize(10) == 50
 }
+
+test "a census counts each route as a quote does" {
+  atlas = Atlas()
+  findings = [right(:abbey, :forge), wrong(:pump, :lamb)]
+  var census = network.Census()
+  for each in atlas.networks {
+    if findings.all(finding => finding.is_true_of(each)) { census.add(each) }
+  }
+
+  for from in Street.all {
+    for through in Street.all {
+      odds = Odds.of(atlas, findings, Route { from, through })
+      expect (census.count(from, through), census.total)
+        == (odds.in_favor, odds.in_favor + odds.against)
+    }
+  }
+}

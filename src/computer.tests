@@ -1,0 +1,82 @@
+import ./game { Game }
+import ./samples { ready_atlas, sample_network }
+
+fn Game.situation(self, color: Color) -> Situation {
+  Situation { color, board: @board, pours: @pours_of(color) }
+}
+
+fn Game.play(edit self, color: Color, move: Move) {
+  match move {
+    :pour(street) => @pour(color, street)
+    :open(street) => { _ = @open(color, street) }
+    :stake(route, stake) => { _ = @stake(ready_atlas, color, route, stake) }
+    :pass => @pass(color)
+  }
+}
+
+fn any_street(edit rng: random.Rng) -> Street { Street.all[rng.below(16)] }
+
+// A rival's move, which is often no use to them, and may be more than they can pay for.
+fn careless_move(edit rng: random.Rng, board: Board) -> Move {
+  if rng.chance(0.15) { return :pass }
+  if board.turns.phase == :dawn { return :pour(any_street(edit rng)) }
+  if rng.chance(0.6) { return :open(any_street(edit rng)) }
+  :stake(Route { from: any_street(edit rng), through: any_street(edit rng) }, 1)
+}
+
+test "among careless rivals, a novice pours daily, wastes no move and is never wrong" (seed: u32) {
+  set_time_limit(120s)
+  var rng = random.new(seed)
+  colors = Color.all[..rng.between(1, 6)]
+  seat = colors[rng.below(colors.size)]
+  var game = Game(ready_atlas.networks[rng.below(100_352)], rng.sample(Street.all, 6), colors)
+  while game.board.turns.due().first() is some(color) {
+    if color != seat {
+      game.play(color, careless_move(edit rng, game.board)) catch _ { game.pass(color) }
+      continue
+    }
+
+    move = game.situation(seat).choose(ready_atlas, rng.below(1 << 60))
+    expect (move is :pour(_)) == (game.board.turns.phase == :dawn)
+    for opening in game.board.openings {
+      expect opening.day != game.board.turns.day or move != :open(opening.street)
+    }
+
+    game.play(seat, move)
+  }
+
+  expect game.board.settlements.all(each => each.by != seat or each.gain() >= 1)
+}
+
+// It's 08:00 on the first day, in the sample town with no busy streets, and red is due.
+fn morning(red: Street, blue: Street) -> Game {
+  var game = Game(sample_network(), [], [:red, :blue])
+  game.pour(:red, red) catch _ { panic("it's dawn") }
+  game.pour(:blue, blue) catch _ { panic("it's dawn") }
+  game
+}
+
+test "a novice claims what a rival's opening shows of its dye, unless the rival claims it first" {
+  var game = morning(red: :jetty, blue: :pump)
+  game.pass(:red)
+  _ = game.open(:blue, :ivy)
+  route = Route { from: :jetty, through: :ivy }
+  expect game.situation(:red).choose(ready_atlas, 0) == :stake(route, 5)
+
+  game.pass(:red)
+  _ = game.stake(ready_atlas, :blue, route, 1)
+  expect game.situation(:red).choose(ready_atlas, 0) is :open(_)
+}
+
+test "a computer stakes no more than it has, and passes when it has nothing" {
+  var game = morning(red: :jetty, blue: :pump)
+  coins = each(0, 3)
+  for stake in [10, 10 - coins] {
+    _ = game.stake(ready_atlas, :red, Route { from: :outfall, through: :king }, stake)
+    _ = game.open(:blue, :ivy)
+  }
+
+  move = game.situation(:red).choose(ready_atlas, 0)
+  expect if coins == 0 { move == :pass } else { move is :open(_) | :stake(_, 3) }
+  game.play(:red, move)
+}
