@@ -21,6 +21,9 @@ pub type Question = map | notes | odds(Route)
 
 pub type Move = pour(Street) | open(Street) | stake(Route, Stake) | pass
 
+// How well a computer inspector plays.
+pub type Skill = novice | expert
+
 pub type Mistake = unknown_command | usage(Text) | bad_name | bad_street | bad_stake
 
 // Returns none for a blank line.

@@ -1,31 +1,37 @@
 // How a computer inspector chooses its moves. It's given a Situation, and never a Game.
 import random
 import ./atlas { Atlas }
-import ./command { Move }
+import ./command { Move, Skill }
 import ./evidence
 import ./game { Board, Pour, usual_fee }
-import ./network { Census }
-import ./odds { Finding, Odds, Route, Stake, sieve_for }
+import ./network { Census, Trail }
+import ./odds { Finding, Odds, Route, Stake, max_stake, sieve_for }
 import ./street { Street }
 import ./turns { Color, Hour }
 
 // Small stakes are what make a novice a fair match for a beginner.
-const top_stake = 5
+table top_stake(skill: Skill) -> Stake {
+  :novice => 5
+  :expert => max_stake
+}
+
+// An expert pours at random into one of this many streets, so that rivals can't guess which.
+const shortlist_size = 8
 
 // While there's more to learn, a claim has to be worth this many times the top stake.
 const patience = 2
 
 // What a person in the computer's seat would know: the public board, and their own pours.
-pub data Situation { color: Color, board: Board, pours: List<Pour> }
+pub data Situation { skill: Skill, color: Color, board: Board, pours: List<Pour> }
 
 // The computer has to be due. `luck` is its only source of chance.
 pub fn Situation.choose(self, atlas: Atlas, luck: Int) -> Move {
-  :working(hour) = @board.turns.phase else return :pour(pick_drain(luck))
+  believed = census_of(atlas, @findings(), @rival_trails())
+  :working(hour) = @board.turns.phase else return :pour(@pick_drain(believed, luck))
 
-  believed = census_of(atlas, @findings())
   street = @best_opening(believed, hour)
   if @best_bet(atlas, believed) is some(bet)
-      and (street is none or bet.total_gain >= patience * top_stake * believed.total) {
+      and (street is none or bet.total_gain >= patience * top_stake(@skill) * believed.total) {
     return :stake(bet.route, bet.stake)
   }
 
@@ -37,11 +43,29 @@ fn Situation.findings(self) -> List<Finding> {
   evidence.gather_clues(@board, @pours).map(clue => clue.finding)
 }
 
-fn census_of(atlas: Atlas, findings: [Finding]) -> Census {
+// A novice ignores its rivals' colors. One that never showed may not have been poured at all.
+fn Situation.rival_trails(self) -> List<Trail> {
+  var trails = List<Trail>()
+  if @skill == :novice { return trails }
+
+  for openings in @board.openings.chunks_by(opening => opening.day) {
+    for rival in Color.all {
+      if rival == @color or not openings.any(each => each.colors.has(rival)) { continue }
+
+      var trail = Trail()
+      for opening in openings { trail.add(opening.street, opening.colors.has(rival)) }
+      trails.push(trail)
+    }
+  }
+
+  trails
+}
+
+fn census_of(atlas: Atlas, findings: [Finding], trails: [Trail]) -> Census {
   sieve = sieve_for(findings)
   var census = Census()
   for network in atlas.networks {
-    if sieve.passes(network) { census.add(network) }
+    if sieve.passes(network) and trails.all(trail => trail.fits(network)) { census.add(network) }
   }
 
   census
@@ -58,10 +82,15 @@ fn doubt(believed: Census, from: Street, through: Street) -> Int {
   odds.in_favor * odds.against
 }
 
-// Dye in the Outfall would show nothing.
-fn pick_drain(luck: Int) -> Street {
-  var rng = random.new(luck)
-  rng.choice(Street.all.filter(street => street != :outfall)) else panic("there are streets")
+// Dye in the Outfall would show nothing. An expert favors the streets that it knows least about.
+fn Situation.pick_drain(self, believed: Census, luck: Int) -> Street {
+  var streets = Street.all.filter(street => street != :outfall), rng = random.new(luck)
+  if @skill == :expert {
+    streets.sort_by(from => -Street.all.sum(through => doubt(believed, from, through)))
+    streets.truncate(shortlist_size)
+  }
+
+  rng.choice(streets) else panic("there are streets")
 }
 
 // The cheap manhole that would say most about today's dye, if any would say something. A street
@@ -85,18 +114,18 @@ fn Situation.best_opening(self, believed: Census, hour: Hour) -> Street? {
 // believes possible.
 data Bet { route: Route, stake: Stake, total_gain: Int }
 
-// The best of the claims that it's sure of, if any would win something.
+// The claim that would pay best on average, if any would pay. A novice has to be sure of it.
 fn Situation.best_bet(self, atlas: Atlas, believed: Census) -> Bet? {
-  stake = try Stake.of(min(@board.purse(@color), top_stake))
-  public = census_of(atlas, @board.findings())
+  stake = try Stake.of(min(@board.purse(@color), top_stake(@skill)))
+  public = census_of(atlas, @board.findings(), [])
   var best: Bet? = none
   for from in Street.all {
     for through in Street.all {
       route = Route { from, through }
       odds = odds_in(believed, route)
-      if odds.against > 0 { continue }
+      if @skill == :novice and odds.against > 0 { continue }
 
-      total_gain = odds.in_favor * odds_in(public, route).prize(stake)
+      total_gain = odds.in_favor * odds_in(public, route).prize(stake) - odds.against * stake
       if total_gain > (best?.total_gain else 0) { best = Bet { route, stake, total_gain } }
     }
   }

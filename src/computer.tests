@@ -1,8 +1,8 @@
 import ./game { Game }
 import ./samples { ready_atlas, sample_network }
 
-fn Game.situation(self, color: Color) -> Situation {
-  Situation { color, board: @board, pours: @pours_of(color) }
+fn Game.situation(self, skill: Skill, color: Color) -> Situation {
+  Situation { skill, color, board: @board, pours: @pours_of(color) }
 }
 
 fn Game.play(edit self, color: Color, move: Move) {
@@ -24,9 +24,12 @@ fn careless_move(edit rng: random.Rng, board: Board) -> Move {
   :stake(Route { from: any_street(edit rng), through: any_street(edit rng) }, 1)
 }
 
-test "among careless rivals, a novice pours daily, wastes no move and is never wrong" (seed: u32) {
+test "among careless rivals, a computer pours daily and wastes no move, and a novice is never wrong" (
+  seed: u32,
+) {
   set_time_limit(120s)
   var rng = random.new(seed)
+  skill = each(Skill.all)
   colors = Color.all[..rng.between(1, 6)]
   seat = colors[rng.below(colors.size)]
   var game = Game(ready_atlas.networks[rng.below(100_352)], rng.sample(Street.all, 6), colors)
@@ -36,7 +39,7 @@ test "among careless rivals, a novice pours daily, wastes no move and is never w
       continue
     }
 
-    move = game.situation(seat).choose(ready_atlas, rng.below(1 << 60))
+    move = game.situation(skill, seat).choose(ready_atlas, rng.below(1 << 60))
     expect (move is :pour(_)) == (game.board.turns.phase == :dawn)
     for opening in game.board.openings {
       expect opening.day != game.board.turns.day or move != :open(opening.street)
@@ -45,7 +48,10 @@ test "among careless rivals, a novice pours daily, wastes no move and is never w
     game.play(seat, move)
   }
 
-  expect game.board.settlements.all(each => each.by != seat or each.gain() >= 1)
+  for settlement in game.board.settlements.filter(each => each.by == seat) {
+    expect settlement.odds.in_favor > 0 and settlement.odds.prize(settlement.stake) >= 1
+    expect settlement.finding.is_true or skill == :expert
+  }
 }
 
 // It's 08:00 on the first day, in the sample town with no busy streets, and red is due.
@@ -61,11 +67,11 @@ test "a novice claims what a rival's opening shows of its dye, unless the rival 
   game.pass(:red)
   _ = game.open(:blue, :ivy)
   route = Route { from: :jetty, through: :ivy }
-  expect game.situation(:red).choose(ready_atlas, 0) == :stake(route, 5)
+  expect game.situation(:novice, :red).choose(ready_atlas, 0) == :stake(route, 5)
 
   game.pass(:red)
   _ = game.stake(ready_atlas, :blue, route, 1)
-  expect game.situation(:red).choose(ready_atlas, 0) is :open(_)
+  expect game.situation(:novice, :red).choose(ready_atlas, 0) is :open(_)
 }
 
 test "a computer stakes no more than it has, and passes when it has nothing" {
@@ -76,7 +82,27 @@ test "a computer stakes no more than it has, and passes when it has nothing" {
     _ = game.open(:blue, :ivy)
   }
 
-  move = game.situation(:red).choose(ready_atlas, 0)
+  move = game.situation(each(Skill.all), :red).choose(ready_atlas, 0)
   expect if coins == 0 { move == :pass } else { move is :open(_) | :stake(_, 3) }
   game.play(:red, move)
+}
+
+// Red's own dye is in the Outfall, where it shows nothing of the drains.
+test "an expert takes a risk on a rival's color, and a novice doesn't" {
+  var game = morning(red: :outfall, blue: :jetty)
+  expect game.situation(each(Skill.all), :red).choose(ready_atlas, 0) == :pass
+
+  _ = game.open(:red, :jetty)
+  _ = game.open(:blue, :ivy)
+  expect game.situation(:novice, :red).choose(ready_atlas, 0) == :pass
+
+  // The two streets are on one path, but nothing says which is upstream.
+  expect game.situation(:expert, :red).choose(ready_atlas, 0) is :stake(route, 10)
+    and (route.from, route.through) is (:jetty, :ivy) | (:ivy, :jetty)
+}
+
+test "no street gets over a quarter of a computer's first pours" {
+  dawn = Game(sample_network(), [], [:red]).situation(each(Skill.all), :red)
+  pours = List.filled_by(200, luck => dawn.choose(ready_atlas, luck))
+  expect Street.all.all(street => pours.count(move => move == :pour(street)) <= 50)
 }

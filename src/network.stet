@@ -135,6 +135,20 @@ fn Sieve.faults(self, network: Network, at: Int) -> Streets {
   (@required[at] & ~network.downstream[at]) | (@forbidden[at] & network.downstream[at])
 }
 
+// Where a dye did and didn't show, for someone who doesn't know where it was poured.
+pub type Trail { seen: Streets = 0, missed: Streets = 0 }
+
+pub fn Trail.new() -> Trail { Trail {} }
+
+pub fn Trail.add(edit self, street: Street, is_seen: Bool) {
+  if is_seen { @seen |= only(street) } else { @missed |= only(street) }
+}
+
+// Whether dye from any street of the network would leave this trail.
+pub fn Trail.fits(self, network: Network) -> Bool {
+  network.downstream.any(path => (path & @seen) == @seen and (path & @missed) == 0)
+}
+
 // Counts the networks that have each route. Asking each network about all 256 routes would take ten
 // times as long, so this only counts how often each byte of `downstream` has each value.
 pub type Census {
