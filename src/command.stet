@@ -15,7 +15,7 @@ fn is_name(text: Str) -> Bool {
 pub type Command = join(town: Name, player: Name) | leave | quit | help | rules | in_town(Order)
 
 // A command that only makes sense in a town.
-pub type Order = start | move(Move) | ask(Question)
+pub type Order = start | hire(Name, Skill) | fire(Name) | move(Move) | ask(Question)
 
 pub type Question = map | notes | odds(Route)
 
@@ -40,12 +40,18 @@ pub fn parse(line: Str) -> Command? fails Mistake {
     ["notes"] => :in_town(:ask(:notes))
     ["odds", from, through] => :in_town(:ask(:odds(parse_route(from, through))))
     ["start"] => :in_town(:start)
+    ["hire", name] => :in_town(:hire(parse_name(name), :novice))
+    ["hire", name, "novice"] => :in_town(:hire(parse_name(name), :novice))
+    ["hire", name, "expert"] => :in_town(:hire(parse_name(name), :expert))
+    ["fire", name] => :in_town(:fire(parse_name(name)))
     ["pour", street] => :in_town(:move(:pour(parse_street(street))))
     ["open", street] => :in_town(:move(:open(parse_street(street))))
     ["claim", from, through, stake] =>
       :in_town(:move(:stake(parse_route(from, through), parse_stake(stake))))
     ["pass"] => :in_town(:move(:pass))
     ["join", ..] => fail Mistake.usage("join TOWN YOURNAME")
+    ["hire", ..] => fail Mistake.usage("hire NAME novice, or hire NAME expert")
+    ["fire", ..] => fail Mistake.usage("fire NAME")
     ["pour", ..] => fail Mistake.usage("pour STREET")
     ["open", ..] => fail Mistake.usage("open STREET")
     ["claim", ..] => fail Mistake.usage("claim FROM THROUGH STAKE")
@@ -88,6 +94,12 @@ test "case and spacing don't matter" {
 test "a name is short and plain" {
   expect parse("join soke {"a".repeat(16)}") succeeds
   expect parse("join soke {each("a".repeat(17), "a:", "\u{1b}c", "zoë")}") fails :bad_name
+}
+
+test "a computer is a novice unless it's hired as an expert" {
+  expect parse(each("hire zed", "hire zed novice")) == :in_town(:hire("zed", :novice))
+  expect parse("hire Zed EXPERT") == :in_town(:hire("zed", :expert))
+  expect parse("hire expert") == :in_town(:hire("expert", :novice))
 }
 
 test "a street goes by its name or its initial" {

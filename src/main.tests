@@ -38,13 +38,13 @@ fn gather(players: [Str]) {
   for player in players { _ = hear(player) }
 }
 
+const founder_hint = "Type start when everyone is here. For a computer rival, type hire NAME.\n"
+
 test "players hear who comes to their town and who goes, and no other town does" with scenarios {
   with_server(() => {
     expect hear("ann").starts_with("DYE DOWN THE DRAIN\n")
-    expect say("ann", "join soke ann\r")
-      == "ann joins. In town: ann.\nType start when everyone is here.\n"
-    expect say("cy", "join fenby cy")
-      .ends_with("cy joins. In town: cy.\nType start when everyone is here.\n")
+    expect say("ann", "join soke ann\r") == "ann joins. In town: ann.\n{founder_hint}"
+    expect say("cy", "join fenby cy").ends_with("cy joins. In town: cy.\n{founder_hint}")
     _ = say("bo", "join soke bo")
     expect hear("ann") == "bo joins. In town: ann, bo.\n"
 
@@ -70,9 +70,7 @@ test "a mistake gets advice, and the connection stays open until quit" with scen
 test "of players who want one name at the same time, just one gets it" with scenarios {
   with_quick_server(() => {
     replies = simulate(only: [], () => tasks.map_index(3, i => say("c{i}", "join soke ann")))
-    expect replies.count(
-      reply => reply.ends_with("In town: ann.\nType start when everyone is here.\n")
-    ) == 1
+    expect replies.count(reply => reply.ends_with("In town: ann.\n{founder_hint}")) == 1
     expect replies.count(reply => reply.ends_with("! That name is taken.\n")) == 2
   })
 }
@@ -759,5 +757,70 @@ test "whatever anyone does, players are out just when they go or miss three move
         if is_move and refusal is none { misses[player] = 0 }
       }
     }
+  })
+}
+
+test "anyone in town hires and fires, and a computer's color goes by when it was hired"
+    with scenarios {
+  with_quick_server(() => {
+    gather(["ann"])
+    expect say("ann", "hire Zed EXPERT") == "ann hires zed. In town: ann, zed (expert).\n"
+    gather(["bo"])
+    expect hear("ann") == "bo joins. In town: ann, zed (expert), bo.\n"
+    hired = "bo hires yan. In town: ann, zed (expert), bo, yan (novice).\n"
+    expect say("bo", "hire yan") == hired and hear("ann") == hired
+
+    expect say("bo", "fire zed") == "bo fires zed.\n" and hear("ann") == "bo fires zed.\n"
+    expect say("bo", "start")
+      .starts_with("The survey begins, with ann (red), bo (blue), yan (green).\n")
+  })
+}
+
+fn is_one_refusal(reply: Str) -> Bool { reply.starts_with("! ") and reply.count("\n") == 1 }
+
+test "a refused hire or fire changes nothing, and nobody else sees it" with scenarios {
+  with_quick_server(() => {
+    gather(["ann"])
+    _ = say("ann", "hire zed")
+    gather(["bo"])
+    _ = hear("ann") + hear("cy")
+    for line in [
+      "hire zed", "hire bo", "hire z!", "hire yan wizard", "hire", "fire bo", "fire yan",
+    ] {
+      expect is_one_refusal(say("ann", line))
+    }
+
+    for line in ["join soke zed", "hire yan", "fire zed"] { expect is_one_refusal(say("cy", line)) }
+    expect hear("ann") + hear("bo") == ""
+
+    _ = say("ann", "start")
+    expect say("cy", "join soke cy").contains("In town: ann, zed (novice), bo, cy.\n")
+    _ = hear("ann") + hear("bo")
+    for speaker in ["ann", "cy"] {
+      for line in ["hire yan", "fire zed"] { expect is_one_refusal(say(speaker, line)) }
+    }
+
+    expect hear("ann") + hear("bo") + hear("cy") == ""
+    expect say("di", "join soke di").contains("In town: ann, zed (novice), bo, cy, di.\n")
+  })
+}
+
+test "a town and its computers vanish with the last person, however they go" with scenarios {
+  (is_playing, way) = (each(true, false), each("leave", "quit", "drop", "silence"))
+  with_quick_server(() => {
+    gather(["ann"])
+    _ = say("ann", "hire c1 expert\nhire c2 expert")
+    if is_playing { _ = say("ann", "start") }
+    gather(["bo"])
+    _ = say("bo", "leave")
+    _ = hear("ann")
+    match way {
+      "drop" => close("ann")
+      "silence" => wait(2h)
+      else => { expect not say("ann", way).contains("The survey is over") }
+    }
+
+    wait(1s)
+    expect say("cy", "join soke cy").ends_with("cy joins. In town: cy.\n{founder_hint}")
   })
 }

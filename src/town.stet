@@ -3,7 +3,7 @@
 part proofs/town, proofs/town_lemmas
 
 import ./atlas { Atlas }
-import ./command { Move, Name, Order, Question }
+import ./command { Move, Name, Order, Question, Skill }
 import ./evidence
 import ./game { Game }
 import ./survey { Notice, Survey }
@@ -22,21 +22,39 @@ pub data Refused { reason: Text }
 
 const no_game = Refused { reason: "There's no game yet. Type start." }
 const already_playing = Refused { reason: "A game is already being played." }
+const town_is_full = Refused { reason: "That town is full." }
+const name_is_taken = Refused { reason: "That name is taken." }
+
+// A computer has no connection, and is sent no letters.
+type Occupant = person(ClientId) | computer(Skill)
 
 // A member with no color is waiting for the next game, and watches any that's being played.
 data Member {
-  client: ClientId,
+  occupant: Occupant,
   name: Name,
   color: Color? = none,
   is_latecomer: Bool = false,          // whether they joined during the game that's being played
   released_at: MonotonicTime? = none,  // when the last game that they saw out ended
 }
 
+fn Member.client(self) -> ClientId? {
+  if @occupant is :person(client) { client } else { none }
+}
+
+fn Member.is_person(self) -> Bool { @occupant is :person(_) }
+
 // A player who has been put out may go on watching, but the game no longer keeps them here.
 fn Member.is_in_game(self) -> Bool { @color is not none or @is_latecomer }
 
 pub type Town { members: List<Member> = [], survey: Survey? = none }
-  claim @members.all_distinct(member => member.client)
+  // No connection has two seats.
+  claim every at, member in @members {
+    every earlier in @members[..at] {
+      not member.is_person() or earlier.occupant != member.occupant
+    }
+  }
+  // Computers never keep a town alive.
+  claim @members.is_empty() or @members.any(member => member.is_person())
   // Only a departure or a timeout costs anyone their seat in a game that goes on.
   claim every method except [leave, hurry, begin] {
     every member in old @members { keeps_seat(old self, self, member) }
@@ -57,28 +75,59 @@ pub fn Town.new() -> Town { Town {} }
 pub fn Town.is_empty(self) -> Bool { @members.is_empty() }
 
 fn Town.to_everyone(self, text: Str) -> List<Letter> {
-  @members.map(member => Letter { to: member.client, text })
+  @members.filter_map(member => member.client()).map(client => Letter { to: client, text })
+}
+
+fn Town.roll_call(self) -> Text {
+  names = @members.map(member => match member.occupant {
+    :person(_) => "{member.name}"
+    :computer(skill) => "{member.name} ({skill.name})"
+  })
+
+  "In town: {names.join(", ")}."
 }
 
 fn seat_of(members: [Member], client: ClientId) -> Int {
-  members.find_where(member => member.client == client) else panic("the hall knows who is here")
+  members.find_where(member => member.client() == client) else panic("the hall knows who is here")
 }
 
 pub fn Town.join(edit self, client: ClientId, name: Name) -> List<Letter> fails Refused {
-  require @members.all(member => member.client != client)
+  require @members.all(member => member.client() != client)
 
-  if @members.size >= max_members { fail Refused { reason: "That town is full." } }
-  if @is_name_taken(name) { fail Refused { reason: "That name is taken." } }
+  if @members.size >= max_members { fail town_is_full }
+  if @is_name_taken(name) { fail name_is_taken }
 
-  @members.push(Member { client, name, is_latecomer: @survey is not none })
-  hint = if @survey is none {
+  hint = if @is_empty() {
+    "Type start when everyone is here. For a computer rival, type hire NAME."
+  } else if @survey is none {
     "Type start when everyone is here."
   } else {
     "A game is under way. You can watch it, and play in the next."
   }
 
-  @to_everyone("{name} joins. In town: {@members.map(member => member.name).join(", ")}.")
-    + [Letter { to: client, text: hint }]
+  @members.push(Member { occupant: :person(client), name, is_latecomer: @survey is not none })
+  @to_everyone("{name} joins. {@roll_call()}") + [Letter { to: client, text: hint }]
+}
+
+fn Town.hire(edit self, client: ClientId, name: Name, skill: Skill) -> List<Letter> fails Refused {
+  if @survey is not none { fail already_playing }
+  if @members.size >= max_members { fail town_is_full }
+  if @is_name_taken(name) { fail name_is_taken }
+
+  employer = @members[seat_of(@members, client)].name
+  @members.push(Member { occupant: :computer(skill), name })
+  @to_everyone("{employer} hires {name}. {@roll_call()}")
+}
+
+fn Town.fire(edit self, client: ClientId, name: Name) -> List<Letter> fails Refused {
+  if @survey is not none { fail already_playing }
+  seat = @members.find_where(member => member.name == name)
+    else fail Refused { reason: "Nobody here has that name." }
+  if @members[seat].is_person() { fail Refused { reason: "Only a computer can be fired." } }
+
+  letters = @to_everyone("{@members[seat_of(@members, client)].name} fires {name}.")
+  @members.remove(seat)
+  letters
 }
 
 // The name of an inspector who left stays on the board until the game ends.
@@ -89,12 +138,16 @@ fn Town.is_name_taken(self, name: Name) -> Bool {
 
 pub fn Town.leave(edit self, atlas: Atlas, client: ClientId, now: MonotonicTime) -> List<Letter> {
   // A final report holds up every other town, so none is worked out for an empty one.
-  claim if old @members.size == 1 { evidence.explain never called }
+  claim if (old @members).all(member => not member.is_person() or member.client() == client) {
+    @is_empty() and evidence.explain never called
+  }
 
   // The only color that goes out of the game is the leaver's.
   claim every leaver in old @members {
     every member in old @members {
-      leaver.client != client or member.color == leaver.color or keeps_seat(old self, self, member)
+      leaver.client() != client
+        or member.color == leaver.color
+        or keeps_seat(old self, self, member)
     }
   }
 
@@ -102,8 +155,8 @@ pub fn Town.leave(edit self, atlas: Atlas, client: ClientId, now: MonotonicTime)
   member = @members[seat]
   letters = @to_everyone("{member.name} leaves town.")
   @members.remove(seat)
-  if @is_empty() {
-    @survey = none
+  if not @members.any(each => each.is_person()) {
+    self = Town {}
     return letters
   }
 
@@ -120,20 +173,22 @@ pub fn Town.carry_out(
   order: Order,
   now: MonotonicTime,
 ) -> List<Letter> fails Refused {
-  // During a game, `start` changes nothing and gives nothing away.
-  claim if order == :start and old @survey is not none {
+  // During a game, these change nothing and give nothing away.
+  claim if order is :start | :hire(_, _) | :fire(_) and old @survey is not none {
     identical(self, old self) and fails refused and refused == already_playing
   }
 
   // Nobody moves for anyone else.
   claim before Survey.play(_, _, mover, move, _) {
     order == :move(move)
-      and any member in old @members { member.client == client and member.color == mover }
+      and any member in old @members { member.client() == client and member.color == mover }
   }
 
   color = @members[seat_of(@members, client)].color
   match order {
     :start => @start(atlas, now)
+    :hire(name, skill) => @hire(client, name, skill)
+    :fire(name) => @fire(client, name)
     :move(move) => @play(atlas, color, move, now)
     :ask(question) => [Letter { to: client, text: @current().answer(atlas, color, question) }]
   }
@@ -240,7 +295,7 @@ fn Town.announce(edit self, notices: [Notice], now: MonotonicTime) -> List<Lette
 
 fn released(member: Member, now: MonotonicTime) -> Member {
   if not member.is_in_game() { return member }
-  Member { client: member.client, name: member.name, released_at: now }
+  Member { occupant: member.occupant, name: member.name, released_at: now }
 }
 
 fn unseat_all_but(edit members: List<Member>, playing: [Color]) {
@@ -260,25 +315,31 @@ fn unseat_all_but(edit members: List<Member>, playing: [Color]) {
   }
 }
 
-// A member, and what they're told if the game asks for a move.
-data Addressee { member: Member, prompt: Text }
+// A person, and what they're told if the game asks for a move.
+data Addressee { client: ClientId, color: Color?, prompt: Text }
 
 fn addressees(members: [Member], current: Survey) -> List<Addressee> {
-  members.map(member => Addressee { member, prompt: current.prompt(member.color) })
+  members.filter_map(member => {
+    Addressee {
+      client: try member.client(),
+      color: member.color,
+      prompt: current.prompt(member.color),
+    }
+  })
 }
 
 fn address(audience: [Addressee], notices: [Notice]) -> List<Letter> {
   claim result == all_copies(audience, notices)
 
   notices.flat_map(notice => {
-    audience.filter(each => is_for(notice, each.member)).map(each => letter_for(each, notice))
+    audience.filter(each => is_for(notice, each)).map(each => letter_for(each, notice))
   })
 }
 
-fn is_for(notice: Notice, member: Member) -> Bool {
+fn is_for(notice: Notice, addressee: Addressee) -> Bool {
   match notice {
     :to_all(_) | :prompt => true
-    :to_one(color, _) => member.color == color
+    :to_one(color, _) => addressee.color == color
   }
 }
 
@@ -288,5 +349,5 @@ fn letter_for(addressee: Addressee, notice: Notice) -> Letter {
     :prompt => addressee.prompt
   }
 
-  Letter { to: addressee.member.client, text }
+  Letter { to: addressee.client, text }
 }

@@ -6,17 +6,28 @@
 // Nothing calls this code. Add a proof here for any new kind of Order, or pub method of Town.
 part of town
 
-// Someone who is only watching has no color.
-pub data Reader { client: ClientId, color: Color? }
+// Someone who is only watching has no color, and a computer has no client.
+pub data Reader { client: ClientId?, color: Color? }
 
-// Whether the member has no color of the reader's, or is the reader and has no other.
-spec fn is_seated_apart(member: Member, reader: Reader) -> Bool {
-  member.color is none or (member.client == reader.client) == (member.color == reader.color)
+// Whether a member has no color of the reader's, or is the reader and has no other. Computers are
+// told apart only by their colors.
+spec fn is_seated_apart(client: ClientId?, color: Color?, reader: Reader) -> Bool {
+  color is none
+    or (client is none and reader.client is none)
+    or (client == reader.client) == (color == reader.color)
+}
+
+// Whether the reader is the member who'll get their color, or else someone who may come later.
+spec fn will_sit_as(town: Town, reader: Reader) -> Bool {
+  match reader.color {
+    some(color) => town.members.get(Int(color)) is some(member) and member.client() == reader.client
+    none => every member in town.members { member.client() != reader.client }
+  }
 }
 
 spec fn look_alike(one: Town, other: Town, reader: Reader) -> Bool {
   one.members == other.members
-    and (every member in one.members { is_seated_apart(member, reader) })
+    and (every member in one.members { is_seated_apart(member.client(), member.color, reader) })
     and one.survey is some(here)
     and other.survey is some(there)
     and survey.look_alike(here, there, reader.color)
@@ -59,7 +70,6 @@ fn Town.outcome_of(
   :sent(@carry_out(atlas, client, order, now) catch refused { return :refused(refused) })
 }
 
-// The reader is any member, or else someone who may come later.
 pub fn beginning_keeps_secrets(
   town: Town,
   games: (Game, Game),
@@ -67,11 +77,7 @@ pub fn beginning_keeps_secrets(
   now: MonotonicTime,
 ) -> ProofOnly<Bool> fails nothing {
   proved require game.look_alike(games.0, games.1, reader.color)
-  proved require match reader.color {
-    some(color) => town.members.get(Int(color))?.client == reader.client
-    none => every member in town.members { member.client != reader.client }
-  }
-
+  proved require will_sit_as(town, reader)
   claim result
 
   proof introducing_keeps_secrets(town, games, reader, now)
@@ -181,7 +187,7 @@ pub fn moving_keeps_secrets(
   claim result
 
   spec is_telling = tells_apart(moves.0, one, other)
-  spec player = one.members.first_where(member => member.client == client)?.color
+  spec player = one.members.first_where(member => member.client() == client)?.color
   proof playing_keeps_secrets(one, other, reader, atlas, player, moves, now)
   here = one.outcome_of(atlas, client, :move(moves.0), now)
   there = other.outcome_of(atlas, client, :move(moves.1), now)

@@ -2,7 +2,7 @@
 part of town
 
 spec fn copies(audience: [Addressee], notice: Notice) -> [Letter] {
-  audience.filter(each => is_for(notice, each.member)).map(each => letter_for(each, notice))
+  audience.filter(each => is_for(notice, each)).map(each => letter_for(each, notice))
 }
 
 spec fn all_copies(audience: [Addressee], notices: [Notice]) -> [Letter] {
@@ -15,7 +15,7 @@ proof fn copies_keep_secrets(
   other: [Notice],
   reader: Reader,
 ) {
-  require every each in audience { is_seated_apart(each.member, reader) }
+  require every each in audience { is_seated_apart(each.client, each.color, reader) }
   require survey.read_alike(one, other, reader.color)
   decreases one.size
   claim mail(all_copies(audience, one), reader) == mail(all_copies(audience, other), reader)
@@ -87,18 +87,14 @@ proof fn introducing_keeps_secrets(
   now: MonotonicTime,
 ) {
   require game.look_alike(games.0, games.1, reader.color)
-  require match reader.color {
-    some(color) => town.members.get(Int(color))?.client == reader.client
-    none => every member in town.members { member.client != reader.client }
-  }
-
+  require will_sit_as(town, reader)
   claim if begun(town, games.0, now) returns here and begun(town, games.1, now) returns there {
     step_alike(here, there, reader)
   }
 
   if names_by_seat(town.members) returns names and with_colors(town.members) returns members {
     (current, twin) = (Survey(games.0, names, now), Survey(games.1, names, now))
-    prove every member in members { is_seated_apart(member, reader) }
+    prove every member in members { is_seated_apart(member.client(), member.color, reader) }
     if current.introduction() returns first and twin.introduction() returns second {
       announcing_keeps_secrets(
         Town { members, survey: current },
