@@ -824,3 +824,45 @@ test "a town and its computers vanish with the last person, however they go" wit
     expect say("cy", "join soke cy").ends_with("cy joins. In town: cy.\n{founder_hint}")
   })
 }
+
+test "between games, a person replaces the computer that was hired last" with scenarios {
+  with_quick_server(() => {
+    gather(["ann"])
+    for n in 1..=5 { _ = say("ann", "hire c{n}") }
+    expect say("ann", "hire c6") == "! That town is full.\n"
+    expect say("bo", "join soke c5").ends_with("\n! That name is taken.\n")
+    expect hear("ann") == ""
+
+    joined = "bo joins. In town: ann, c1 (novice), c2 (novice), c3 (novice), c4 (novice), bo.\n"
+    expect say("bo", "join soke bo") == "{joined}Type start when everyone is here.\n"
+    expect hear("ann") == "c5 makes room.\n{joined}"
+
+    gather(["di"])
+    expect hear("ann")
+      == "c4 makes room.\ndi joins. In town: ann, c1 (novice), c2 (novice), c3 (novice), bo, di.\n"
+
+    _ = say("ann", "start")
+    expect say("cy", "join soke cy").ends_with("\n! That town is full.\n")
+  })
+}
+
+test "when two people and a hire race for the last place, both people get in" with scenarios {
+  with_quick_server(() => {
+    gather(["ann"])
+    _ = say("ann", "hire c1\nhire c2\nhire c3\nhire c4")
+    _ = simulate(
+      only: [],
+      () => tasks.all(
+        () => say("ann", "hire c5"),
+        () => say("bo", "join soke bo"),
+        () => say("cy", "join soke cy"),
+      ),
+    )
+
+    roll = say("ann", "fire c3\nhire c6").lines().last()
+    expect roll is some(line)
+      and line.starts_with("ann hires c6. In town: ann, c1 (novice), c2 (novice), ")
+      and (line.ends_with("c2 (novice), bo, cy, c6 (novice).")
+        or line.ends_with("c2 (novice), cy, bo, c6 (novice)."))
+  })
+}

@@ -94,8 +94,18 @@ fn seat_of(members: [Member], client: ClientId) -> Int {
 pub fn Town.join(edit self, client: ClientId, name: Name) -> List<Letter> fails Refused {
   require @members.all(member => member.client() != client)
 
-  if @members.size >= max_members { fail town_is_full }
+  // A refused join replaces nobody, and no join replaces a person.
+  claim if fails { identical(self, old self) }
+  claim every member in old @members { @members.has(member) or not member.is_person() }
+
+  given_up = @seat_to_give_up()
   if @is_name_taken(name) { fail name_is_taken }
+
+  var letters = List<Letter>()
+  if given_up is some(seat) {
+    letters = @to_everyone("{@members[seat].name} makes room.")
+    @members.remove(seat)
+  }
 
   hint = if @is_empty() {
     "Type start when everyone is here. For a computer rival, type hire NAME."
@@ -106,7 +116,15 @@ pub fn Town.join(edit self, client: ClientId, name: Name) -> List<Letter> fails 
   }
 
   @members.push(Member { occupant: :person(client), name, is_latecomer: @survey is not none })
-  @to_everyone("{name} joins. {@roll_call()}") + [Letter { to: client, text: hint }]
+  letters + @to_everyone("{name} joins. {@roll_call()}") + [Letter { to: client, text: hint }]
+}
+
+// Between games, the computer that was hired last makes room for a person. This is none if there's
+// room already.
+fn Town.seat_to_give_up(self) -> Int? fails Refused {
+  if @members.size < max_members { return none }
+  if @survey is not none { fail town_is_full }
+  @members.find_last_where(member => not member.is_person()) else fail town_is_full
 }
 
 fn Town.hire(edit self, client: ClientId, name: Name, skill: Skill) -> List<Letter> fails Refused {
