@@ -1,14 +1,17 @@
 // The state that all connections share: who is connected, which town each is in, and what each has
 // yet to be sent. A change runs on a draft, so one that fails or panics leaves no trace.
+import cores
 import shared_state { SharedState, Table, Tx, Visitor }
 import tasks
 import ./atlas { Atlas }
-import ./command { Name, Order }
+import ./command { Move, Name, Order }
+import ./computer { Situation }
 import ./town { ClientId, Letter, Refused, Town }
 
 const max_outbox_size = 64 << 10  // A client that falls further behind than this is disconnected.
 const max_silence = 1h
 const output_added = tasks.Notify.new()
+const computer_is_due = tasks.Notify.new()
 
 pub const silence_goodbye = "You've been silent for too long. Goodbye."
 
@@ -61,8 +64,12 @@ pub fn Hall.dismiss(edit self, edit tx: Tx, client: ClientId, text: Str) {
   @clients.at_to_edit(client).outbox.is_last = true
 }
 
-fn Hall.deliver(edit self, edit tx: Tx, letters: [Letter]) {
+// Every change to a town ends here, so that its people and its computers all hear of it.
+fn Hall.deliver(edit self, edit tx: Tx, name: Name, letters: [Letter]) {
   for letter in letters { @tell(edit tx, letter.to, letter.text) }
+  if @towns.get(name) is some(changed) and changed.is_computer_due() {
+    tx.wake_all(computer_is_due)
+  }
 }
 
 pub fn Hall.connect(edit self) -> ClientId {
@@ -95,13 +102,13 @@ pub fn Hall.join(edit self, edit tx: Tx, client: ClientId, name: Name, player: N
   // allow(slow-guard): it looks through at most six members.
   letters = @towns.get_or_insert(name, Town()).join(client, player)
   @clients.at_to_edit(client).town = name
-  @deliver(edit tx, letters)
+  @deliver(edit tx, name, letters)
 }
 
 pub fn Hall.carry_out(edit self, edit tx: Tx, client: ClientId, order: Order) fails Refused {
   name = @town_of(client)
   letters = @towns.at_to_edit(name).carry_out(@atlas.value, client, order, Clock.monotonic())
-  @deliver(edit tx, letters)
+  @deliver(edit tx, name, letters)
 }
 
 pub fn Hall.late_towns(self, move_time: Duration) -> List<Name> {
@@ -114,7 +121,7 @@ pub fn Hall.hurry(edit self, edit tx: Tx, name: Name, move_time: Duration) {
   now = Clock.monotonic()
   while @towns.get(name) is some(late_town) and late_town.is_late(move_time, now) {
     letters = @towns.at_to_edit(name).hurry(@atlas.value, move_time, now)
-    @deliver(edit tx, letters)
+    @deliver(edit tx, name, letters)
   }
 }
 
@@ -126,7 +133,7 @@ fn Hall.remove_from_town(edit self, edit tx: Tx, client: ClientId, name: Name) {
   letters = @towns.at_to_edit(name).leave(@atlas.value, client, Clock.monotonic())
   if @towns.at(name).is_empty() { @towns.remove(name) }
   @clients.at_to_edit(client).town = none
-  @deliver(edit tx, letters)
+  @deliver(edit tx, name, letters)
 }
 
 fn Hall.is_too_silent(self, client: ClientId, state: Client, now: MonotonicTime) -> Bool {
@@ -166,5 +173,56 @@ pub fn keep_time(move_time: Duration) {
     }) catch why {
       Log.line("couldn't close the silent connections: {why}")
     }
+  }
+}
+
+fn Hall.towns_with_computer_due(self) -> List<Name> {
+  @towns.keys_where((_, each) => each.is_computer_due())
+}
+
+fn Hall.situation(self, name: Name) -> Situation? { @towns.get(name)?.situation() }
+
+// The game may have changed or gone while the computer was thinking. Its move is then dropped, and
+// it thinks again if it's still due.
+fn Hall.play_computer(edit self, edit tx: Tx, name: Name, seen: Situation, move: Move) {
+  if @situation(name) != seen { return }
+
+  letters = @towns.at_to_edit(name).play_computer(@atlas.value, move, Clock.monotonic())
+  @deliver(edit tx, name, letters)
+}
+
+// Moves the computers until the server stops. Towns take turns, one move at a time, and connections
+// are served between any two moves, so final reports can't pile up ahead of them.
+pub fn run_computers() {
+  while tasks.may_wait() and computer_is_due.wait_until(forever, () => {
+    not shared_state.read(Shared, state => state.towns_with_computer_due()).is_empty()
+  }) {
+    for name in shared_state.read(Shared, state => state.towns_with_computer_due()) {
+      move_computer(name)
+    }
+  }
+}
+
+// The thinking is done on another thread, so it holds nobody up.
+fn move_computer(name: Name) {
+  seen = shared_state.read(Shared, state => state.situation(name)) else return
+  atlas = shared_state.read(Shared, state => copy state.atlas)
+  tasks.isolated(() => {
+    luck = Random.below(Int.max_value())
+    move = cores.compute(() => seen.choose(atlas.value, luck)) else return
+    shared_state.change(Shared, (state, tx) => state.play_computer(edit tx, name, seen, move))
+  }) catch why {
+    Log.line("a computer couldn't move, so it passes: {why}")
+    pass_computer(name, seen)
+  }
+}
+
+// Only a bug leads here. No timeout would move the game on, so this has to.
+fn pass_computer(name: Name, seen: Situation) {
+  tasks.isolated(() => {
+    shared_state.change(Shared, (state, tx) => state.play_computer(edit tx, name, seen, :pass))
+  }) catch why {
+    Log.line("a computer couldn't pass: {why}")
+    _ = tasks.sleep(250ms)  // It's still due, and would be tried again at once.
   }
 }

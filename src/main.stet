@@ -11,11 +11,13 @@ import ./talk
 import ./town { Town }
 
 // The secrets are reached only through the methods that src/proofs/town.stet is about.
-claim never uses Game.pours_of except [Survey.answer]
+claim never uses Game.pours_of except [Survey.answer, Survey.situation]
 claim never uses Survey.answer except [Town.carry_out]
-claim never uses Game.open except [Town.carry_out]
-claim never uses Game.stake except [Town.carry_out]
-claim never uses Game.reveal except [Town.carry_out, Town.leave, Town.hurry]
+claim never uses Survey.situation except [Town.situation]
+claim never uses Town.situation except [hall.run_computers]
+claim never uses Game.open except [Town.carry_out, Town.play_computer]
+claim never uses Game.stake except [Town.carry_out, Town.play_computer]
+claim never uses Game.reveal except [Town.carry_out, Town.play_computer, Town.leave, Town.hurry]
 
 // Players are put out only by the methods that src/proofs/staying.stet and Town's claims cover.
 claim never uses Game.retire except [Survey.retire, Survey.hurry]
@@ -42,7 +44,9 @@ fn serve(options: Options, take atlas: Atlas) {
       port => Console.line("listening on {address.line_with_port(port)}"),
       connection => talk.handle_connection(edit connection),
       talk.send_goodbye,
-      background: () => hall.keep_time(move_time),
+      background: () => {
+        _ = tasks.all(() => hall.keep_time(move_time), hall.run_computers)
+      },
     )
     if not has_listened { tasks.quit(1) }
   }

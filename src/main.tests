@@ -760,6 +760,26 @@ test "whatever anyone does, players are out just when they go or miss three move
   })
 }
 
+// Like `pass_to_the_end`, but returns all that the first player hears.
+fn pass_among_computers(players: [Str]) -> Text {
+  var heard = ""
+  while not heard.contains("The survey is over") {
+    for player in players[1..] { _ = say(player, "pass") }
+    heard.add(hear(players[0]))
+    if not heard.contains("The survey is over") { heard.add(say(players[0], "pass")) }
+  }
+
+  heard
+}
+
+// Those who moved in this hour of a game, in order.
+fn movers(game: Str, hour: Str) -> Text {
+  news = game.split_text("== ").first_where(each => each.starts_with(hour)) else panic("it came")
+  moves =
+    news.lines().filter(line => [") passes", ") pays", ") stakes"].any(verb => line.contains(verb)))
+  moves.map(line => line.cut(' ').0).join(", ")
+}
+
 test "anyone in town hires and fires, and a computer's color goes by when it was hired"
     with scenarios {
   with_quick_server(() => {
@@ -770,6 +790,14 @@ test "anyone in town hires and fires, and a computer's color goes by when it was
     hired = "bo hires yan. In town: ann, zed (expert), bo, yan (novice).\n"
     expect say("bo", "hire yan") == hired and hear("ann") == hired
 
+    _ = say("ann", "start")
+    expect hear("bo")
+      .starts_with("The survey begins, with ann (red), zed (blue), bo (green), yan (yellow).\n")
+    game = pass_among_computers(["ann", "bo"])
+    expect movers(game, "Day 1 of 4, 08:00") == "ann, zed, bo, yan"
+    expect movers(game, "Day 2 of 4, 08:00") == "zed, bo, yan, ann"
+
+    _ = hear("bo")
     expect say("bo", "fire zed") == "bo fires zed.\n" and hear("ann") == "bo fires zed.\n"
     expect say("bo", "start")
       .starts_with("The survey begins, with ann (red), bo (blue), yan (green).\n")
@@ -864,5 +892,61 @@ test "when two people and a hire race for the last place, both people get in" wi
       and line.starts_with("ann hires c6. In town: ann, c1 (novice), c2 (novice), ")
       and (line.ends_with("c2 (novice), bo, cy, c6 (novice).")
         or line.ends_with("c2 (novice), cy, bo, c6 (novice)."))
+  })
+}
+
+// Has ann hire these computers and start, and returns what she's told from the start on.
+fn begin_with(computers: [Str]) -> Text {
+  gather(["ann"])
+  for computer in computers { _ = say("ann", "hire {computer}") }
+  say("ann", "start")
+}
+
+test "a novice pours in secret even from whoever hired it, and wins on every claim" with scenarios {
+  with_quick_server(() => {
+    var heard = begin_with(["zed"])
+    while not heard.contains("The survey is over") {
+      asked = say("ann", "notes\nmap")
+      expect asked.contains("> ") and not asked.contains("poured")
+      heard.add(say("ann", "pass"))
+    }
+
+    (game, report) = heard.cut_text("The survey is over")
+    expect game.count("\nzed (blue) pours in secret.\n") == 4 and not game.contains("went in at")
+    expect game.count("zed (blue) stakes") == game.count("RIGHT, and wins") > 0
+    expect not game.contains("wins 0")
+    expect (report else "").lines()
+      .any(line => line.starts_with("zed (blue) poured at") and line.count(" on day ") == 4)
+    expect (report else "").contains("ann (red) 80")
+  })
+}
+
+test "computers play on to the report for a watcher" with scenarios {
+  with_quick_server(() => {
+    _ = begin_with(["c1 expert", "c2 expert"])
+    gather(["bo"])
+    _ = say("ann", "pass\nleave")
+    wait(5s)
+    ending = hear("bo").lines().last() else ""
+    expect ["c1 (blue) wins!", "c2 (green) wins!", "It's a tie: c"].any(
+      outcome => ending.starts_with(outcome)
+    )
+  })
+}
+
+test "a person who is away is put out, and their computer plays on and wins" with scenarios {
+  with_move_time("1s", () => {
+    var heard = begin_with(["zed"])
+    wait(10s)
+    heard.add(hear("ann"))
+    expect heard.contains(
+      "zed (blue) pours in secret.\nann (red) runs out of time.\n\n== Day 1 of 4, 08:00."
+    )
+    expect heard.count("ann (red) runs out of time.") == 2
+    expect heard.contains(
+      "11:00.\n> Your turn, with 20 coins: open STREET, claim FROM THROUGH STAKE, or pass\nann (red) has missed 3 moves"
+    )
+    expect not heard.contains("zed (blue) runs out")
+    expect heard.ends_with("zed (blue) wins! Type start to survey a new town.\n")
   })
 }

@@ -2,7 +2,8 @@
 part proofs/survey, proofs/staying
 
 import ./atlas { Atlas }
-import ./command { Move, Question }
+import ./command { Move, Question, Skill }
+import ./computer { Situation }
 import ./evidence
 import ./game { Game, Refusal }
 import ./maps
@@ -16,15 +17,23 @@ pub const max_misses = 3  // An inspector who lets this many moves in a row time
 // A prompt asks for a move from those who are due, and tells the rest who they're waiting for.
 pub type Notice = to_all(Text) | to_one(Color, Text) | prompt
 
+pub type Computers = Map<Color, Skill>
+
 pub type Survey {
   game: Game,
   pub readonly names: Names,
+  computers: Computers,
   asked_at: MonotonicTime,  // when the move that's due was asked for
   misses: Map<Color, Int> = Map(),
 }
 
-pub fn Survey.new(take game: Game, names: Names, now: MonotonicTime) -> Survey {
-  Survey { game, names, asked_at: now }
+pub fn Survey.new(
+  take game: Game,
+  names: Names,
+  computers: Computers,
+  now: MonotonicTime,
+) -> Survey {
+  Survey { game, names, computers, asked_at: now }
 }
 
 pub fn Survey.introduction(self) -> List<Notice> {
@@ -59,6 +68,17 @@ fn Survey.notebook(self, reader: Color?) -> Text {
 
 fn Survey.quote(self, atlas: Atlas, route: Route) -> Text {
   words.quote(route, @game.board.odds(atlas, route))
+}
+
+// At dawn several can be due, and this is the first of them.
+pub fn Survey.computer_due(self) -> Color? {
+  @game.board.turns.due().first_where(color => @computers.has(color))
+}
+
+// All that the computer that's due is given to go by. It's what `map` and `notes` show a person.
+pub fn Survey.situation(self) -> Situation? {
+  color = try @computer_due()
+  Situation { skill: @computers[color], color, board: @game.board, pours: @game.pours_of(color) }
 }
 
 pub fn Survey.play(
@@ -104,21 +124,23 @@ pub fn Survey.retire(edit self, atlas: Atlas, color: Color, now: MonotonicTime) 
   @move_on(atlas, before, now)
 }
 
-pub fn Survey.is_late(self, move_time: Duration, now: MonotonicTime) -> Bool {
-  now - @asked_at >= move_time
+// The first person who is due, if their time has run out. A computer isn't timed, since it can be
+// late only when the server is busy.
+pub fn Survey.late_person(self, move_time: Duration, now: MonotonicTime) -> Color? {
+  if now - @asked_at < move_time { return none }
+  @game.board.turns.due().first_where(color => not @computers.has(color))
 }
 
-// Passes for the first of those who are due, if their time has run out.
+// Passes for a person who is late, if there is one.
 pub fn Survey.hurry(
   edit self,
   atlas: Atlas,
   move_time: Duration,
   now: MonotonicTime,
 ) -> List<Notice> {
-  if not @is_late(move_time, now) { return [] }
-
+  color = @late_person(move_time, now) else return []
   before = @game.board.turns
-  news = @miss_move(before.due()[0])
+  news = @miss_move(color)
   [news] + @move_on(atlas, before, now)
 }
 

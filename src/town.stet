@@ -4,9 +4,10 @@ part proofs/town, proofs/town_lemmas
 
 import ./atlas { Atlas }
 import ./command { Move, Name, Order, Question, Skill }
+import ./computer { Situation }
 import ./evidence
 import ./game { Game }
-import ./survey { Notice, Survey }
+import ./survey { Computers, Notice, Survey }
 import ./turns { Color }
 import ./words { Names }
 
@@ -229,7 +230,7 @@ fn Town.start(edit self, atlas: Atlas, now: MonotonicTime) -> List<Letter> fails
 }
 
 fn Town.begin(edit self, take game: Game, now: MonotonicTime) -> List<Letter> {
-  fresh = Survey(game, names_by_seat(@members), now)
+  fresh = Survey(game, names_by_seat(@members), computers_by_seat(@members), now)
   notices = fresh.introduction()
   self = Town { members: with_colors(copy @members), survey: fresh }
   @announce(notices, now)
@@ -249,6 +250,26 @@ fn names_by_seat(members: [Member]) -> Names {
   var names = Names()
   for seat, member in members { names[Color.all[seat]] = member.name }
   names
+}
+
+fn computers_by_seat(members: [Member]) -> Computers {
+  var computers = Computers()
+  for seat, member in members {
+    if member.occupant is :computer(skill) { computers[Color.all[seat]] = skill }
+  }
+
+  computers
+}
+
+pub fn Town.is_computer_due(self) -> Bool { @survey?.computer_due() is not none }
+
+// This has a computer's pours in it, so it's only for choosing that computer's move.
+pub fn Town.situation(self) -> Situation? { @survey?.situation() }
+
+// Plays for the computer that's due, in just the way that a person's move is played.
+pub fn Town.play_computer(edit self, atlas: Atlas, move: Move, now: MonotonicTime) -> List<Letter>
+    fails Refused {
+  @play(atlas, @survey?.computer_due(), move, now)
 }
 
 fn Town.play(
@@ -275,7 +296,7 @@ pub fn Town.silent_since(self, client: ClientId, last_line_at: MonotonicTime) ->
 }
 
 pub fn Town.is_late(self, move_time: Duration, now: MonotonicTime) -> Bool {
-  @survey is some(current) and current.is_late(move_time, now)
+  @survey is some(current) and current.late_person(move_time, now) is not none
 }
 
 pub fn Town.hurry(

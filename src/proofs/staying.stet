@@ -10,9 +10,11 @@ pub spec fn is_in(survey: Survey, color: Color) -> Bool {
 // How many moves the inspector has missed since they last made one.
 spec fn misses_of(survey: Survey, color: Color) -> Int { survey.misses.get(color) else 0 }
 
-// Whether the inspector is first among those who are due, and has had all their time.
+// Whether the inspector is the first person among those who are due, and has had all their time.
 spec fn runs_out(survey: Survey, color: Color, move_time: Duration, now: MonotonicTime) -> Bool {
-  survey.game.board.turns.waiting.first() == color and now - survey.asked_at >= move_time
+  turns = survey.game.board.turns
+  turns.waiting.first_where(each => turns.is_due(each) and not survey.computers.has(each)) == color
+    and now - survey.asked_at >= move_time
 }
 
 pub spec fn misses_third(
@@ -24,12 +26,17 @@ pub spec fn misses_third(
   runs_out(survey, color, move_time, now) and misses_of(survey, color) == 2
 }
 
-pub fn everyone_starts_with_no_misses(game: Game, names: Names, now: MonotonicTime) -> Survey {
+pub fn everyone_starts_with_no_misses(
+  game: Game,
+  names: Names,
+  computers: Computers,
+  now: MonotonicTime,
+) -> Survey {
   claim every color: Color {
     is_in(result, color) == game.board.turns.playing.has(color) and misses_of(result, color) == 0
   }
 
-  Survey(game, names, now)
+  Survey(game, names, computers, now)
 }
 
 pub fn a_move_puts_nobody_out(

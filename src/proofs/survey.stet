@@ -5,6 +5,7 @@ part of survey
 pub spec fn look_alike(one: Survey, other: Survey, reader: Color?) -> Bool {
   game.look_alike(one.game, other.game, reader)
     and identical(one.names, other.names)
+    and identical(one.computers, other.computers)
     and one.asked_at == other.asked_at
     and identical(one.misses, other.misses)
 }

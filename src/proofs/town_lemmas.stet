@@ -92,8 +92,11 @@ proof fn introducing_keeps_secrets(
     step_alike(here, there, reader)
   }
 
-  if names_by_seat(town.members) returns names and with_colors(town.members) returns members {
-    (current, twin) = (Survey(games.0, names, now), Survey(games.1, names, now))
+  if names_by_seat(town.members) returns names
+      and computers_by_seat(town.members) returns computers
+      and with_colors(town.members) returns members {
+    (current, twin) =
+      (Survey(games.0, names, computers, now), Survey(games.1, names, computers, now))
     prove every member in members { is_seated_apart(member.client(), member.color, reader) }
     if current.introduction() returns first and twin.introduction() returns second {
       announcing_keeps_secrets(
