@@ -950,3 +950,24 @@ test "a person who is away is put out, and their computer plays on and wins" wit
     expect heard.ends_with("zed (blue) wins! Type start to survey a new town.\n")
   })
 }
+
+test "when people move and go while computers think, each computer moves once a turn"
+    with scenarios {
+  set_time_limit(120s)
+  with_quick_server(() => {
+    gather(["ann", "bo"])
+    _ = say("ann", "hire yan\nhire zed") + hear("bo")
+    since = checkpoint()
+    (to_ann, _) = simulate(
+      only: [],
+      () => tasks.all(() => say("ann", "start\npour a"), () => say("bo", "pour b\nleave")),
+    )
+
+    // Now only the computers can be holding up ann's first turn.
+    wait(500ms)
+    heard = to_ann + hear("ann") + say("ann", "pass") + hear("ann")
+    expect heard.count(" pours in secret.") == if heard.contains("bo (blue) pours") { 4 } else { 3 }
+    expect movers(heard, "Day 1 of 4, 08:00") == "ann, yan, zed"
+    expect heard.contains("11:00.\n> Your turn") and not since.was_logged("couldn't")
+  })
+}
