@@ -11,6 +11,7 @@ each link.
 Each player connects with any line-by-line client, such as `nc 127.0.0.1 7000`, and types:
 
     join soke ann          friends name the same town
+    hire zed expert        if you want a computer rival
     start                  once everyone is there
     pour abbey             at dawn, in secret
     open grove             on your turn, and everyone sees the colors
@@ -48,6 +49,21 @@ Part of one game's final report:
       ...
        1. Day 2: red dye from Cable didn't show at Dyers.
        2. Day 2: red dye from Cable didn't show at Baker.
+
+## Computer inspectors
+Between games, anyone in a town can type `hire NAME novice` or `hire NAME expert`, and plain
+`hire NAME` gets a novice. A computer takes one of the six places, as if it had just joined, and stays
+until someone types `fire NAME`. It has the same pay, fees, odds and turns as you, and knows only what
+you would in its seat.
+
+- A **novice** goes by its own dye and the settled claims. It stakes up to 5, and only when it's
+  certain. Against someone who only passes, it averages about 110 coins.
+- An **expert** also reads its rivals' colors, and stakes up to 10 on a risk that pays on average. It
+  averages about 185, and finishes ahead of a novice in about nine games of ten.
+
+People come first. Between games, someone who joins a full town replaces the computer that was hired
+last. Computers play on while anyone is there to watch, and vanish with the town when the last person
+goes. They move at once, and are never timed.
 
 ## What's proved
 These hold for every call that returns. Nothing is proved about panics, or about how long a reply takes.

@@ -13,6 +13,8 @@ pub const greeting = """
 
 pub const commands = """
   join TOWN YOURNAME        join a town, or found one. Friends use the same TOWN
+  hire NAME novice|expert   between games, add a computer rival. Just hire NAME gets a novice
+  fire NAME                 between games, send a computer away
   start                     begin a game with everyone in the town
   pour STREET               at dawn, pour your dye in secret
   open STREET               on your turn, lift a cover and show everyone the colors
@@ -46,5 +48,10 @@ pub fn rules() -> Text {
     Watch your rivals' colors too: two streets that show one color are on one path.
     The richest inspector wins, when the last day ends or nothing is left to discover.
     A move that takes too long is passed, and {max_misses} of those in a row put you out.
+
+    Between games you can hire computer rivals, or fire them. They play by these rules,
+    and know only what you would in their seat. A novice goes by its own dye and the
+    settled claims, and claims only what it's sure of. An expert reads your color too,
+    and takes risks. If the town is full, the last one hired makes room for a person.
     """
 }

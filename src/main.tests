@@ -216,6 +216,8 @@ test "help and the rules can be read before joining, but there's no map until a 
   with_server(() => {
     expect say("ann", "help").contains("claim FROM THROUGH STAKE")
     expect say("ann", "rules").contains("In rush hour (08:00 and 17:00) a busy street costs 5.")
+    expect say("ann", "help").contains("hire NAME novice|expert")
+    expect say("ann", "rules").contains("you can hire computer rivals, or fire them.")
     gather(["ann"])
     expect say("ann", "map") == "! There's no game yet. Type start.\n"
     _ = say("ann", "start")
