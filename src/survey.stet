@@ -128,7 +128,8 @@ pub fn Survey.retire(edit self, atlas: Atlas, color: Color, now: MonotonicTime) 
 // late only when the server is busy.
 pub fn Survey.late_person(self, move_time: Duration, now: MonotonicTime) -> Color? {
   if now - @asked_at < move_time { return none }
-  @game.board.turns.due().first_where(color => not @computers.has(color))
+  person = try @game.board.turns.waiting.first_where(color => not @computers.has(color))
+  if @game.board.turns.is_due(person) { person } else { none }
 }
 
 // Passes for a person who is late, if there is one.

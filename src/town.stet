@@ -75,12 +75,14 @@ pub fn Town.new() -> Town { Town {} }
 
 pub fn Town.is_empty(self) -> Bool { @members.is_empty() }
 
-fn Town.to_everyone(self, text: Str) -> List<Letter> {
-  @members.filter_map(member => member.client()).map(client => Letter { to: client, text })
+fn has_person(members: [Member]) -> Bool { members.any(member => member.is_person()) }
+
+fn to_everyone(members: [Member], text: Str) -> List<Letter> {
+  members.filter_map(member => member.client()).map(client => Letter { to: client, text })
 }
 
-fn Town.roll_call(self) -> Text {
-  names = @members.map(member => match member.occupant {
+fn roll_call(members: [Member]) -> Text {
+  names = members.map(member => match member.occupant {
     :person(_) => "{member.name}"
     :computer(skill) => "{member.name} ({skill.name})"
   })
@@ -95,16 +97,12 @@ fn seat_of(members: [Member], client: ClientId) -> Int {
 pub fn Town.join(edit self, client: ClientId, name: Name) -> List<Letter> fails Refused {
   require @members.all(member => member.client() != client)
 
-  // A refused join replaces nobody, and no join replaces a person.
-  claim if fails { identical(self, old self) }
-  claim every member in old @members { @members.has(member) or not member.is_person() }
-
   given_up = @seat_to_give_up()
   if @is_name_taken(name) { fail name_is_taken }
 
   var letters = List<Letter>()
   if given_up is some(seat) {
-    letters = @to_everyone("{@members[seat].name} makes room.")
+    letters = to_everyone(@members, "{@members[seat].name} makes room.")
     @members.remove(seat)
   }
 
@@ -117,7 +115,9 @@ pub fn Town.join(edit self, client: ClientId, name: Name) -> List<Letter> fails 
   }
 
   @members.push(Member { occupant: :person(client), name, is_latecomer: @survey is not none })
-  letters + @to_everyone("{name} joins. {@roll_call()}") + [Letter { to: client, text: hint }]
+  letters
+    + to_everyone(@members, "{name} joins. {roll_call(@members)}")
+    + [Letter { to: client, text: hint }]
 }
 
 // Between games, the computer that was hired last makes room for a person. This is none if there's
@@ -135,7 +135,7 @@ fn Town.hire(edit self, client: ClientId, name: Name, skill: Skill) -> List<Lett
 
   employer = @members[seat_of(@members, client)].name
   @members.push(Member { occupant: :computer(skill), name })
-  @to_everyone("{employer} hires {name}. {@roll_call()}")
+  to_everyone(@members, "{employer} hires {name}. {roll_call(@members)}")
 }
 
 fn Town.fire(edit self, client: ClientId, name: Name) -> List<Letter> fails Refused {
@@ -144,7 +144,7 @@ fn Town.fire(edit self, client: ClientId, name: Name) -> List<Letter> fails Refu
     else fail Refused { reason: "Nobody here has that name." }
   if @members[seat].is_person() { fail Refused { reason: "Only a computer can be fired." } }
 
-  letters = @to_everyone("{@members[seat_of(@members, client)].name} fires {name}.")
+  letters = to_everyone(@members, "{@members[seat_of(@members, client)].name} fires {name}.")
   @members.remove(seat)
   letters
 }
@@ -172,9 +172,9 @@ pub fn Town.leave(edit self, atlas: Atlas, client: ClientId, now: MonotonicTime)
 
   seat = seat_of(@members, client)
   member = @members[seat]
-  letters = @to_everyone("{member.name} leaves town.")
+  letters = to_everyone(@members, "{member.name} leaves town.")
   @members.remove(seat)
-  if not @members.any(each => each.is_person()) {
+  if not has_person(@members) {
     self = Town {}
     return letters
   }

@@ -13,7 +13,8 @@ spec fn misses_of(survey: Survey, color: Color) -> Int { survey.misses.get(color
 // Whether the inspector is the first person among those who are due, and has had all their time.
 spec fn runs_out(survey: Survey, color: Color, move_time: Duration, now: MonotonicTime) -> Bool {
   turns = survey.game.board.turns
-  turns.waiting.first_where(each => turns.is_due(each) and not survey.computers.has(each)) == color
+  turns.waiting.first_where(each => not survey.computers.has(each)) == color
+    and turns.is_due(color)
     and now - survey.asked_at >= move_time
 }
 

@@ -112,6 +112,7 @@ pub fn leaving_keeps_secrets(
   claim result
 
   proof unfold Town.leave
+  proof departing_keeps_secrets(one, other, reader, atlas, client, now)
   (here, there) = (one.leave(atlas, client, now), other.leave(atlas, client, now))
   proof_only(go_alike(one, other, (:sent(here), :sent(there)), reader))
 }

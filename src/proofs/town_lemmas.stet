@@ -40,6 +40,12 @@ fn begun(take town: Town, game: Game, now: MonotonicTime) -> Step {
   Step { town, outcome: :sent(letters) }
 }
 
+fn without(take town: Town, client: ClientId) -> List<Member> {
+  var members = take town.members
+  members.remove(seat_of(members, client))
+  members
+}
+
 fn hurried(take town: Town, atlas: Atlas, move_time: Duration, now: MonotonicTime) -> Step {
   letters = town.hurry(atlas, move_time, now)
   Step { town, outcome: :sent(letters) }
@@ -103,6 +109,49 @@ proof fn introducing_keeps_secrets(
         Town { members, survey: current },
         Town { members, survey: twin },
         (first, second),
+        reader,
+        now,
+      )
+    }
+  }
+}
+
+// What's announced to those who stay when a player leaves.
+proof fn departing_keeps_secrets(
+  one: Town,
+  other: Town,
+  reader: Reader,
+  atlas: Atlas,
+  client: ClientId,
+  now: MonotonicTime,
+) {
+  require look_alike(one, other, reader)
+  claim if one.survey is some(current)
+      and other.survey is some(twin)
+      and seat_of(one.members, client) returns seat
+      and one.members[seat].color is some(color)
+      and without(one, client) returns members
+      and has_person(members)
+      and survey.retired(current, atlas, color, now) returns first
+      and survey.retired(twin, atlas, color, now) returns second
+      and announced(Town { members, survey: first.survey }, first.notices, now) returns here
+      and announced(Town { members, survey: second.survey }, second.notices, now) returns there {
+    step_alike(here, there, reader)
+  }
+
+  if one.survey is some(current)
+      and other.survey is some(twin)
+      and seat_of(one.members, client) returns seat
+      and one.members[seat].color is some(color)
+      and without(one, client) returns members
+      and has_person(members) {
+    survey.retiring_keeps_secrets(current, twin, reader.color, atlas, color, now)
+    if survey.retired(current, atlas, color, now) returns first
+        and survey.retired(twin, atlas, color, now) returns second {
+      announcing_keeps_secrets(
+        Town { members, survey: first.survey },
+        Town { members, survey: second.survey },
+        (first.notices, second.notices),
         reader,
         now,
       )
