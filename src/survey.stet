@@ -72,6 +72,8 @@ fn Survey.quote(self, atlas: Atlas, route: Route) -> Text {
 
 // At dawn several can be due, and this is the first of them.
 pub fn Survey.computer_due(self) -> Color? {
+  claim if result is some(color) { @computers.has(color) and @game.board.turns.is_due(color) }
+
   @game.board.turns.due().first_where(color => @computers.has(color))
 }
 

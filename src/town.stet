@@ -1,6 +1,6 @@
 // A town is a group of players who play together. Its methods decide who is told what, and leave
 // the sending to the hall.
-part proofs/town, proofs/town_lemmas
+part proofs/town, proofs/town_lemmas, proofs/hiring
 
 import ./atlas { Atlas }
 import ./command { Move, Name, Order, Question, Skill }
@@ -253,6 +253,10 @@ fn names_by_seat(members: [Member]) -> Names {
 }
 
 fn computers_by_seat(members: [Member]) -> Computers {
+  claim every color: Color {
+    result.has(color) == (members.get(Int(color)) is some(member) and not member.is_person())
+  }
+
   var computers = Computers()
   for seat, member in members {
     if member.occupant is :computer(skill) { computers[Color.all[seat]] = skill }

@@ -91,3 +91,22 @@ pub fn a_timeout_puts_out_just_at_the_third_miss(
 
   _ = survey.hurry(atlas, move_time, now)
 }
+
+// Rule 14. However late it is, a timeout takes neither a computer's seat nor its move.
+pub fn a_computer_never_runs_out_of_time(
+  edit survey: Survey,
+  atlas: Atlas,
+  move_time: Duration,
+  now: MonotonicTime,
+) {
+  claim before Game.pass(_, color) { not (old survey).computers.has(color) }
+  claim before Game.retire(_, color) { not (old survey).computers.has(color) }
+
+  _ = survey.hurry(atlas, move_time, now)
+}
+
+// Rule 14. Whoever a game is waiting for, either a computer is asked to move or a person is timed.
+pub proof fn no_game_waits_for_nobody(survey: Survey, move_time: Duration, now: MonotonicTime) {
+  require not survey.is_over() and now - survey.asked_at >= move_time
+  claim survey.computer_due() is not none or survey.late_person(move_time, now) is not none
+}
