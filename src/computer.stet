@@ -2,10 +2,9 @@
 import random
 import ./atlas { Atlas }
 import ./command { Move, Skill }
-import ./evidence
-import ./game { Board, Pour, usual_fee }
-import ./network { Census, Trail }
-import ./odds { Finding, Odds, Route, Stake, max_stake, sieve_for }
+import ./game { Board, Pour, Secrets, accounts_for, usual_fee }
+import ./network { Census, Network, Trail, counted, flows }
+import ./odds { Finding, Odds, Route, Stake, agrees, follows, max_stake, sieve_for, tally }
 import ./street { Street }
 import ./turns { Color, Hour }
 
@@ -26,25 +25,74 @@ pub data Situation { skill: Skill, color: Color, board: Board, pours: List<Pour>
 
 // The computer has to be due. `luck` is its only source of chance.
 pub fn Situation.choose(self, atlas: Atlas, luck: Int) -> Move {
-  believed = census_of(atlas, @findings(), @rival_trails())
+  claim (result is :pour(_)) == (@board.turns.phase is not :working(_))
+  claim if result is :open(street) { may_open(self, street) }
+  claim if result is :stake(route, stake) { may_stake(self, atlas, route, stake) }
+
+  // A novice is never wrong.
+  claim if result is :stake(route, _) and @skill == :novice {
+    every drains: Network {
+      if accounts_for(Secrets { drains, pours: @pours }, @board) {
+        flows(drains, route.from, route.through)
+      }
+    }
+  }
+
+  known = @findings()
+  believed = census_of(atlas, known, @rival_trails())
   :working(hour) = @board.turns.phase else return :pour(@pick_drain(believed, luck))
 
   street = @best_opening(believed, hour)
-  if @best_bet(atlas, believed) is some(bet)
+  if @best_bet(believed, census_of(atlas, @board.findings(), [])) is some(bet)
       and (street is none or bet.total_gain >= patience * top_stake(@skill) * believed.total) {
+    proof fewer_fit(atlas.networks, known, @board.findings(), bet.route)
+    proof none_against(atlas, known, bet.route)
     return :stake(bet.route, bet.stake)
   }
 
   if street is some(best) { :open(best) } else { :pass }
 }
 
+// Whether it can pay, and the street hasn't been opened today.
+spec fn may_open(situation: Situation, street: Street) -> Bool {
+  board = situation.board
+  board.turns.phase is :working(hour)
+    and board.purses.get(situation.color) is some(purse)
+    and board.fee(street, hour) <= purse
+    and every each in board.openings { each.day != board.turns.day or each.street != street }
+}
+
+// Whether it can pay, and `odds` would show a claim that could be right and would win a coin.
+spec fn may_stake(situation: Situation, atlas: Atlas, route: Route, stake: Stake) -> Bool {
+  situation.board.purses.get(situation.color) is some(purse)
+    and stake <= purse
+    and if situation.board.odds(atlas, route) returns quote {
+      quote.in_favor > 0 and quote.prize(stake) >= 1
+    }
+}
+
 // What the settled claims and its own dye have shown.
 fn Situation.findings(self) -> List<Finding> {
-  evidence.gather_clues(@board, @pours).map(clue => clue.finding)
+  claim every drains: Network {
+    if accounts_for(Secrets { drains, pours: @pours }, @board) { agrees(drains, result) }
+  }
+
+  claim every drains: Network {
+    if agrees(drains, result) { agrees(drains, @board.findings()) }
+  }
+
+  @board.findings() + @pours.flat_map(pour => {
+    @board.openings.filter(opening => opening.day == pour.day).map(opening => Finding {
+      route: Route { from: pour.street, through: opening.street },
+      is_true: opening.colors.has(pour.color),
+    })
+  })
 }
 
 // A novice ignores its rivals' colors. One that never showed may not have been poured at all.
 fn Situation.rival_trails(self) -> List<Trail> {
+  claim if @skill == :novice { result.is_empty() }
+
   var trails = List<Trail>()
   if @skill == :novice { return trails }
 
@@ -62,13 +110,29 @@ fn Situation.rival_trails(self) -> List<Trail> {
 }
 
 fn census_of(atlas: Atlas, findings: [Finding], trails: [Trail]) -> Census {
+  claim counts(result, atlas.networks, findings, trails.is_empty())
+
   sieve = sieve_for(findings)
   var census = Census()
-  for network in atlas.networks {
+  for done, network in atlas.networks {
+    invariant counts(census, atlas.networks[..done], findings, trails.is_empty())
+
     if sieve.passes(network) and trails.all(trail => trail.fits(network)) { census.add(network) }
   }
 
   census
+}
+
+// Whether the census is of networks that fit the findings, and if `is_whole`, of all those that do.
+spec fn counts(census: Census, networks: [Network], findings: [Finding], is_whole: Bool) -> Bool {
+  every route: Route {
+    in_favor = counted(census, route.from, route.through)
+    in_favor <= tally(networks, findings, route, true)
+      and if is_whole {
+        in_favor == tally(networks, findings, route, true)
+          and census.total - in_favor == tally(networks, findings, route, false)
+      }
+  }
 }
 
 fn odds_in(census: Census, route: Route) -> Odds {
@@ -96,6 +160,10 @@ fn Situation.pick_drain(self, believed: Census, luck: Int) -> Street {
 // The cheap manhole that would say most about today's dye, if any would say something. A street
 // that's been opened today has nothing more to show.
 fn Situation.best_opening(self, believed: Census, hour: Hour) -> Street? {
+  claim if result is some(street) and @board.turns.phase == :working(hour) {
+    may_open(self, street)
+  }
+
   day = @board.turns.day
   is_last_turn = day == turns.last_day and hour == :five
   if is_last_turn or @board.purse(@color) < usual_fee { return none }
@@ -115,12 +183,17 @@ fn Situation.best_opening(self, believed: Census, hour: Hour) -> Street? {
 data Bet { route: Route, stake: Stake, total_gain: Int }
 
 // The claim that would pay best on average, if any would pay. A novice has to be sure of it.
-fn Situation.best_bet(self, atlas: Atlas, believed: Census) -> Bet? {
+fn Situation.best_bet(self, believed: Census, public: Census) -> Bet? {
+  claim if result is some(bet) { is_sound(bet, self, believed, public) }
+
   stake = try Stake.of(min(@board.purse(@color), top_stake(@skill)))
-  public = census_of(atlas, @board.findings(), [])
   var best: Bet? = none
   for from in Street.all {
+    invariant if best is some(bet) { is_sound(bet, self, believed, public) }
+
     for through in Street.all {
+      invariant if best is some(bet) { is_sound(bet, self, believed, public) }
+
       route = Route { from, through }
       odds = odds_in(believed, route)
       if @skill == :novice and odds.against > 0 { continue }
@@ -131,4 +204,27 @@ fn Situation.best_bet(self, atlas: Atlas, believed: Census) -> Bet? {
   }
 
   best
+}
+
+spec fn is_sound(bet: Bet, situation: Situation, believed: Census, public: Census) -> Bool {
+  believed_in = counted(believed, bet.route.from, bet.route.through)
+  in_favor = counted(public, bet.route.from, bet.route.through)
+  bet.total_gain > 0
+    and situation.board.purses.get(situation.color) is some(purse)
+    and bet.stake <= purse
+    and believed_in > 0
+    and (situation.skill == :expert or believed_in == believed.total)
+    and bet.stake * (public.total - in_favor) >= in_favor
+}
+
+proof fn fewer_fit(networks: [Network], more: [Finding], fewer: [Finding], route: Route) {
+  require every drains: Network {
+    if agrees(drains, more) { agrees(drains, fewer) }
+  }
+
+  claim tally(networks, more, route, true) <= tally(networks, fewer, route, true)
+}
+
+proof fn none_against(atlas: Atlas, findings: [Finding], route: Route) {
+  claim if tally(atlas.networks, findings, route, false) == 0 { follows(route, findings) }
 }

@@ -208,7 +208,7 @@ fn move_computer(name: Name) {
   seen = shared_state.read(Shared, state => state.situation(name)) else return
   atlas = shared_state.read(Shared, state => copy state.atlas)
   tasks.isolated(() => {
-    luck = Random.below(Int.max_value())
+    luck = Random.below(Int.max_value())  // A fresh draw, so that nobody can work out a pour.
     move = cores.compute(() => seen.choose(atlas.value, luck)) else return
     shared_state.change(Shared, (state, tx) => state.play_computer(edit tx, name, seen, move))
   }) catch why {

@@ -1,4 +1,6 @@
 // One way that a town's drains could be laid: a tree whose root is the outfall.
+part census
+
 import ./street { Street, street_count }
 
 // The street that each street's drain leads to. The outfall's own entry is the outfall.
@@ -147,34 +149,6 @@ pub fn Trail.add(edit self, street: Street, is_seen: Bool) {
 // Whether dye from any street of the network would leave this trail.
 pub fn Trail.fits(self, network: Network) -> Bool {
   network.downstream.any(path => (path & @seen) == @seen and (path & @missed) == 0)
-}
-
-// Counts the networks that have each route. Asking each network about all 256 routes would take ten
-// times as long, so this only counts how often each byte of `downstream` has each value.
-pub type Census {
-  pub readonly total: Size = 0,
-  tallies: [[Tally; 2]; street_count] = [[[0; 256]; 2]; street_count],
-}
-
-type Tally = [Size; 256]
-
-pub fn Census.new() -> Census { Census {} }
-
-pub fn Census.add(edit self, network: Network) {
-  @total += 1
-  for at, streets in network.downstream {
-    @tallies[at][0][streets & 255] += 1
-    @tallies[at][1][streets >> 8] += 1
-  }
-}
-
-pub fn Census.count(self, from: Street, through: Street) -> Size {
-  var count: Size = 0
-  for byte, times in @tallies[Int(from)][Int(through) / 8] {
-    if ((byte >> (Int(through) % 8)) & 1) == 1 { count += times }
-  }
-
-  count
 }
 
 // With `next`, which gives each street one way out, these two lemmas say that every drain reaches

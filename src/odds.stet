@@ -46,7 +46,7 @@ pub spec fn follows(route: Route, findings: [Finding]) -> Bool {
 // Of the networks that fit the findings, how many have a route and how many don't.
 pub data Odds { in_favor: Size, against: Size }
 
-spec fn tally(networks: [Network], findings: [Finding], route: Route, is_true: Bool) -> Int {
+pub spec fn tally(networks: [Network], findings: [Finding], route: Route, is_true: Bool) -> Int {
   networks.count(
     each => agrees(each, findings) and flows(each, route.from, route.through) == is_true
   )

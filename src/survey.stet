@@ -1,5 +1,5 @@
 // A game as its players meet it: with their names, a time limit, and words for all that happens.
-part proofs/survey, proofs/staying
+part proofs/survey, proofs/staying, proofs/choosing
 
 import ./atlas { Atlas }
 import ./command { Move, Question, Skill }

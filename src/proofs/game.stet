@@ -29,3 +29,14 @@ pub proof fn new_games_look_alike(
     look_alike(one, other, reader)
   }
 }
+
+pub spec fn is_real(game: Game, route: Route) -> Bool {
+  flows(game.drains, route.from, route.through)
+}
+
+// What one inspector knows is true of the real drains.
+pub proof fn own_pours_are_accounted_for(game: Game, color: Color) {
+  claim if game.pours_of(color) returns pours {
+    accounts_for(Secrets { drains: game.drains, pours }, game.board)
+  }
+}
