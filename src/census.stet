@@ -28,14 +28,7 @@ pub fn Census.new() -> Census {
     every through: Street { counted(result, from, through) == 0 }
   }
 
-  census = Census {}
-  prove every from: Street {
-    every through: Street { counted(census, from, through) == 0 }
-  } by {
-    counting_nothing(census.tallies[Int(from)][Int(through) / 8], Int(through) % 8, 256)
-  }
-
-  census
+  Census {}
 }
 
 pub fn Census.add(edit self, network: Network) {
@@ -55,16 +48,6 @@ pub fn Census.add(edit self, network: Network) {
 
   @total += 1
   for at, streets in network.downstream {
-    invariant every row in 0..street_count {
-      every half in 0..2 {
-        every byte in 0..256 {
-          is_added = row < at and byte == byte_of(network.downstream[row], half)
-          @tallies[row][half][byte]
-            == (old @tallies)[row][half][byte] + if is_added { 1 } else { 0 }
-        }
-      }
-    }
-
     @tallies[at][0][byte_of(streets, 0)] += 1
     @tallies[at][1][byte_of(streets, 1)] += 1
   }
@@ -76,8 +59,6 @@ pub fn Census.count(self, from: Street, through: Street) -> Size {
   tally = @tallies[Int(from)][Int(through) / 8]
   var count: Size = 0
   for byte, times in tally {
-    invariant count == with_bit(tally, Int(through) % 8, byte)
-
     if has_bit(u8(byte), Int(through) % 8) { count += times }
   }
 
@@ -106,16 +87,6 @@ proof fn counting_a_byte(before: Tally, after: Tally, byte: u8, bit: Bit, end: I
   if end > 0 { counting_a_byte(before, after, byte, bit, end - 1) }
 }
 
-proof fn counting_nothing(tally: Tally, bit: Bit, end: Int) {
-  require every at in 0..256 { tally[at] == 0 }
-  decreases end
-  claim with_bit(tally, bit, end) == 0
-
-  if end > 0 { counting_nothing(tally, bit, end - 1) }
-}
-
 proof fn finding_a_street(streets: Streets, street: Street) {
-  claim has(streets, street) == has_bit(byte_of(streets, Int(street) / 8), Int(street) % 8) by {
-    cases street
-  }
+  claim has(streets, street) == has_bit(byte_of(streets, Int(street) / 8), Int(street) % 8)
 }

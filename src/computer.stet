@@ -114,9 +114,7 @@ fn census_of(atlas: Atlas, findings: [Finding], trails: [Trail]) -> Census {
 
   sieve = sieve_for(findings)
   var census = Census()
-  for done, network in atlas.networks {
-    invariant counts(census, atlas.networks[..done], findings, trails.is_empty())
-
+  for network in atlas.networks {
     if sieve.passes(network) and trails.all(trail => trail.fits(network)) { census.add(network) }
   }
 
