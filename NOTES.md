@@ -64,6 +64,7 @@ None.
 - Being put out of the next game doesn't cut a fresh hour short.
 - Between games, any person in a town may hire a computer or fire one, whoever hired it. A person
   can't be fired. A computer takes a place and a name, and stays from game to game.
+- The first word after `hire` is always the name, so `hire expert` gets a novice that's called expert.
 - Between games, someone who joins a full town replaces the computer that was hired last, and goes
   last in the order. A refused join replaces nobody, even if the name that it wanted is that
   computer's. During a game, a full town stays full.

@@ -69,7 +69,7 @@ goes. They move at once, and are never timed.
 These hold for every call that returns. Nothing is proved about panics, or about how long a reply takes.
 
 The rules on coins, turns and the reveal are proved of the game itself. That the server hands it
-every move, and makes no other but for a timeout or a departure, is only tested.
+every move, and makes no other but for a computer, a timeout or a departure, is only tested.
 
 **The drains**
 - In any network, each street but the outfall leads to one neighbor, reaches the outfall, and never
@@ -82,9 +82,9 @@ every move, and makes no other but for a timeout or a departure, is only tested.
 **The secrets**
 - Until a game ends, every message and refusal that a town writes for you is the same wherever your
   rivals poured and however the drains run, so long as the openings show the same colors and the
-  claims get the same verdicts. That goes for a watcher too, and for the start, moves, questions,
-  joining, leaving, timing out and the timing of silence. It's proved one event at a time, in
-  src/proofs/town.stet.
+  claims get the same verdicts. That goes for a watcher too, and for the start, moves by people and
+  by computers, questions, hiring, firing, joining, leaving, timing out and the timing of silence.
+  It's proved one event at a time, in src/proofs/town.stet and hiring.stet.
 - That proof stops at a town's addressed messages, and getting each to the right connection is only
   tested. The compiler checks who calls the methods that give out secrets today, but wouldn't notice
   a new one. That no connection has two seats in one town is checked at each join.
@@ -103,7 +103,7 @@ every move, and makes no other but for a timeout or a departure, is only tested.
 - Whoever is first at 08:00 goes to the back at the next dawn, if they're still playing, and the rest
   keep their order. Whoever else goes, the first in line stays first until they've led a day.
 - No move, accepted or refused, puts anyone out. A departure puts out only the color that left. A
-  timeout counts only against the first player who is due, once their time is up, and puts them out
+  timeout counts only against the first person who is due, once their time is up, and puts them out
   only at their third miss. An accepted move clears the mover's misses, and adds to nobody's.
 - While a game goes on, a town takes nobody's seat but for those two reasons. That the server
   reports only real departures, and starts each move's clock on time, is only tested.
@@ -119,7 +119,19 @@ every move, and makes no other but for a timeout or a departure, is only tested.
 - An unproved link cites the route of every dye that was seen after running through it, even at the
   Outfall, and of every right claim that passes along it, unless every network fits that claim. It
   cites nothing else.
-- No report is worked out when the last member of a town leaves it.
+- No report is worked out when the last person in a town leaves it.
+
+**Computers**
+- Given the same luck, a computer makes the same move wherever its rivals poured and however the
+  drains run, so long as the openings have shown the same colors and the claims got the same verdicts.
+- The move that it chooses is accepted by the game that it was chosen for. It pours at every dawn,
+  never opens a street that's been opened that day, and never makes a claim that's ruled out or would
+  win nothing. A novice's claims are true of the real drains.
+- A timeout never passes for a computer or puts one out. Whenever a game is waiting, a computer is
+  due or a person is being timed. That the server then moves the computer is only tested.
+- A town that has any member has a person, and is emptied when the last one leaves.
+- No person is fired or replaced. A join replaces nobody but the last computer in the order, and only
+  in a full town between games. A refused join changes nothing.
 
 ## What's only tested
 - Reading commands, the wording of all that's sent, and delivering it. That includes writing out
@@ -129,20 +141,29 @@ every move, and makes no other but for a timeout or a departure, is only tested.
 - Who is put out, from end to end: one test plays careless games, and keeps its own count of misses.
 - Who is closed for silence, and when. One test has six guests doze and wake at random for hours.
 - That a proof in the report has no clue to spare, and that building the list of networks succeeds.
-- Players who act at the same time, in four simulations that vary the order.
+- Players who act at the same time, in six simulations that vary the order.
+- Who may hire and fire, and that a newcomer does get a computer's place.
+- How well computers play, how they spread their pours, and that a novice ignores rivals' colors.
+- How soon a computer moves, and that a person's time starts only afterward. If its thinking ever
+  panics, the server logs that and passes for it.
 
 test/referee.py plays whole games on the built server, and audits them with its own copy of the
 rules. test/load.py plays 100 six-player games at once. test/stalls.py checks that abandoned games, a
-shutdown and piles of claims don't hold the server up. The server uses one core. A quote holds it for
+shutdown and piles of claims don't hold the server up. test/computers.py measures the computers' pace,
+and their strength over 600 games, which takes about a minute with `--thorough` and five without.
+
+The server uses one core, and computers think on another, one at a time. A quote holds the server for
 about half a millisecond, and a final report for up to about 60 ms. A thousand full games at once
-took 170 MB and 150 s in all.
+took 170 MB and 150 s in all. A computer's move takes up to about 30 ms, and beside ten towns of five
+experts a quote took up to about 60 ms. With 200 such towns at once, a computer's move could take 4 s.
 
 ## Where things are
 | In src/ | |
 |-|-|
-| street, network, atlas | the map, one tree of drains, and the list of them all |
+| street, network, atlas, census | the map, one tree of drains, the list of them all, and a count of their routes |
 | odds, turns, game | the rules, with the secrets private to game |
-| proofs/ | the proofs about secrets and about who is put out, which nothing calls |
+| computer | how a computer chooses its move, from what its seat shows |
+| proofs/ | the proofs about secrets, who is put out and computers, which nothing calls |
 | evidence | what a finished game showed about each link |
 | command, words, maps, report, help | what players type and read |
 | survey, town, hall, talk, main | a timed game, its group of players, the shared state, a connection and the start |
