@@ -141,7 +141,7 @@ every move, and makes no other but for a computer, a timeout or a departure, is 
 - Who is put out, from end to end: one test plays careless games, and keeps its own count of misses.
 - Who is closed for silence, and when. One test has six guests doze and wake at random for hours.
 - That a proof in the report has no clue to spare, and that building the list of networks succeeds.
-- Players who act at the same time, in six simulations that vary the order.
+- Players who act at the same time, in seven simulations that vary the order.
 - Who may hire and fire, and that a newcomer does get a computer's place.
 - How well computers play, how they spread their pours, and that a novice ignores rivals' colors.
 - How soon a computer moves, and that a person's time starts only afterward. If its thinking ever

@@ -38,10 +38,10 @@ pub fn Situation.choose(self, atlas: Atlas, luck: Int) -> Move {
     }
   }
 
+  :working(hour) = @board.turns.phase else return :pour(@pick_drain(atlas, luck))
+
   known = @findings()
   believed = census_of(atlas, known, @rival_trails())
-  :working(hour) = @board.turns.phase else return :pour(@pick_drain(believed, luck))
-
   street = @best_opening(believed, hour)
   if @best_bet(believed, census_of(atlas, @board.findings(), [])) is some(bet)
       and (street is none or bet.total_gain >= patience * top_stake(@skill) * believed.total) {
@@ -145,9 +145,10 @@ fn doubt(believed: Census, from: Street, through: Street) -> Int {
 }
 
 // Dye in the Outfall would show nothing. An expert favors the streets that it knows least about.
-fn Situation.pick_drain(self, believed: Census, luck: Int) -> Street {
+fn Situation.pick_drain(self, atlas: Atlas, luck: Int) -> Street {
   var streets = Street.all.filter(street => street != :outfall), rng = random.new(luck)
   if @skill == :expert {
+    believed = census_of(atlas, @findings(), @rival_trails())
     streets.sort_by(from => -Street.all.sum(through => doubt(believed, from, through)))
     streets.truncate(shortlist_size)
   }

@@ -26,10 +26,10 @@ fn careless_move(edit rng: random.Rng, board: Board) -> Move {
 
 test "among careless rivals, a computer pours daily and wastes no move, and a novice is never wrong" (
   seed: u32,
+  skill: Skill,
 ) {
   set_time_limit(120s)
   var rng = random.new(seed)
-  skill = each(Skill.all)
   colors = Color.all[..rng.between(1, 6)]
   seat = colors[rng.below(colors.size)]
   var game = Game(ready_atlas.networks[rng.below(100_352)], rng.sample(Street.all, 6), colors)

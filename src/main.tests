@@ -973,3 +973,27 @@ test "when people move and go while computers think, each computer moves once a 
     expect heard.contains("11:00.\n> Your turn") and not since.was_logged("couldn't")
   })
 }
+
+// This stops before any long thinking, so it's run in many more orders than the last.
+test "when a start races with a hire, a fire and a pour, each computer that plays pours once"
+    with scenarios {
+  with_quick_server(() => {
+    gather(["ann", "bo"])
+    _ = say("ann", "hire yan\nhire zed") + hear("bo")
+    (to_ann, _) = simulate(
+      only: [],
+      () => tasks.all(
+        () => say("ann", "start\npour a"),
+        () => say("bo", "fire yan\nhire xia\npour b"),
+      ),
+    )
+
+    _ = say("bo", "pour b")
+    wait(500ms)
+    heard = to_ann + hear("ann")
+    line_up = heard.lines().first_where(line => line.starts_with("The survey begins")) else ""
+    expect line_up.contains("yan") != heard.contains("bo fires yan.")
+    expect line_up.contains("xia") == heard.contains("bo hires xia.")
+    expect heard.count(" pours in secret.") == line_up.count("(") and heard.contains("> Your turn")
+  })
+}

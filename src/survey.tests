@@ -93,9 +93,9 @@ fn explains(board: Board, drains: Network, pour: Pour) -> Bool {
 // One game is played, and then a second in other drains that would show all the same things.
 test "with the same luck, a computer plays alike in any drains and pours that look alike" (
   seed: u32,
+  skill: Skill,
 ) {
   set_time_limit(120s)
-  skill = each(Skill.all)
   var rng = random.new(seed)
   at = rng.below(100_352)
   pours = rng.sample(Street.all, 4)
