@@ -1,7 +1,11 @@
 # Notes
 
 ## Open questions about the spec
-None.
+- Is it all right that `drains` can show fewer links than the report would call proved? The report
+  knows where everyone poured, and its arrows would give that away, against rules 3 and 8. If bo pours
+  at Abbey and Elder is clear, an arrow from Abbey to Baker tells ann where he poured and how it drains.
+  So each asker gets just the links that they could prove for themselves, and two askers' pictures
+  can differ. For someone who plays alone, it's the same as the report.
 
 ## Rules that must always hold
 1. Every drain reaches the outfall by exactly one path.
@@ -22,6 +26,8 @@ None.
 13. A computer is bound by every rule that binds me, and its pours are as secret as mine, even from
     whoever hired it.
 14. A computer never stalls a game, and never keeps an empty town alive.
+15. An arrow in `drains` is never wrong: each one is also in the final report's picture.
+16. Asking for `drains` changes nothing in the game.
 
 ## Other rules that a user would notice
 - A name, of a player or a town, is 1 to 16 ASCII letters or digits. Case is ignored everywhere.
@@ -47,6 +53,13 @@ None.
   clue. A route that was tested twice gives one clue.
 - The report lists only the clues that it cites. Its percentages count every opening and claim,
   listed or not, and it says so.
+- `drains` has an arrow for a link just when every network that fits what the asker has seen has it.
+  That's the settled claims, and all the openings of this game. Their own dye counts from where they
+  poured it, and a rival's from any street that would explain where it did and didn't show that day.
+- `drains` goes by no pours for a watcher, or for a player who has been put out, just as `notes` lists
+  none for them.
+- `drains` is free, private and refused as `map` is. It isn't a move, and gives nobody more time. An
+  arrow doesn't stop a claim from earning. On a quiet server it answers within half a second.
 - Coins carry over from day to day, and a tie is a shared win.
 - A move that times out is a pass, and three in a row put the player out of that game.
 - A player who leaves, drops or is put out can't win. Their dye runs for the rest of that day, and
