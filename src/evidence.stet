@@ -1,7 +1,7 @@
 // Works out, once a game is over, what its dye and claims showed about each link of the network.
 import ./atlas { Atlas }
 import ./game { Board, Opening, Pour, Secrets, Settlement, accounts_for }
-import ./network { Network, flows }
+import ./network { Link, Network, flows }
 import ./odds { Finding, Odds, Route, agrees, sieve_for }
 import ./street { Street }
 
@@ -9,9 +9,6 @@ import ./street { Street }
 pub type Source = dye(Pour) | claim(Settlement)
 
 pub data Clue { finding: Finding, source: Source }
-
-// One street's drain, and the street that it leads straight into.
-pub data Link { from: Street, to: Street }
 
 pub type Support =
   | proved(List<Clue>)  // No network without the link fits these, and none of them can be spared.
@@ -24,8 +21,6 @@ pub fn Support.clues(self) -> [Clue] {
     :proved(clues) | :likely(_, clues) => clues
   }
 }
-
-fn Link.is_in(self, network: Network) -> Bool { network.next(@from) == @to }
 
 fn dye_clue(pour: Pour, opening: Opening) -> Clue {
   route = Route { from: pour.street, through: opening.street }

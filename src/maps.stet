@@ -1,6 +1,6 @@
 // Draws the town in plain text.
 import ./game { Board }
-import ./network { Network }
+import ./network { Link }
 import ./street { Street, grid_width }
 
 const cell_width = 12
@@ -30,31 +30,31 @@ fn seen_today(board: Board, street: Street) -> Text {
   "[{opening.colors.map(color => color.name.first_bytes(1).upper_ascii()).join("")}]"
 }
 
-// The real network, with an arrow for each drain.
-pub fn drains(network: Network) -> Text {
+// The streets, with an arrow for each of these links.
+pub fn drains(links: [Link]) -> Text {
   var lines = List<Text>()
   for row in 0..grid_width {
-    lines.push(line(row, street => street_and_pipe(network, street)))
+    lines.push(line(row, street => street_and_pipe(links, street)))
     if row == grid_width - 1 { break }
-    lines.push(line(row, street => pipe_below(network, street, down: "|", up: "^")))
-    lines.push(line(row, street => pipe_below(network, street, down: "v", up: "|")))
+    lines.push(line(row, street => pipe_below(links, street, down: "|", up: "^")))
+    lines.push(line(row, street => pipe_below(links, street, down: "v", up: "|")))
   }
 
   lines.join("\n")
 }
 
 // A street's name, and any pipe between it and the street to its right.
-fn street_and_pipe(network: Network, street: Street) -> Text {
+fn street_and_pipe(links: [Link], street: Street) -> Text {
   right = Street.all.get(Int(street) + 1) else return street.title
   shaft = "-".repeat(cell_width - street.title.size - 3)
-  if network.next(street) == right { return "{street.title} {shaft}>" }
-  if network.next(right) == street { return "{street.title} <{shaft}" }
+  if links.has(Link { from: street, to: right }) { return "{street.title} {shaft}>" }
+  if links.has(Link { from: right, to: street }) { return "{street.title} <{shaft}" }
   street.title
 }
 
-fn pipe_below(network: Network, street: Street, down: Str, up: Str) -> Text {
+fn pipe_below(links: [Link], street: Street, down: Str, up: Str) -> Text {
   below = Street.all[Int(street) + grid_width]
-  if network.next(street) == below { return " {down}" }
-  if network.next(below) == street { return " {up}" }
+  if links.has(Link { from: street, to: below }) { return " {down}" }
+  if links.has(Link { from: below, to: street }) { return " {up}" }
   ""
 }

@@ -1,4 +1,5 @@
 import ./game { Game }
+import ./network { Network }
 import ./samples { sample_network, sample_pipes }
 
 test "the map marks busy streets, and shows only today's dye" {
@@ -26,7 +27,8 @@ test "the map marks busy streets, and shows only today's dye" {
 test "the drains are drawn with arrows, which can point any way" {
   var pipes = sample_pipes()
   pipes[Int(Street.high)] = :dyers
-  expect drains(Network.of(pipes) else panic("it's still a tree")) == """
+  network = Network.of(pipes) else panic("it's still a tree")
+  expect drains(network.links()) == """
       Abbey ----> Baker       Cable <---- Dyers
                    |           |           ^
                    v           v           |
@@ -37,5 +39,21 @@ test "the drains are drawn with arrows, which can point any way" {
        |                       |
        v                       v
       Market ---> Nettle ---> Outfall <-- Pump
+    """
+}
+
+test "a missing arrow leaves its space blank" {
+  links = [Link { from: :dyers, to: :cable }, Link { from: :lamb, to: :high }]
+  expect drains(links) == """
+      Abbey       Baker       Cable <---- Dyers
+
+
+      Elder       Forge       Grove       High
+                                           ^
+                                           |
+      Ivy         Jetty       King        Lamb
+
+
+      Market      Nettle      Outfall     Pump
     """
 }

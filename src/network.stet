@@ -68,6 +68,15 @@ pub fn Network.next(self, street: Street) -> Street? {
   if street == :outfall { none } else { @pipes[Int(street)] }
 }
 
+// One street's drain, and the street that it leads straight into.
+pub data Link { from: Street, to: Street }
+
+pub fn Link.is_in(self, network: Network) -> Bool { network.next(@from) == @to }
+
+pub fn Network.links(self) -> List<Link> {
+  Street.all.filter(from => from != :outfall).map(from => Link { from, to: @pipes[Int(from)] })
+}
+
 // Whether water that starts at `from`, and follows the pipes, is ever at `through`.
 pub spec fn flows(network: Network, from: Street, through: Street) -> Bool {
   decreases network.depth[Int(from)]

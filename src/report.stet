@@ -13,7 +13,7 @@ pub fn write(names: Names, secrets: Secrets, links: [Evidence]) -> Text {
     for clue in evidence.support.clues() { cited.push_unique(clue) }
   }
 
-  var lines: List<Text> = ["The drains ran like this:\n", maps.drains(secrets.drains), ""]
+  var lines: List<Text> = ["The drains ran like this:\n", maps.drains(secrets.drains.links()), ""]
   for color in names.keys() { lines.push(pours(names, color, secrets)) }
   lines.push("\nThe evidence for each link:")
   for evidence in links { lines.push("  {link(evidence, cited)}") }
