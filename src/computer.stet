@@ -2,6 +2,7 @@
 import random
 import ./atlas { Atlas }
 import ./command { Move, Skill }
+import ./deduction
 import ./game { Board, Pour, Secrets, accounts_for, usual_fee }
 import ./network { Census, Network, Trail, counted, flows }
 import ./odds { Finding, Odds, Route, Stake, agrees, follows, max_stake, sieve_for, tally }
@@ -40,7 +41,7 @@ pub fn Situation.choose(self, atlas: Atlas, luck: Int) -> Move {
 
   :working(hour) = @board.turns.phase else return :pour(@pick_drain(atlas, luck))
 
-  known = @findings()
+  known = deduction.findings(@board, @pours)
   believed = census_of(atlas, known, @rival_trails())
   street = @best_opening(believed, hour)
   if @best_bet(believed, census_of(atlas, @board.findings(), [])) is some(bet)
@@ -71,42 +72,11 @@ spec fn may_stake(situation: Situation, atlas: Atlas, route: Route, stake: Stake
     }
 }
 
-// What the settled claims and its own dye have shown.
-fn Situation.findings(self) -> List<Finding> {
-  claim every drains: Network {
-    if accounts_for(Secrets { drains, pours: @pours }, @board) { agrees(drains, result) }
-  }
-
-  claim every drains: Network {
-    if agrees(drains, result) { agrees(drains, @board.findings()) }
-  }
-
-  @board.findings() + @pours.flat_map(pour => {
-    @board.openings.filter(opening => opening.day == pour.day).map(opening => Finding {
-      route: Route { from: pour.street, through: opening.street },
-      is_true: opening.colors.has(pour.color),
-    })
-  })
-}
-
-// A novice ignores its rivals' colors. One that never showed may not have been poured at all.
+// A novice ignores its rivals' colors.
 fn Situation.rival_trails(self) -> List<Trail> {
   claim if @skill == :novice { result.is_empty() }
 
-  var trails = List<Trail>()
-  if @skill == :novice { return trails }
-
-  for openings in @board.openings.chunks_by(opening => opening.day) {
-    for rival in Color.all {
-      if rival == @color or not openings.any(each => each.colors.has(rival)) { continue }
-
-      var trail = Trail()
-      for opening in openings { trail.add(opening.street, opening.colors.has(rival)) }
-      trails.push(trail)
-    }
-  }
-
-  trails
+  if @skill == :novice { [] } else { deduction.rival_trails(@board, @color) }
 }
 
 fn census_of(atlas: Atlas, findings: [Finding], trails: [Trail]) -> Census {
@@ -148,7 +118,7 @@ fn doubt(believed: Census, from: Street, through: Street) -> Int {
 fn Situation.pick_drain(self, atlas: Atlas, luck: Int) -> Street {
   var streets = Street.all.filter(street => street != :outfall), rng = random.new(luck)
   if @skill == :expert {
-    believed = census_of(atlas, @findings(), @rival_trails())
+    believed = census_of(atlas, deduction.findings(@board, @pours), @rival_trails())
     streets.sort_by(from => -Street.all.sum(through => doubt(believed, from, through)))
     streets.truncate(shortlist_size)
   }
