@@ -1,7 +1,8 @@
 // What can be worked out during a game from one seat, which has the public board and its own pours.
+import ./atlas { Atlas }
 import ./game { Board, Pour, Secrets, accounts_for }
-import ./network { Network, Trail }
-import ./odds { Finding, Route, agrees }
+import ./network { Link, Network, Sieve, Trail }
+import ./odds { Finding, Route, agrees, sieve_for }
 import ./turns { Color }
 
 // What the settled claims and the seat's own dye have shown.
@@ -37,4 +38,27 @@ pub fn rival_trails(board: Board, reader: Color?) -> List<Trail> {
   }
 
   trails
+}
+
+// The links that are in every network that fits what the reader has seen. The final report may
+// prove more, but only by its knowing where rivals poured. `reader` is none for someone who is
+// watching.
+pub fn proved_links(atlas: Atlas, board: Board, reader: Color?, own_pours: [Pour]) -> List<Link> {
+  (sieve, trails) = (sieve_for(findings(board, own_pours)), rival_trails(board, reader))
+  example = atlas.networks.first_where(network => fits(network, sieve, trails))
+    else panic("the real drains fit")
+
+  // Trails are slow to try, so a network that would cast doubt on no link isn't tried.
+  var links = example.links()
+  for network in atlas.networks {
+    if not links.all(link => link.is_in(network)) and fits(network, sieve, trails) {
+      links.retain(link => link.is_in(network))
+    }
+  }
+
+  links
+}
+
+fn fits(network: Network, sieve: Sieve, trails: [Trail]) -> Bool {
+  sieve.passes(network) and trails.all(trail => trail.fits(network))
 }
