@@ -17,7 +17,7 @@ pub type Command = join(town: Name, player: Name) | leave | quit | help | rules 
 // A command that only makes sense in a town.
 pub type Order = start | hire(Name, Skill) | fire(Name) | move(Move) | ask(Question)
 
-pub type Question = map | notes | odds(Route)
+pub type Question = map | drains | notes | odds(Route)
 
 pub type Move = pour(Street) | open(Street) | stake(Route, Stake) | pass
 
@@ -37,6 +37,7 @@ pub fn parse(line: Str) -> Command? fails Mistake {
     ["help"] => :help
     ["rules"] => :rules
     ["map"] => :in_town(:ask(:map))
+    ["drains"] => :in_town(:ask(:drains))
     ["notes"] => :in_town(:ask(:notes))
     ["odds", from, through] => :in_town(:ask(:odds(parse_route(from, through))))
     ["start"] => :in_town(:start)

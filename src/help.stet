@@ -22,6 +22,7 @@ pub const commands = """
   pass                      do nothing this turn
   odds FROM THROUGH         ask in private what that claim would pay
   map                       the streets, today's dye and everyone's coins
+  drains                    the links that you can prove so far, drawn with arrows
   notes                     your pours, and every opening and claim so far
   rules, help, leave, quit
   A street's first letter will do, as in: claim a g 5

@@ -606,6 +606,9 @@ fn play_in_world(world: Int, seed: Int) -> List<Text> {
         if client == speaker and each_line.contains(", dawn.") { todays_pours.clear() }
       }
     }
+
+    // A player's arrows go by their own pours, which aren't the same in the two worlds.
+    if step % 10 == 9 { heard.push(say("watcher", "drains")) }
   }
 
   heard
@@ -995,5 +998,208 @@ test "when a start races with a hire, a fire and a pour, each computer that play
     expect line_up.contains("yan") != heard.contains("bo fires yan.")
     expect line_up.contains("xia") == heard.contains("bo hires xia.")
     expect heard.count(" pours in secret.") == line_up.count("(") and heard.contains("> Your turn")
+  })
+}
+
+// Has the next game's drains run as they do in the cases for `drains`.
+fn lay_known_drains() {
+  //   Abbey  > Baker    Cable  > Dyers
+  //              v                 v
+  //   Elder    Forge  > Grove  > High
+  //     v                          v
+  //   Ivy    > Jetty  < King   < Lamb
+  //              v
+  //   Market > Nettle > Outfall < Pump
+  leads_to = "bfdhighljnjknooo"
+  at = ready_atlas.networks.find_where(network => {
+    Street.all.all(from => network.pipes[Int(from)].name[0] == leads_to[Int(from)])
+  }) else panic("it's a tree")
+
+  // The first draw is for the busy streets.
+  for draw in [0, at] { Random.below.answer_next(draw) }
+}
+
+fn begin_on_known_drains(players: [Str]) {
+  gather(players)
+  lay_known_drains()
+  _ = say(players[0], "start")
+  for player in players { _ = hear(player) }
+}
+
+const no_arrows = """
+    Abbey       Baker       Cable       Dyers
+
+
+    Elder       Forge       Grove       High
+
+
+    Ivy         Jetty       King        Lamb
+
+
+    Market      Nettle      Outfall     Pump
+  Proved so far: 0 of 15 links.
+
+  """
+
+// What `drains` answers when the only arrow is between these two streets of one row.
+fn one_arrow(without: Str, drawn: Str) -> Text {
+  no_arrows.replace(without, drawn).replace("0 of 15", "1 of 15")
+}
+
+fn abbey_to_baker() -> Text { one_arrow("Abbey       Baker", "Abbey ----> Baker") }
+
+test "a link that's only likely gets no arrow" with scenarios {
+  with_quick_server(() => {
+    begin_on_known_drains(["ann"])
+    expect say("ann", "drains") == no_arrows
+    expect say("ann", "pour abbey\nopen baker").contains("to open Baker: RED.")
+    expect say("ann", "drains") == no_arrows
+  })
+}
+
+test "dye that fails to show proves a link, and a claim on it still earns" with scenarios {
+  with_quick_server(() => {
+    begin_on_known_drains(["ann"])
+    expect say("ann", "pour abbey\nopen elder").contains("to open Elder: clear water.")
+    expect say("ann", "drains") == abbey_to_baker()
+    expect say("ann", "odds a b").contains("true in 51,808 of the 100,352 networks")
+    expect say("ann", "claim a b 10").contains("RIGHT, and wins 9 coins.")
+  })
+}
+
+test "the dye of every day counts toward the arrows" with scenarios {
+  with_quick_server(() => {
+    begin_on_known_drains(["ann"])
+    _ = say("ann", "pour abbey\nopen elder\npass\npass\npass")
+    expect say("ann", "pour baker\nopen cable").contains("to open Cable: clear water.")
+    expect say("ann", "DRAINS") == """
+        Abbey ----> Baker       Cable       Dyers
+                     |
+                     v
+        Elder       Forge       Grove       High
+
+
+        Ivy         Jetty       King        Lamb
+
+
+        Market      Nettle      Outfall     Pump
+      Proved so far: 2 of 15 links.
+
+      """
+  })
+}
+
+test "a wrong claim proves a link to everyone, and asking is private and free" with scenarios {
+  with_quick_server(() => {
+    begin_on_known_drains(["ann", "bo"])
+    gather(["cy"])
+    _ = say("bo", "pass")
+    expect say("ann", "pass\nclaim pump lamb 1").contains("WRONG")
+    _ = hear("bo") + hear("cy")
+
+    for asker in ["ann", "bo", "cy"] {
+      expect say(asker, "drains") == one_arrow("Outfall     Pump", "Outfall <-- Pump")
+      expect hear("ann") + hear("bo") + hear("cy") == ""
+    }
+
+    expect say("ann", "map")
+      .ends_with("Coins: bo (blue) 20, ann (red) 19.\nWaiting for bo (blue).\n")
+  })
+}
+
+test "ruling out a street's other neighbors proves a link, and a new game has no arrows"
+    with scenarios {
+  with_quick_server(() => {
+    begin_on_known_drains(["ann"])
+    _ = say("ann", "pour abbey\nopen elder")
+    expect say("ann", "claim elder forge 1\nclaim elder abbey 1").count("WRONG") == 2
+    expect say("ann", "drains") == """
+        Abbey ----> Baker       Cable       Dyers
+
+
+        Elder       Forge       Grove       High
+         |
+         v
+        Ivy         Jetty       King        Lamb
+
+
+        Market      Nettle      Outfall     Pump
+      Proved so far: 2 of 15 links.
+
+      """
+
+    _ = pass_to_the_end(["ann"])
+    _ = say("ann", "start")
+    expect say("ann", "drains") == no_arrows
+  })
+}
+
+test "an arrow never gives away where a rival poured, even once they've gone" with scenarios {
+  with_quick_server(() => {
+    begin_on_known_drains(["ann", "bo"])
+    gather(["cy"])
+    _ = say("bo", "pour abbey")
+    _ = say("ann", "pass\nopen elder")
+    _ = hear("bo") + hear("cy")
+    expect say("bo", "drains") == abbey_to_baker()
+    expect say("ann", "drains") == no_arrows and say("cy", "drains") == no_arrows
+
+    _ = say("bo", "leave") + hear("ann")
+    expect say("ann", "drains") == no_arrows
+
+    // Blue in Abbey itself is something that anyone can go by.
+    _ = say("ann", "open abbey") + hear("cy")
+    expect say("ann", "drains") == abbey_to_baker() and say("cy", "drains") == abbey_to_baker()
+  })
+}
+
+test "a player who was put out is shown the drains as a watcher is" with scenarios {
+  with_server(() => {
+    begin_on_known_drains(["ann", "bo"])
+    _ = say("bo", "pour abbey")
+    _ = say("ann", "pass\nopen elder")
+    for _ in 0..3 {
+      expect say("bo", "drains").ends_with(abbey_to_baker())
+      wait(31s)
+      _ = say("ann", "pass")
+    }
+
+    expect hear("bo").contains("bo (blue) has missed 3 moves")
+    expect say("bo", "drains") == no_arrows
+  })
+}
+
+test "asking for the drains gives no more time than asking for the map" with scenarios {
+  question = each("drains", "map")
+  with_move_time("1s", () => {
+    var heard = begin_with([])
+    for _ in 0..20 {
+      wait(100ms)  // The reply takes as long again, which makes five questions a second.
+      heard.add(say("ann", question))
+    }
+
+    expect heard.lines().filter(line => line.starts_with("== ") or line.starts_with("ann (")) == [
+      "== Day 1 of 4, dawn. The drains run clear, and everyone is paid 20 coins.",
+      "ann (red) runs out of time.",
+      "== Day 1 of 4, 08:00. Rush hour! A busy street costs 5 coins to open.",
+      "ann (red) runs out of time.",
+      "== Day 1 of 4, 11:00.",
+      "ann (red) has missed 3 moves in a row, and is out of this game.",
+      "== The survey is over.",
+      "ann (red) poured nothing.",
+    ]
+  })
+}
+
+test "there are no drains to draw outside a town or between games" with scenarios {
+  with_quick_server(() => {
+    expect say("ann", "help").contains("\ndrains  ")
+    expect say("ann", "drains") == "! First join a town: join TOWN YOURNAME\n"
+    gather(["ann"])
+    expect say("ann", "drains") == "! There's no game yet. Type start.\n"
+    _ = say("ann", "start")
+    expect is_one_refusal(say("ann", "drains abbey"))
+    _ = pass_to_the_end(["ann"])
+    expect say("ann", "drains") == "! There's no game yet. Type start.\n"
   })
 }

@@ -4,8 +4,9 @@ part proofs/survey, proofs/staying, proofs/choosing
 import ./atlas { Atlas }
 import ./command { Move, Question, Skill }
 import ./computer { Situation }
+import ./deduction
 import ./evidence
-import ./game { Game, Refusal }
+import ./game { Game, Pour, Refusal }
 import ./maps
 import ./odds { Route }
 import ./report
@@ -52,6 +53,7 @@ pub fn Survey.prompt(self, reader: Color?) -> Text { words.prompt(@game.board, @
 pub fn Survey.answer(self, atlas: Atlas, reader: Color?, question: Question) -> Text {
   match question {
     :map => @overview(reader)
+    :drains => @sketch(atlas, reader)
     :notes => @notebook(reader)
     :odds(route) => @quote(atlas, route)
   }
@@ -61,9 +63,16 @@ fn Survey.overview(self, reader: Color?) -> Text {
   "{maps.streets(@game.board)}\n{words.purses(@game.board, @names)}\n{@prompt(reader)}"
 }
 
+fn Survey.sketch(self, atlas: Atlas, reader: Color?) -> Text {
+  words.sketch(deduction.proved_links(atlas, @game.board, reader, @own_pours(reader)))
+}
+
 fn Survey.notebook(self, reader: Color?) -> Text {
-  pours = if reader is some(color) { @game.pours_of(color) } else { [] }
-  words.notebook(@game.board, @names, pours)
+  words.notebook(@game.board, @names, @own_pours(reader))
+}
+
+fn Survey.own_pours(self, reader: Color?) -> List<Pour> {
+  if reader is some(color) { @game.pours_of(color) } else { [] }
 }
 
 fn Survey.quote(self, atlas: Atlas, route: Route) -> Text {

@@ -2,7 +2,9 @@
 import ./command { Name }
 import ./game { Board, Opening, Pour, Refusal, Settlement, daily_budget, rush_fee }
 import ./maps
+import ./network { Link }
 import ./odds { Odds, Route, max_stake }
+import ./street { street_count }
 import ./turns { Color, last_day }
 
 pub type Names = Map<Color, Name>
@@ -93,6 +95,11 @@ pub fn quote(asked: Route, odds: Odds) -> Text {
   total = odds.in_favor + odds.against
   "{subject} is true in {odds.in_favor.with_commas()} of the {total.with_commas()} networks that fit"
     + " the claims so far. A stake of {max_stake} would win {odds.prize(max_stake)}."
+}
+
+// Every street but the Outfall has a link to be found.
+pub fn sketch(proved: [Link]) -> Text {
+  "{maps.drains(proved)}\nProved so far: {proved.size} of {street_count - 1} links."
 }
 
 // `own_pours` are the reader's, and the only part of this that isn't public.
