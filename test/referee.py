@@ -4,6 +4,7 @@
 The referee knows only the published rules. It lists the networks for itself, and holds a set of
 them as one big integer with a bit for each.
 """
+import itertools
 import os
 import random
 import re
@@ -42,6 +43,7 @@ AROUND = {street: neighbors(street) for street in STREETS}
 NETWORKS = list(all_networks({OUTFALL: OUTFALL}, [(s, OUTFALL) for s in AROUND[OUTFALL]]))
 EVERY_NETWORK = (1 << len(NETWORKS)) - 1
 HAVE_ROUTE = {(a, b): networks_where(b in n[a] for n in NETWORKS) for a in STREETS for b in STREETS}
+HAVE_LINK = {(a, b): networks_where(n[a][1:2] == b for n in NETWORKS) for a in STREETS for b in AROUND[a]}
 
 
 def narrow(networks, route, is_true):
@@ -51,6 +53,20 @@ def narrow(networks, route, is_true):
 def prize(public, route, stake):
     in_favor, against = size(narrow(public, route, True)), size(narrow(public, route, False))
     return min(5 * stake, stake * against // in_favor)
+
+
+def arrows(picture):
+    """Reads the links from the ten lines of a picture of the drains."""
+    lines, links = [line.ljust(50) for line in picture], set()
+    for at, street in enumerate(STREETS):
+        top, left = at // 4 * 3, 2 + at % 4 * 12
+        cell, below = lines[top][left:left + 12], "".join(line[left + 1] for line in lines[top + 1:top + 3])
+        assert cell[0] == street and below in ("", "  ", "|v", "^|"), picture
+        if "-" in cell:
+            links.add((street, STREETS[at + 1]) if ">" in cell else (STREETS[at + 1], street))
+        if "|" in below:
+            links.add((street, STREETS[at + 4]) if "v" in below else (STREETS[at + 4], street))
+    return links
 
 
 class Player:
@@ -70,6 +86,23 @@ class Player:
             assert reply and not reply.startswith("!"), (line, reply)
             heard += reply
         return heard
+
+    def ask_for_drains(self, game):
+        """Checks that the arrows are just those that this player could prove, and returns them."""
+        *picture, count = self.say("drains").splitlines()[-11:]
+        known = game.public
+        for day, color in itertools.product(range(1, 5), game.purses):
+            explained = 0
+            for source in self.pours.get(day, STREETS) if color == self.color else STREETS:
+                fitting = known
+                for street, colors in (each[1:] for each in game.openings if each[0] == day):
+                    fitting = narrow(fitting, (source, street), color in colors)
+                explained |= fitting
+            known = explained
+        links = {link for link, networks in HAVE_LINK.items() if not known & ~networks}
+        assert arrows(picture) == links, (self.color, picture, links)
+        assert count == f"Proved so far: {len(links)} of 15 links.", count
+        return links
 
     def choose(self, game):
         if game.hour == "dawn":
@@ -107,6 +140,13 @@ class Guesser(Player):
         return f"claim {street} {other} {random.randint(1, min(purse, 10))}" if purse else "pass"
 
 
+class LastPasser(Guesser):
+    """Passes on its last turn, so that the report has nothing to go by that `drains` didn't."""
+
+    def choose(self, game):
+        return "pass" if (game.day, game.hour) == (4, "17:00") else super().choose(game)
+
+
 class Game:
     """What's been announced so far. Fees and prizes are checked as they're heard."""
 
@@ -114,6 +154,7 @@ class Game:
         self.busy = re.findall(r"([A-P])[a-z]+\*", introduction)
         self.purses = dict.fromkeys(colors, 0)
         self.public, self.openings, self.verdicts = EVERY_NETWORK, [], []
+        self.sketches = []  # the arrows in each answer to `drains`
         self.hear(introduction)
 
     def fee(self, street):
@@ -183,6 +224,12 @@ def audit(game, players, ending):
             assert sorted(cited) == sorted(crossed), (street, support, crossed)
             assert ("nothing was traced" in support) == (not crossed), (street, support)
 
+    proved = {(street, into) for street, into, support in links if support.startswith("proved")}
+    drawn = arrows(ending.partition("The drains ran like this:\n\n")[2].splitlines()[:10])
+    assert all(sketch <= proved <= drawn for sketch in game.sketches), (game.sketches, proved)
+    if len(players) == 1 and game.last_move == "pass":
+        assert game.sketches[-1] == proved, (game.sketches[-1], proved)
+
     richest = [color for color, coins in game.purses.items() if coins == max(game.purses.values())]
     assert re.findall(r"\((\w+)\)", ending.splitlines()[-1]) == richest
 
@@ -195,7 +242,9 @@ def play(port, town, kinds):
         while "The survey is over" not in transcript:
             waiting = players[0].say("map").splitlines()[-1]
             mover = players[0 if waiting[0] == ">" else COLORS.index(waiting.split()[2])]
-            reply = mover.say(mover.choose(game))
+            game.sketches.append(mover.ask_for_drains(game))
+            game.last_move = mover.choose(game)
+            reply = mover.say(game.last_move)
             news = reply if mover is players[0] else players[0].say("")
             transcript += news
             game.hear(news)
@@ -217,6 +266,8 @@ def main():
             assert server.stdout.readline().startswith(b"listening")
             for count in (1, 2, 3, 6):
                 play(port, f"town{count}", ([Player, Guesser] * 3)[:count])
+            for n in range(5):
+                play(port, f"alone{n}", [LastPasser])
         finally:
             server.terminate()
     assert server.returncode == 0

@@ -1,7 +1,8 @@
 #!/usr/bin/env python3
 """Checks that the built server wastes no time on work that would hold up every other town.
 
-Machines differ, so each time is compared with another that's taken on the same build.
+Machines differ, so each time is compared with another that's taken on the same build, unless a
+rule gives its limit.
 """
 import contextlib
 import itertools
@@ -132,6 +133,24 @@ def pile_up(title, routes):
     return max(growths) < 3
 
 
+def slowest_sketch():
+    """A watcher has every color's trail to try, and here only the last day's rule much out."""
+    with running_server():
+        *players, watcher = begin("sketched", players=5, watchers=1)
+        for day in range(4):
+            for player in players:
+                player.say("pour a" if day == 3 and player is players[-1] else "pour p")
+            streets = "pabefcijgdhkmlnpppp" if day == 3 else "p" * 20
+            for turn, street in enumerate(streets):
+                players[(day + turn) % 5].say(f"open {street}")
+        watcher.say()
+        taken = max(seconds_for(lambda: watcher.say("drains")) for _ in range(5))
+        for member in [*players, watcher]:
+            member.hang_up()
+    print(f"drains, late in a full game: {taken:.3f} s")
+    return taken < 0.5
+
+
 ENDINGS = {
     "drop": drop,
     "leave": leave,
@@ -153,4 +172,5 @@ PILES = {
 results = [abandon_games(*ending, players) for ending in ENDINGS.items() for players in (1, 2)]
 results.append(abandon_games("shutdown", shut_down, players=1, watchers=1))
 results += [pile_up(*pile) for pile in PILES.items()]
+results.append(slowest_sketch())
 assert all(results)
