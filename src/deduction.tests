@@ -2,7 +2,6 @@ import random
 import ./evidence
 import ./game { Game, Opening }
 import ./samples { ready_atlas, sample_network }
-import ./street { Street }
 
 fn Game.proved_for(self, reader: Color?) -> List<Link> {
   pours = if reader is some(color) { @pours_of(color) } else { [] }

@@ -4,7 +4,8 @@ part proofs/game
 
 import random
 import ./atlas { Atlas }
-import ./network { Network, flows }
+import ./deduction
+import ./network { Link, Network, flows }
 import ./odds { Finding, Odds, Route, Stake, agrees, follows, sieve_for }
 import ./street { Street }
 import ./turns { Color, Day, Hour, Turns, goes_round, is_no_earlier }

@@ -74,6 +74,9 @@ pub data Link { from: Street, to: Street }
 pub fn Link.is_in(self, network: Network) -> Bool { network.next(@from) == @to }
 
 pub fn Network.links(self) -> List<Link> {
+  claim every link: Link { result.has(link) == link.is_in(self) }
+  claim result.all_distinct(link => link)
+
   Street.all.filter(from => from != :outfall).map(from => Link { from, to: @pipes[Int(from)] })
 }
 
@@ -149,14 +152,37 @@ fn Sieve.faults(self, network: Network, at: Int) -> Streets {
 // Where a dye did and didn't show, for someone who doesn't know where it was poured.
 pub type Trail { seen: Streets = 0, missed: Streets = 0 }
 
-pub fn Trail.new() -> Trail { Trail {} }
+// Whether dye that was poured at `from` would leave this trail.
+pub spec fn leaves(network: Network, from: Street, trail: Trail) -> Bool {
+  path = network.downstream[Int(from)]
+  (path & trail.seen) == trail.seen and (path & trail.missed) == 0
+}
+
+pub fn Trail.new() -> Trail {
+  claim every network: Network {
+    every from: Street { leaves(network, from, result) }
+  }
+
+  Trail {}
+}
 
 pub fn Trail.add(edit self, street: Street, is_seen: Bool) {
+  claim every network: Network {
+    every from: Street {
+      leaves(network, from, self)
+        == (leaves(network, from, old self) and flows(network, from, street) == is_seen)
+    }
+  } by {
+    downstream_is_right(network, from, street)
+  }
+
   if is_seen { @seen |= only(street) } else { @missed |= only(street) }
 }
 
 // Whether dye from any street of the network would leave this trail.
 pub fn Trail.fits(self, network: Network) -> Bool {
+  claim result == any from: Street { leaves(network, from, self) }
+
   network.downstream.any(path => (path & @seen) == @seen and (path & @missed) == 0)
 }
 

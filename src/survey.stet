@@ -1,5 +1,5 @@
 // A game as its players meet it: with their names, a time limit, and words for all that happens.
-part proofs/survey, proofs/staying, proofs/choosing
+part proofs/survey, proofs/staying, proofs/choosing, proofs/sketching
 
 import ./atlas { Atlas }
 import ./command { Move, Question, Skill }
@@ -8,6 +8,7 @@ import ./deduction
 import ./evidence
 import ./game { Game, Pour, Refusal }
 import ./maps
+import ./network { Link }
 import ./odds { Route }
 import ./report
 import ./turns { Color, Turns }
@@ -53,7 +54,7 @@ pub fn Survey.prompt(self, reader: Color?) -> Text { words.prompt(@game.board, @
 pub fn Survey.answer(self, atlas: Atlas, reader: Color?, question: Question) -> Text {
   match question {
     :map => @overview(reader)
-    :drains => @sketch(atlas, reader)
+    :drains => words.sketch(@proved_links(atlas, reader))
     :notes => @notebook(reader)
     :odds(route) => @quote(atlas, route)
   }
@@ -63,8 +64,8 @@ fn Survey.overview(self, reader: Color?) -> Text {
   "{maps.streets(@game.board)}\n{words.purses(@game.board, @names)}\n{@prompt(reader)}"
 }
 
-fn Survey.sketch(self, atlas: Atlas, reader: Color?) -> Text {
-  words.sketch(deduction.proved_links(atlas, @game.board, reader, @own_pours(reader)))
+fn Survey.proved_links(self, atlas: Atlas, reader: Color?) -> List<Link> {
+  deduction.proved_links(atlas, @game.board, reader, @own_pours(reader))
 }
 
 fn Survey.notebook(self, reader: Color?) -> Text {

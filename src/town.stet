@@ -197,6 +197,11 @@ pub fn Town.carry_out(
     identical(self, old self) and fails refused and refused == already_playing
   }
 
+  // A question changes nothing, not even the clock, and only the asker is answered.
+  claim if order is :ask(_) {
+    identical(self, old self) and if succeeds { result.size == 1 and result[0].to == client }
+  }
+
   // Nobody moves for anyone else.
   claim before Survey.play(_, _, mover, move, _) {
     order == :move(move)
