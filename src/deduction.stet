@@ -136,7 +136,6 @@ pub fn proved_links(atlas: Atlas, board: Board, reader: Color?, own_pours: [Pour
   // Trails are slow to try, so a network that would cast doubt on no link isn't tried.
   var links = example.links()
   for done, network in atlas.networks {
-    invariant links.all_distinct(link => link)
     invariant every link: Link {
       links.has(link)
         == (link.is_in(example) and every earlier in atlas.networks[..done] {

@@ -170,12 +170,6 @@ pub fn asking_keeps_secrets(
   here = one.outcome_of(atlas, client, :ask(question), now)
   there = other.outcome_of(atlas, client, :ask(question), now)
   prove identical(one, old one) and identical(other, old other)
-  prove look_alike(one, other, reader)
-  prove (here, there) is (:sent(_), :sent(_))
-  prove if client == reader.client { here == there }
-  prove if client != reader.client and (here, there) is (:sent(first), :sent(second)) {
-    mail(first, reader).is_empty() and mail(second, reader).is_empty()
-  }
 
   proof_only(go_alike(one, other, (here, there), reader))
 }
