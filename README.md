@@ -15,6 +15,7 @@ Each player connects with any line-by-line client, such as `nc 127.0.0.1 7000`, 
     start                  once everyone is there
     pour abbey             at dawn, in secret
     open grove             on your turn, and everyone sees the colors
+    drains                 a private picture of the links that you can prove so far
     odds abbey grove       a private quote, which is free
     claim abbey grove 10   on your turn: Abbey drains through Grove, for 10 coins
 
@@ -36,6 +37,21 @@ limits a client's pace, so anyone who can reach it can fill a town or flood it.
   to 5 to 1, counted over the networks that fit the claims settled so far. So guessing doesn't pay
   on average, a claim that already follows earns nothing, and your edge is what the dye told you.
 - The richest inspector wins. The game ends early if the settled claims leave only one network.
+
+At any point in a game, anyone in town can type `drains`. It's free and isn't a move, and only the
+asker sees the answer:
+
+      Abbey ----> Baker       Cable       Dyers
+                   |
+                   v
+      Elder       Forge       Grove       High
+      ...
+    Proved so far: 2 of 15 links.
+
+It has an arrow for each link that you could prove from the settled claims, your own pours and the
+colors in every day's openings. It doesn't go by where your rivals poured, which is still their
+secret. So their pictures may differ from yours, and the final report may prove more. An arrow doesn't
+stop a claim from earning.
 
 Part of one game's final report:
 
@@ -110,6 +126,14 @@ every move, and makes no other but for a computer, a timeout or a departure, is 
 - A claim ends the game early exactly when the settled claims leave one network.
 - The winners are the richest of those who stayed.
 
+**The links proved so far**
+- The links that are found for `drains` are just those in every network that fits the settled claims,
+  the asker's own dye, and each other color's showings from some street or none. None is counted twice.
+- Each of them is in the real drains, whose links the final report draws. Drawing the arrows, in either
+  picture, is only tested.
+- No question, `drains` included, changes anything in a town or restarts a move's clock, and the
+  answer is addressed only to the asker.
+
 **The reveal**
 - The evidence has all 15 links of the real network. Each clue that it cites is true, and comes from
   a claim of that game, or from one of its pours and an opening on the same day.
@@ -140,6 +164,8 @@ every move, and makes no other but for a computer, a timeout or a departure, is 
 - The time limit, who may join, and that six streets are busy.
 - Who is put out, from end to end: one test plays careless games, and keeps its own count of misses.
 - Who is closed for silence, and when. One test has six guests doze and wake at random for hours.
+- That the report calls each arrow of `drains` proved, and no other link for someone who plays alone.
+  That a player is answered by their own pours, and a watcher by none.
 - That a proof in the report has no clue to spare, and that building the list of networks succeeds.
 - Players who act at the same time, in seven simulations that vary the order.
 - Who may hire and fire, and that a newcomer does get a computer's place.
@@ -149,11 +175,13 @@ every move, and makes no other but for a computer, a timeout or a departure, is 
 
 test/referee.py plays whole games on the built server, and audits them with its own copy of the
 rules. test/load.py plays 100 six-player games at once. test/stalls.py checks that abandoned games, a
-shutdown and piles of claims don't hold the server up. test/computers.py measures the computers' pace,
-and their strength over 600 games, which takes about a minute with `--thorough` and five without.
+shutdown, piles of claims and `drains` don't hold the server up. test/computers.py measures the
+computers' pace, and their strength over 600 games, which takes about a minute with `--thorough` and
+five without.
 
 The server uses one core, and computers think on another, one at a time. A quote holds the server for
-about half a millisecond, and a final report for up to about 60 ms. A thousand full games at once
+about half a millisecond, and a final report for up to about 60 ms. `drains` usually holds it for
+about 2 ms, and for 40 ms in a game that was played to make it slow. A thousand full games at once
 took 170 MB and 150 s in all. A computer's move takes up to about 30 ms, and beside ten towns of five
 experts a quote took up to about 60 ms. With 200 such towns at once, a computer's move could take 4 s.
 
@@ -162,8 +190,9 @@ experts a quote took up to about 60 ms. With 200 such towns at once, a computer'
 |-|-|
 | street, network, atlas, census | the map, one tree of drains, the list of them all, and a count of their routes |
 | odds, turns, game | the rules, with the secrets private to game |
+| deduction | what one seat can work out, for `drains` and for computers |
 | computer | how a computer chooses its move, from what its seat shows |
-| proofs/ | the proofs about secrets, who is put out and computers, which nothing calls |
+| proofs/ | the proofs about secrets, who is put out, computers and arrows, which nothing calls |
 | evidence | what a finished game showed about each link |
 | command, words, maps, report, help | what players type and read |
 | survey, town, hall, talk, main | a timed game, its group of players, the shared state, a connection and the start |
