@@ -181,7 +181,7 @@ five without.
 
 The server uses one core, and computers think on another, one at a time. A quote holds the server for
 about half a millisecond, and a final report for up to about 60 ms. `drains` usually holds it for
-about 2 ms, and for 40 ms in a game that was played to make it slow. A thousand full games at once
+about 2 ms, and for 50 ms in a game that was played to make it slow. A thousand full games at once
 took 170 MB and 150 s in all. A computer's move takes up to about 30 ms, and beside ten towns of five
 experts a quote took up to about 60 ms. With 200 such towns at once, a computer's move could take 4 s.
 
