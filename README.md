@@ -50,8 +50,8 @@ asker sees the answer:
 
 It has an arrow for each link that you could prove from the settled claims, your own pours and the
 colors in every day's openings. It doesn't go by where your rivals poured, which is still their
-secret. So their pictures may differ from yours, and the final report may prove more. An arrow doesn't
-stop a claim from earning.
+secret. So their pictures may differ from yours, and the final report may prove more. If you're put
+out of the game, it stops using your own pours too. An arrow doesn't stop a claim from earning.
 
 Part of one game's final report:
 
@@ -82,28 +82,24 @@ last. Computers play on while anyone is there to watch, and vanish with the town
 goes. They move at once, and are never timed.
 
 ## What's proved
-These hold for every call that returns. Nothing is proved about panics, or about how long a reply takes.
-
-The rules on coins, turns and the reveal are proved of the game itself. That the server hands it
-every move, and makes no other but for a computer, a timeout or a departure, is only tested.
+The proofs cover the rules of a game and its town, and not the server around them. It's only tested
+that the server hands the game every real move, departure and timeout and no others, and gets each
+message to the right person. Nothing is proved about crashes (panics), or how long a reply takes.
 
 **The drains**
-- In any network, each street but the outfall leads to one neighbor, reaches the outfall, and never
-  flows back to itself. This is checked on each network as it's built, and the proof shows that the
-  check is enough and can't be skipped.
-- The list of networks has every one exactly once, and building it ends. A game's drains are one draw
-  from the whole list, made apart from the busy streets. The system's random numbers are trusted.
+- Every drain reaches the outfall by exactly one path, from neighbor to neighbor. This is checked on
+  each network as it's built, and the proof shows that the check is enough and can't be skipped.
+- Every possible network is equally likely to be a game's drains, and the busy streets are drawn
+  separately. The system's random numbers are trusted.
 - An opening finds exactly the colors that were poured that day at or upstream of its street.
 
 **The secrets**
-- Until a game ends, every message and refusal that a town writes for you is the same wherever your
-  rivals poured and however the drains run, so long as the openings show the same colors and the
-  claims get the same verdicts. That goes for a watcher too, and for the start, moves by people and
-  by computers, questions, hiring, firing, joining, leaving, timing out and the timing of silence.
-  It's proved one event at a time, in src/proofs/town.stet and hiring.stet.
-- That proof stops at a town's addressed messages, and getting each to the right connection is only
-  tested. The compiler checks who calls the methods that give out secrets today, but wouldn't notice
-  a new one. That no connection has two seats in one town is checked at each join.
+- Until a game ends, the messages and refusals that you get give away nothing beyond the public
+  moves, the colors in the openings and the verdicts on claims. While those are the same, you're told
+  the same, wherever your rivals poured and however the drains run. That goes for a watcher too.
+- This is proved for each kind of event: a start, a move by a person or a computer, a question, hiring,
+  firing, joining, leaving, a timeout and silence. A new kind would need a proof of its own.
+- That no connection has two seats in one town is checked at each join.
 
 **Claims and coins**
 - A claim is judged by the real drains. If it's true in every network that fits the settled claims,
@@ -118,19 +114,20 @@ every move, and makes no other but for a computer, a timeout or a departure, is 
   Nobody still playing is skipped or moves twice, and the hours come in order.
 - Whoever is first at 08:00 goes to the back at the next dawn, if they're still playing, and the rest
   keep their order. Whoever else goes, the first in line stays first until they've led a day.
-- No move, accepted or refused, puts anyone out. A departure puts out only the color that left. A
-  timeout counts only against the first person who is due, once their time is up, and puts them out
-  only at their third miss. An accepted move clears the mover's misses, and adds to nobody's.
-- While a game goes on, a town takes nobody's seat but for those two reasons. That the server
-  reports only real departures, and starts each move's clock on time, is only tested.
+- You lose your seat in a game only by leaving or dropping, or by missing a third move in a row.
+  Nobody else's move or departure puts you out.
+- A miss counts against you only when you're due and your time is up, and an accepted move clears your
+  misses. It's only tested that your clock starts on time, and that the server passes for you when it
+  runs out and no sooner.
 - A claim ends the game early exactly when the settled claims leave one network.
 - The winners are the richest of those who stayed.
 
 **The links proved so far**
-- The links that are found for `drains` are just those in every network that fits the settled claims,
-  the asker's own dye, and each other color's showings from some street or none. None is counted twice.
-- Each of them is in the real drains, whose links the final report draws. Drawing the arrows, in either
-  picture, is only tested.
+- `drains` finds a link exactly when every network that fits the settled claims and the openings has
+  it. It goes by the pours that it's given, and allows that any other color could have been poured
+  anywhere. That it's given all your pours while you're playing, and none otherwise, is only tested.
+- Each link that it finds is in the real drains, and is counted once. Drawing the arrows, here or in
+  the final report, is only tested.
 - No question, `drains` included, changes anything in a town or restarts a move's clock, and the
   answer is addressed only to the asker.
 
@@ -148,14 +145,16 @@ every move, and makes no other but for a computer, a timeout or a departure, is 
 **Computers**
 - Given the same luck, a computer makes the same move wherever its rivals poured and however the
   drains run, so long as the openings have shown the same colors and the claims got the same verdicts.
-- The move that it chooses is accepted by the game that it was chosen for. It pours at every dawn,
-  never opens a street that's been opened that day, and never makes a claim that's ruled out or would
-  win nothing. A novice's claims are true of the real drains.
+- A computer always chooses a move that the game would accept, and pours at every dawn. A novice's
+  claims are true of the real drains.
+- Going by the openings and claims that it's shown, it never opens a street that's been opened that
+  day, or makes a claim that's ruled out or would win nothing. It's only tested that it's shown them
+  all, and that it plays with the skill that it was hired with.
 - A timeout never passes for a computer or puts one out. Whenever a game is waiting, a computer is
   due or a person is being timed. That the server then moves the computer is only tested.
 - A town that has any member has a person, and is emptied when the last one leaves.
-- No person is fired or replaced. A join replaces nobody but the last computer in the order, and only
-  in a full town between games. A refused join changes nothing.
+- No person is fired or replaced. A newcomer can replace only the computer that was hired last, and
+  only in a full town between games. A refused join changes nothing.
 
 ## What's only tested
 - Reading commands, the wording of all that's sent, and delivering it. That includes writing out
@@ -165,7 +164,6 @@ every move, and makes no other but for a computer, a timeout or a departure, is 
 - Who is put out, from end to end: one test plays careless games, and keeps its own count of misses.
 - Who is closed for silence, and when. One test has six guests doze and wake at random for hours.
 - That the report calls each arrow of `drains` proved, and no other link for someone who plays alone.
-  That a player is answered by their own pours, and a watcher by none.
 - That a proof in the report has no clue to spare, and that building the list of networks succeeds.
 - Players who act at the same time, in seven simulations that vary the order.
 - Who may hire and fire, and that a newcomer does get a computer's place.
