@@ -1203,3 +1203,49 @@ test "there are no drains to draw outside a town or between games" with scenario
     expect say("ann", "drains") == "! There's no game yet. Type start.\n"
   })
 }
+
+// Types these lines 4,000 times, and reads all the answers. That's more news than the network and
+// an outbox can hold together for anyone who isn't reading.
+fn flood(player: Str, lines: Str) {
+  for _ in 0..10 {
+    expect not say(player, "{lines}\n".repeat(200)).contains("\n! ")
+  }
+}
+
+test "a watcher who keeps coming and going costs a slow player no seat and no news" with scenarios {
+  with_quick_server(() => {
+    begin(["ann", "bo", "di"])
+    flood("cy", "join soke cy\nleave")
+    _ = say("ann", "pour a") + say("di", "leave")
+    flood("cy", "join soke cy\nleave")
+    news = hear_while_open("bo").lines().filter(line => not line.starts_with("cy "))
+    expect news == ["ann (red) pours in secret.", "di leaves town."]
+
+    _ = say("cy", "join soke cy")
+    expect hear("bo") == "cy joins. In town: ann, bo, cy.\n"
+    expect say("bo", "pour b").starts_with("bo (blue) pours in secret.\n")
+    expect pass_among_computers(["bo", "ann"]).lines().count(line => line.contains(" -> ")) == 15
+  })
+}
+
+test "hiring and firing between games doesn't close a slow reader" with scenarios {
+  with_quick_server(() => {
+    gather(["ann", "bo"])
+    flood("ann", "hire zed\nfire zed")
+    _ = say("ann", "start")
+    heard = hear_while_open("bo")
+    expect heard.contains("\nThe survey begins, with ann (red), bo (blue).\n")
+    expect heard.ends_with("> Choose a drain for your blue dye: pour STREET\n")
+  })
+}
+
+test "a player whose line a flood has filled isn't closed for being slow to read it"
+    with scenarios {
+  with_quick_server(() => {
+    begin(["ann", "bo"])
+    flood("cy", "join soke cy\nleave")
+    wait(3m)
+    _ = hear_while_open("bo")
+    expect say("bo", "pour b").starts_with("bo (blue) pours in secret.\n")
+  })
+}
