@@ -28,6 +28,7 @@
 14. A computer never stalls a game, and never keeps an empty town alive.
 15. An arrow in `drains` is never wrong: each one is also in the final report's picture.
 16. Asking for `drains` changes nothing in the game.
+17. Other people's coming and going never closes my connection, and never costs me any news of the game.
 
 ## Other rules that a user would notice
 - A name, of a player or a town, is 1 to 16 ASCII letters or digits. Case is ignored everywhere.
@@ -70,6 +71,9 @@
   begins `> `.
 - A shutdown ends every game with a goodbye, and with no report or winner.
 - A connection is closed after a line of over 256 bytes, or 64 KB of unread news.
+- Unread news, for that limit and the one of 16 KB, is what's waiting at the server behind what it has
+  begun to send. The network may hold much more. A player who has been put out has no seat, so their
+  leaving can be left out, and a line that's left out is never sent later.
 - Anyone who isn't kept by rule 10 is closed an hour after their last line. A blank or refused line
   counts, and part of a line doesn't. Those who were kept to a game's end start their hour afresh.
 - A player who is put out is no longer kept, and gets no fresh hour when that game ends. If their hour

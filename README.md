@@ -27,6 +27,12 @@ nothing is encrypted.
 The server is for friends, and isn't meant to face strangers. A town has no password and nothing
 limits a client's pace, so anyone who can reach it can fill a town or flood it.
 
+While you have over 16 KB of unread news, the server leaves out the lines that only tell you of other
+people's coming and going: a join, a hiring, a firing, a computer making room, or the leaving of
+someone who has no seat in a game. That holds between games too. You still get every move, prompt and
+report, the leaving of a seated player, and the answers to your own commands. If you keep up, you get
+every line. At 64 KB of unread news, you're closed.
+
 ## The game
 - There are 16 streets on a grid, and each drains into a neighbor. That allows 100,352 networks, and
   a game draws one at random.

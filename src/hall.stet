@@ -9,6 +9,7 @@ import ./computer { Situation }
 import ./town { ClientId, Letter, Refused, Town }
 
 const max_outbox_size = 64 << 10  // A client that falls further behind than this is disconnected.
+const max_gossip_backlog = 16 << 10  // One that's further behind than this is sent no gossip.
 const max_silence = 1h
 const output_added = tasks.Notify.new()
 const computer_is_due = tasks.Notify.new()
@@ -66,7 +67,14 @@ pub fn Hall.dismiss(edit self, edit tx: Tx, client: ClientId, text: Str) {
 
 // Every change to a town ends here, so that its people and its computers all hear of it.
 fn Hall.deliver(edit self, edit tx: Tx, name: Name, letters: [Letter]) {
-  for letter in letters { @tell(edit tx, letter.to, letter.text) }
+  for letter in letters {
+    if letter.is_gossip and @clients.at(letter.to).outbox.text.size > max_gossip_backlog {
+      continue
+    }
+
+    @tell(edit tx, letter.to, letter.text)
+  }
+
   if @towns.get(name) is some(changed) and changed.is_computer_due() {
     tx.wake_all(computer_is_due)
   }

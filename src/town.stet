@@ -15,8 +15,9 @@ pub const max_members = 6
 
 pub type ClientId = distinct Int
 
-// Lines for one client, without the last newline.
-pub data Letter { to: ClientId, text: Text }
+// Lines for one client, without the last newline. Gossip only tells of someone else's coming or
+// going, so a client who is behind can do without it.
+pub data Letter { to: ClientId, text: Text, is_gossip: Bool = false }
 
 // Why a command wasn't carried out, in words for the player who gave it.
 pub data Refused { reason: Text }
@@ -81,6 +82,11 @@ fn to_everyone(members: [Member], text: Str) -> List<Letter> {
   members.filter_map(member => member.client()).map(client => Letter { to: client, text })
 }
 
+// Tells everyone of a coming or going. To the client who caused it, that's the answer to a command.
+fn gossip(members: [Member], cause: ClientId, text: Str) -> List<Letter> {
+  to_everyone(members, text).map(letter => Letter { ..letter, is_gossip: letter.to != cause })
+}
+
 fn roll_call(members: [Member]) -> Text {
   names = members.map(member => match member.occupant {
     :person(_) => "{member.name}"
@@ -102,7 +108,7 @@ pub fn Town.join(edit self, client: ClientId, name: Name) -> List<Letter> fails 
 
   var letters = List<Letter>()
   if given_up is some(seat) {
-    letters = to_everyone(@members, "{@members[seat].name} makes room.")
+    letters = gossip(@members, client, "{@members[seat].name} makes room.")
     @members.remove(seat)
   }
 
@@ -116,7 +122,7 @@ pub fn Town.join(edit self, client: ClientId, name: Name) -> List<Letter> fails 
 
   @members.push(Member { occupant: :person(client), name, is_latecomer: @survey is not none })
   letters
-    + to_everyone(@members, "{name} joins. {roll_call(@members)}")
+    + gossip(@members, client, "{name} joins. {roll_call(@members)}")
     + [Letter { to: client, text: hint }]
 }
 
@@ -135,7 +141,7 @@ fn Town.hire(edit self, client: ClientId, name: Name, skill: Skill) -> List<Lett
 
   employer = @members[seat_of(@members, client)].name
   @members.push(Member { occupant: :computer(skill), name })
-  to_everyone(@members, "{employer} hires {name}. {roll_call(@members)}")
+  gossip(@members, client, "{employer} hires {name}. {roll_call(@members)}")
 }
 
 fn Town.fire(edit self, client: ClientId, name: Name) -> List<Letter> fails Refused {
@@ -144,7 +150,7 @@ fn Town.fire(edit self, client: ClientId, name: Name) -> List<Letter> fails Refu
     else fail Refused { reason: "Nobody here has that name." }
   if @members[seat].is_person() { fail Refused { reason: "Only a computer can be fired." } }
 
-  letters = to_everyone(@members, "{@members[seat_of(@members, client)].name} fires {name}.")
+  letters = gossip(@members, client, "{@members[seat_of(@members, client)].name} fires {name}.")
   @members.remove(seat)
   letters
 }
@@ -172,7 +178,13 @@ pub fn Town.leave(edit self, atlas: Atlas, client: ClientId, now: MonotonicTime)
 
   seat = seat_of(@members, client)
   member = @members[seat]
-  letters = to_everyone(@members, "{member.name} leaves town.")
+  news = "{member.name} leaves town."
+  letters = if member.color is none {
+    gossip(@members, client, news)
+  } else {
+    to_everyone(@members, news)
+  }
+
   @members.remove(seat)
   if not has_person(@members) {
     self = Town {}

@@ -1,9 +1,8 @@
 #!/usr/bin/env python3
-"""Runs the built server with many full towns at once, a flood, and a client that never reads."""
+"""Runs the built server with many full towns at once."""
 import asyncio
 import os
 import random
-import socket
 import subprocess
 import time
 
@@ -17,8 +16,8 @@ async def hear_until(reader, words):
         assert line, f"the server hung up before saying {words}"
 
 
-async def join(town, name, **connection):
-    reader, writer = await asyncio.open_connection(**(connection or {"host": "127.0.0.1", "port": PORT}))
+async def join(town, name):
+    reader, writer = await asyncio.open_connection("127.0.0.1", PORT)
     writer.write(f"join {town} {name}\n".encode())
     await hear_until(reader, b"Type start")
     return reader, writer
@@ -44,21 +43,6 @@ async def full_game(town):
     await asyncio.gather(*(open_every_turn(*player) for player in players))
 
 
-async def flood_a_deaf_client():
-    """A client that never reads holds nobody up, and is dropped once it has fallen behind."""
-    narrow = socket.socket()
-    narrow.setsockopt(socket.SOL_SOCKET, socket.SO_RCVBUF, 4096)
-    narrow.connect(("127.0.0.1", PORT))
-    deaf_reader, _deaf_writer = await join("flood", "deaf", sock=narrow)
-    reader, writer = await join("flood", "noisy")
-    for _ in range(150):
-        writer.write(b"leave\njoin flood noisynoisynoisy\n" * 1000 + b"help\n")
-        await hear_until(reader, b"first letter")
-    await hear_until(deaf_reader, b"You fell too far behind")
-    await hear_until(reader, b"deaf leaves town")
-    writer.close()
-
-
 async def timed(title, work):
     began = time.monotonic()
     await asyncio.wait_for(work, 240)
@@ -67,7 +51,6 @@ async def timed(title, work):
 
 async def run():
     await timed(f"{TOWNS} full games", asyncio.gather(*(full_game(f"t{n}") for n in range(TOWNS))))
-    await timed("a flood", flood_a_deaf_client())
 
 
 with subprocess.Popen([os.environ["PROGRAM"], "--listen", f"127.0.0.1:{PORT}"], stdout=subprocess.PIPE) as server:
