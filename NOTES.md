@@ -74,6 +74,8 @@
 - Unread news, for that limit and the one of 16 KB, is what's waiting at the server behind what it has
   begun to send. The network may hold much more. A player who has been put out has no seat, so their
   leaving can be left out, and a line that's left out is never sent later.
+- Being slow to read closes nobody by itself. Once someone has been told goodbye, for any reason, they
+  have a minute to read up to it, and are then cut off.
 - Anyone who isn't kept by rule 10 is closed an hour after their last line. A blank or refused line
   counts, and part of a line doesn't. Those who were kept to a game's end start their hour afresh.
 - A player who is put out is no longer kept, and gets no fresh hour when that game ends. If their hour

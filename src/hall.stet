@@ -11,7 +11,9 @@ import ./town { ClientId, Letter, Refused, Town }
 const max_outbox_size = 64 << 10  // A client that falls further behind than this is disconnected.
 const max_gossip_backlog = 16 << 10  // One that's further behind than this is sent no gossip.
 const max_silence = 1h
+const time_for_last_words = 1m
 const output_added = tasks.Notify.new()
+const last_words_added = tasks.Notify.new()
 const computer_is_due = tasks.Notify.new()
 
 pub const silence_goodbye = "You've been silent for too long. Goodbye."
@@ -46,7 +48,8 @@ pub fn output_signal(client: ClientId) -> tasks.Notify { output_added.derive(Int
 pub fn Hall.has_output(self, client: ClientId) -> Bool { @clients.at(client).outbox.text != "" }
 
 pub fn Hall.take_outbox(edit self, client: ClientId) -> Outbox {
-  replace(edit @clients.at_to_edit(client).outbox, Outbox {})
+  edit outbox = @clients.at_to_edit(client).outbox
+  Outbox { text: replace(edit outbox.text, ""), is_last: outbox.is_last }
 }
 
 pub fn Hall.tell(edit self, edit tx: Tx, client: ClientId, text: Str) {
@@ -57,12 +60,25 @@ pub fn Hall.tell(edit self, edit tx: Tx, client: ClientId, text: Str) {
   outbox.text.add(if outbox.is_last { "You fell too far behind. Goodbye." } else { text })
   outbox.text.push('\n')
   tx.wake_all(output_signal(client))
+  if outbox.is_last { tx.wake_all(last_words_signal(client)) }
 }
 
 // Ends a client's connection once it has been sent these last words.
 pub fn Hall.dismiss(edit self, edit tx: Tx, client: ClientId, text: Str) {
   @tell(edit tx, client, text)
   @clients.at_to_edit(client).outbox.is_last = true
+  tx.wake_all(last_words_signal(client))
+}
+
+fn last_words_signal(client: ClientId) -> tasks.Notify { last_words_added.derive(Int(client)) }
+
+// Returns once a client has been given its last words, and has had its time to read them.
+pub fn wait_to_cut_off(client: ClientId) {
+  _ = last_words_signal(client).wait_until(forever, () => {
+    shared_state.read(Shared, state => state.clients.at(client).outbox.is_last)
+  })
+
+  _ = tasks.sleep(time_for_last_words)
 }
 
 // Every change to a town ends here, so that its people and its computers all hear of it.

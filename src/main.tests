@@ -1249,3 +1249,35 @@ test "a player whose line a flood has filled isn't closed for being slow to read
     expect say("bo", "pour b").starts_with("bo (blue) pours in secret.\n")
   })
 }
+
+test "someone who never reads is cut off a minute after 64 KB of news has piled up" with scenarios {
+  with_move_time("1s", () => {
+    gather(["ann", "bo"])
+    flood("ann", "hire zed\nfire zed")
+    _ = say("ann", ["a", "b", "c", "d"].map(letter => "hire {letter.repeat(16)}").join("\n"))
+    var news = ""
+    while news.size < 52_000 {
+      news.add(say("ann", "start"))
+      wait(7s)
+      news.add(hear("ann"))
+    }
+
+    expect not news.contains("bo leaves town.")
+    wait(45s)
+    expect hear("ann") == ""
+    wait(15s)
+    expect hear("ann") == "bo leaves town.\n"
+  })
+}
+
+test "someone whose line is full is still closed for silence, and cut off" with scenarios {
+  with_quick_server(() => {
+    gather(["ann", "bo"])
+    flood("ann", "hire zed\nfire zed")
+    wait(59m)
+    expect say("ann", "") == ""
+    wait(2m + 1s)
+    expect hear("ann") == "bo leaves town.\n"
+    expect not hear_last_words("bo").contains("Goodbye")
+  })
+}

@@ -33,10 +33,23 @@ pub fn handle_connection(edit connection: listener.Connection) {
   session = Session { client: shared_state.change(Shared, (state, _) => state.connect()) }
   client = session.client
   tell(client, help.greeting)
+
+  // Other people's gossip can fill a slow line, so only the hall gives up on a reader.
+  connection.write_timeout = forever
+  tasks.cancel_when(
+    () => converse(edit connection, client),
+    () => hall.wait_to_cut_off(client),
+  ) catch reason {
+    connection.write_timeout = none  // The listener may still have replies to send.
+    fail reason
+  }
+}
+
+fn converse(edit connection: listener.Connection, client: ClientId) {
   loop {
     outbox = shared_state.change(Shared, (state, _) => state.take_outbox(client))
     connection.send(outbox.text)
-    if outbox.is_last { return }
+    if outbox.is_last { return connection.flush() }
 
     connection.mark_idle()
     line = connection.read_line_or(
