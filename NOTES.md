@@ -29,6 +29,7 @@
 15. An arrow in `drains` is never wrong: each one is also in the final report's picture.
 16. Asking for `drains` changes nothing in the game.
 17. Other people's coming and going never closes my connection, and never costs me any news of the game.
+18. If a right claim would win nothing, `odds` tells me so beforehand.
 
 ## Other rules that a user would notice
 - A name, of a player or a town, is 1 to 16 ASCII letters or digits. Case is ignored everywhere.
@@ -45,8 +46,8 @@
 - A claim "follows" if it's true in every network that fits the street map and the claims settled so
   far, whether those were right or wrong. Dye that everyone has seen doesn't count.
 - A street drains through itself. Claiming that, or the Outfall, takes the turn and earns nothing.
-- A claim that's already ruled out is accepted, and loses. A right claim at very short odds can round
-  down to no coins. `odds` shows both in advance.
+- A claim that's already ruled out is accepted, and loses. A right claim whose prize rounds down to no
+  coins still takes the turn and settles the route. `odds` shows both in advance.
 - A game ends early when the settled claims leave only one network, which can take wrong claims.
 - The reveal says that a link nobody tested has no evidence, and doesn't make any up.
 - Dye that showed at the Outfall is a clue, and is cited for each unproved link that it crossed. It

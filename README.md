@@ -42,6 +42,9 @@ every line. At 64 KB of unread news, you're closed.
 - A claim is settled at once. A wrong one loses its stake of 1 to 10. A right one wins fair odds, up
   to 5 to 1, counted over the networks that fit the claims settled so far. So guessing doesn't pay
   on average, a claim that already follows earns nothing, and your edge is what the dye told you.
+- Prizes are rounded down, so a small stake on a likely route can be right and win nothing. When 10
+  coins would win something and 1 wouldn't, `odds` ends with "A stake under N would win nothing.",
+  whatever your purse.
 - The richest inspector wins. The game ends early if the settled claims leave only one network.
 
 At any point in a game, anyone in town can type `drains`. It's free and isn't a move, and only the
@@ -110,6 +113,8 @@ message to the right person. Nothing is proved about crashes (panics), or how lo
 **Claims and coins**
 - A claim is judged by the real drains. If it's true in every network that fits the settled claims,
   it earns nothing. Otherwise it wins the odds above, rounded down, or loses just its stake.
+- At any odds, the least winning stake is worked out exactly: a right claim wins a coin just when it
+  stakes that much or more. That `odds` warns of it is only tested.
 - No move or departure changes or removes a settled claim, an opening or a pour.
 - A move is played for the member who gave it, and changes only their purse, apart from the dawn's
   pay. An opening or a claim is accepted exactly when it's a working hour, the player is due, and

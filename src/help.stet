@@ -44,7 +44,7 @@ pub fn rules() -> Text {
       stake of 1 to {max_stake}. It's settled at once, in public. If you're wrong you lose the
       stake. If you're right you win at fair odds, up to {max_odds} to 1, going by the
       networks that fit the claims so far. So surprises pay best, and a claim that
-      already follows earns nothing.
+      already follows earns nothing. Prizes are rounded down to whole coins.
 
     Watch your rivals' colors too: two streets that show one color are on one path.
     The richest inspector wins, when the last day ends or nothing is left to discover.

@@ -93,6 +93,16 @@ pub fn Odds.prize(self, stake: Stake) -> Size {
   stake * @against / @in_favor
 }
 
+// This is none if no stake would win a coin.
+pub fn Odds.least_winning_stake(self) -> Stake? {
+  claim every stake: Stake {
+    (@prize(stake) > 0) == (result is some(least) and stake >= least)
+  }
+
+  if @against == 0 { return none }
+  Stake.of(max(@in_favor.ceil_div(@against), 1))
+}
+
 // The commonest ways for a claim to follow, which show that `follows` means what players expect.
 pub proof fn a_repeat_follows(route: Route, findings: [Finding]) {
   require findings.has(Finding { route, is_true: true })

@@ -93,8 +93,14 @@ pub fn quote(asked: Route, odds: Odds) -> Text {
   if odds.in_favor == 0 { return "{subject} is ruled out, so it would lose." }
 
   total = odds.in_favor + odds.against
+  warning = if odds.least_winning_stake() is some(least) and least > 1 {
+    " A stake under {least} would win nothing."
+  } else {
+    ""
+  }
+
   "{subject} is true in {odds.in_favor.with_commas()} of the {total.with_commas()} networks that fit"
-    + " the claims so far. A stake of {max_stake} would win {odds.prize(max_stake)}."
+    + " the claims so far. A stake of {max_stake} would win {odds.prize(max_stake)}.{warning}"
 }
 
 // Every street but the Outfall has a link to be found.
