@@ -1153,7 +1153,7 @@ test "an arrow never gives away where a rival poured, even once they've gone" wi
   })
 }
 
-test "a player who was put out is shown the drains as a watcher is" with scenarios {
+test "a player who was put out is shown the same drains as before" with scenarios {
   with_server(() => {
     begin_on_known_drains(["ann", "bo"])
     _ = say("bo", "pour abbey")
@@ -1165,7 +1165,52 @@ test "a player who was put out is shown the drains as a watcher is" with scenari
     }
 
     expect hear("bo").contains("bo (blue) has missed 3 moves")
-    expect say("bo", "drains") == no_arrows
+    expect say("bo", "drains") == abbey_to_baker()
+  })
+}
+
+// Ann pours at Abbey and finds Elder clear, and is then put out. Bo plays on, and cy watches.
+fn put_ann_out() {
+  begin_on_known_drains(["ann", "bo"])
+  gather(["cy"])
+  _ = say("ann", "pour abbey") + say("bo", "pour pump")
+  expect say("ann", "open elder").contains("to open Elder: clear water.")
+  for _ in 0..3 {
+    _ = say("bo", "pass")
+    wait(4m + 1s)
+  }
+
+  expect hear("ann").contains("ann (red) has missed 3 moves")
+  _ = hear("bo") + hear("cy")
+}
+
+const elder_is_clear = "  ann (red) pays 1 to open Elder: clear water.\n"
+
+test "a player who was put out keeps her own pours, and nobody else is shown them" with scenarios {
+  with_quick_server(() => {
+    put_ann_out()
+    expect say("ann", "notes") == "Day 1\n  You poured red at Abbey.\n{elder_is_clear}"
+    expect say("ann", "drains") == abbey_to_baker()
+    expect say("cy", "notes") == "Day 1\n{elder_is_clear}" and say("cy", "drains") == no_arrows
+    expect say("ann", "pass") == "! You're only watching until the next game.\n"
+  })
+}
+
+test "someone who joins on the connection of a player who left has no pours" with scenarios {
+  with_quick_server(() => {
+    put_ann_out()
+    _ = say("ann", "leave\njoin soke amy")
+    expect say("ann", "notes") == "Day 1\n{elder_is_clear}" and say("ann", "drains") == no_arrows
+  })
+}
+
+test "a player who was put out can't win, and takes no pours into the next game" with scenarios {
+  with_quick_server(() => {
+    put_ann_out()
+    expect say("bo", "pass\n".repeat(16))
+      .ends_with("ann (red) 19 and out.\nbo (blue) wins! Type start to survey a new town.\n")
+    _ = say("ann", "start")
+    expect say("ann", "notes") == "Day 1\n"
   })
 }
 
