@@ -61,6 +61,16 @@ pub type Town { members: List<Member> = [], survey: Survey? = none }
   claim every method except [leave, hurry, begin] {
     every member in old @members { keeps_seat(old self, self, member) }
   }
+  // Whoever stays keeps their color, and so their pours, to the game's end. A newcomer has none.
+  claim every method except [begin] {
+    if old @survey is not none and @survey is not none {
+      every member in @members {
+        (old @members).has(member)
+          or (member.color is none
+            and every was in old @members { was.occupant != member.occupant })
+      }
+    }
+  }
 
 // Whether a member who was playing still is, in the same color, unless the game has ended.
 spec fn keeps_seat(before: Town, after: Town, member: Member) -> Bool {
@@ -218,6 +228,11 @@ pub fn Town.carry_out(
   claim before Survey.play(_, _, mover, move, _) {
     order == :move(move)
       and any member in old @members { member.client() == client and member.color == mover }
+  }
+
+  // A question is answered for the asker's own color.
+  claim before Survey.answer(_, _, reader, _) {
+    any member in old @members { member.client() == client and member.color == reader }
   }
 
   color = @members[seat_of(@members, client)].color
