@@ -1,11 +1,7 @@
 # Notes
 
 ## Open questions about the spec
-- Is it all right that `drains` can show fewer links than the report would call proved? The report
-  knows where everyone poured, and its arrows would give that away, against rules 3 and 8. If bo pours
-  at Abbey and Elder is clear, an arrow from Abbey to Baker tells ann where he poured and how it drains.
-  So each asker gets just the links that they could prove for themselves, and two askers' pictures
-  can differ. For someone who plays alone, it's the same as the report.
+None.
 
 ## Rules that must always hold
 1. Every drain reaches the outfall by exactly one path.
@@ -30,6 +26,7 @@
 16. Asking for `drains` changes nothing in the game.
 17. Other people's coming and going never closes my connection, and never costs me any news of the game.
 18. If a right claim would win nothing, `odds` tells me so beforehand.
+19. Until the report, I'm shown nobody's pours but my own, whether I'm playing, put out or watching.
 
 ## Other rules that a user would notice
 - A name, of a player or a town, is 1 to 16 ASCII letters or digits. Case is ignored everywhere.
@@ -58,8 +55,8 @@
 - `drains` has an arrow for a link just when every network that fits what the asker has seen has it.
   That's the settled claims, and all the openings of this game. Their own dye counts from where they
   poured it, and a rival's from any street that would explain where it did and didn't show that day.
-- `drains` goes by no pours for a watcher, or for a player who has been put out, just as `notes` lists
-  none for them.
+- `notes` and `drains` go by a player's own pours until they leave town or that game ends, even once
+  they're put out. Anyone who joins during a game has none, even on the connection of a player who left.
 - `drains` is free, private and refused as `map` is. It isn't a move, and gives nobody more time. An
   arrow doesn't stop a claim from earning. On a quiet server it answers within half a second.
 - Coins carry over from day to day, and a tie is a shared win.

@@ -60,7 +60,8 @@ asker sees the answer:
 It has an arrow for each link that you could prove from the settled claims, your own pours and the
 colors in every day's openings. It doesn't go by where your rivals poured, which is still their
 secret. So their pictures may differ from yours, and the final report may prove more. If you're put
-out of the game, it stops using your own pours too. An arrow doesn't stop a claim from earning.
+out of the game and stay to watch, it still goes by your own pours, as `notes` does. An arrow doesn't
+stop a claim from earning.
 
 Part of one game's final report:
 
@@ -105,7 +106,10 @@ message to the right person. Nothing is proved about crashes (panics), or how lo
 **The secrets**
 - Until a game ends, the messages and refusals that you get give away nothing beyond the public
   moves, the colors in the openings and the verdicts on claims. While those are the same, you're told
-  the same, wherever your rivals poured and however the drains run. That goes for a watcher too.
+  the same, wherever your rivals poured and however the drains run. That goes for a watcher too, and
+  for a player who has been put out.
+- Your questions are answered for your own color. You keep it until you leave town or the game ends,
+  even if you're put out, and someone who joins during a game has none.
 - This is proved for each kind of event: a start, a move by a person or a computer, a question, hiring,
   firing, joining, leaving, a timeout and silence. A new kind would need a proof of its own.
 - That no connection has two seats in one town is checked at each join.
@@ -136,7 +140,7 @@ message to the right person. Nothing is proved about crashes (panics), or how lo
 **The links proved so far**
 - `drains` finds a link exactly when every network that fits the settled claims and the openings has
   it. It goes by the pours that it's given, and allows that any other color could have been poured
-  anywhere. That it's given all your pours while you're playing, and none otherwise, is only tested.
+  anywhere. That it's given all the pours of your color is only tested.
 - Each link that it finds is in the real drains, and is counted once. Drawing the arrows, here or in
   the final report, is only tested.
 - No question, `drains` included, changes anything in a town or restarts a move's clock, and the

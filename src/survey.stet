@@ -48,7 +48,7 @@ pub fn Survey.is_over(self) -> Bool { @game.board.turns.phase == :over }
 // Once the game is over, these are the inspectors who stayed to the end.
 pub fn Survey.still_playing(self) -> [Color] { @game.board.turns.playing }
 
-// In these, `reader` is none for someone who is only watching.
+// In these, `reader` is none for someone who joined during the game.
 pub fn Survey.prompt(self, reader: Color?) -> Text { words.prompt(@game.board, @names, reader) }
 
 pub fn Survey.answer(self, atlas: Atlas, reader: Color?, question: Question) -> Text {

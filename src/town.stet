@@ -30,7 +30,8 @@ const name_is_taken = Refused { reason: "That name is taken." }
 // A computer has no connection, and is sent no letters.
 type Occupant = person(ClientId) | computer(Skill)
 
-// A member with no color is waiting for the next game, and watches any that's being played.
+// A member with no color is waiting for the next game, and watches any that's being played. One who
+// is put out watches too, but keeps their color, since its pours are still their own.
 data Member {
   occupant: Occupant,
   name: Name,
@@ -44,9 +45,6 @@ fn Member.client(self) -> ClientId? {
 }
 
 fn Member.is_person(self) -> Bool { @occupant is :person(_) }
-
-// A player who has been put out may go on watching, but the game no longer keeps them here.
-fn Member.is_in_game(self) -> Bool { @color is not none or @is_latecomer }
 
 pub type Town { members: List<Member> = [], survey: Survey? = none }
   // No connection has two seats.
@@ -85,6 +83,16 @@ spec fn keeps_seat(before: Town, after: Town, member: Member) -> Bool {
 pub fn Town.new() -> Town { Town {} }
 
 pub fn Town.is_empty(self) -> Bool { @members.is_empty() }
+
+// The same color, if it's still in the game that's being played.
+fn Town.if_playing(self, color: Color?) -> Color? {
+  if @survey is some(current) and current.still_playing().has(try color) { color } else { none }
+}
+
+// A player who has been put out may go on watching, but the game no longer keeps them here.
+fn Town.is_in_game(self, member: Member) -> Bool {
+  member.is_latecomer or @if_playing(member.color) is not none
+}
 
 fn has_person(members: [Member]) -> Bool { members.any(member => member.is_person()) }
 
@@ -189,7 +197,8 @@ pub fn Town.leave(edit self, atlas: Atlas, client: ClientId, now: MonotonicTime)
   seat = seat_of(@members, client)
   member = @members[seat]
   news = "{member.name} leaves town."
-  letters = if member.color is none {
+  player = @if_playing(member.color)
+  letters = if player is none {
     gossip(@members, client, news)
   } else {
     to_everyone(@members, news)
@@ -201,7 +210,7 @@ pub fn Town.leave(edit self, atlas: Atlas, client: ClientId, now: MonotonicTime)
     return letters
   }
 
-  color = member.color else return letters
+  color = player else return letters
   edit current = @survey else panic("members have colors only during a game")
   notices = current.retire(atlas, color, now)
   letters + @announce(notices, now)
@@ -315,8 +324,9 @@ fn Town.play(
   move: Move,
   now: MonotonicTime,
 ) -> List<Letter> fails Refused {
+  seated = @if_playing(player)
   edit current = @survey else fail no_game
-  color = player else fail Refused { reason: "You're only watching until the next game." }
+  color = seated else fail Refused { reason: "You're only watching until the next game." }
   notices = current.play(atlas, color, move, now) catch refusal {
     fail Refused { reason: words.refusal(refusal) }
   }
@@ -327,7 +337,7 @@ fn Town.play(
 // When a member's silence counts from, or none if they're in a game, where it doesn't count at all.
 pub fn Town.silent_since(self, client: ClientId, last_line_at: MonotonicTime) -> MonotonicTime? {
   member = @members[seat_of(@members, client)]
-  if member.is_in_game() { return none }
+  if @is_in_game(member) { return none }
   max(last_line_at, member.released_at else last_line_at)
 }
 
@@ -353,41 +363,22 @@ pub fn Town.hurry(
   @announce(notices, now)
 }
 
-// Addresses a game's notices. Then anyone who's no longer playing goes back to waiting for the next
-// game, and a game that's over is put away.
+// Addresses a game's notices. Then a game that's over is put away, and everyone waits for the next.
 fn Town.announce(edit self, notices: [Notice], now: MonotonicTime) -> List<Letter> {
   claim (@survey is none) == (old @survey is some(before) and before.is_over())
 
   current = @survey else panic("notices come from a game")
   letters = address(addressees(@members, current), notices)
-  unseat_all_but(edit @members, current.still_playing())
   if current.is_over() {
-    self = Town { members: @members.map(member => released(member, now)) }
+    self = Town { members: @members.map(member => @released(member, now)) }
   }
 
   letters
 }
 
-fn released(member: Member, now: MonotonicTime) -> Member {
-  if not member.is_in_game() { return member }
-  Member { occupant: member.occupant, name: member.name, released_at: now }
-}
-
-fn unseat_all_but(edit members: List<Member>, playing: [Color]) {
-  claim members.size == (old members).size
-  claim every at, member in members {
-    was = (old members)[at]
-    member
-      == if was.color is some(color) and playing.has(color) {
-        was
-      } else {
-        Member { ..was, color: none }
-      }
-  }
-
-  for edit member in members {
-    if member.color is some(color) and not playing.has(color) { member.color = none }
-  }
+fn Town.released(self, member: Member, now: MonotonicTime) -> Member {
+  released_at = if @is_in_game(member) { now } else { member.released_at }
+  Member { occupant: member.occupant, name: member.name, released_at }
 }
 
 // A person, and what they're told if the game asks for a move.

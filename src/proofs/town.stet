@@ -160,10 +160,10 @@ pub fn asking_keeps_secrets(
   claim result
 
   if one.survey is some(current) and other.survey is some(twin) {
-    // The reader asks with their color while they're playing.
+    // The reader asks with their color, even once they've been put out.
     proof survey.answers_keep_secrets(current, twin, reader.color, atlas, question)
 
-    // Once they've been put out, they ask with none.
+    // If they leave and join again, they ask with none.
     proof survey.answers_keep_secrets(current, twin, none, atlas, question)
   }
 

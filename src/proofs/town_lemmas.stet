@@ -129,7 +129,7 @@ proof fn departing_keeps_secrets(
   claim if one.survey is some(current)
       and other.survey is some(twin)
       and seat_of(one.members, client) returns seat
-      and one.members[seat].color is some(color)
+      and one.if_playing(one.members[seat].color) is some(color)
       and without(one, client) returns members
       and has_person(members)
       and survey.retired(current, atlas, color, now) returns first
@@ -142,7 +142,7 @@ proof fn departing_keeps_secrets(
   if one.survey is some(current)
       and other.survey is some(twin)
       and seat_of(one.members, client) returns seat
-      and one.members[seat].color is some(color)
+      and one.if_playing(one.members[seat].color) is some(color)
       and without(one, client) returns members
       and has_person(members) {
     survey.retiring_keeps_secrets(current, twin, reader.color, atlas, color, now)
@@ -206,7 +206,9 @@ proof fn playing_keeps_secrets(
       or step_alike(here, there, reader)
   }
 
-  if one.survey is some(current) and other.survey is some(twin) and player is some(color) {
+  if one.survey is some(current)
+      and other.survey is some(twin)
+      and one.if_playing(player) is some(color) {
     survey.playing_keeps_secrets(current, twin, reader.color, atlas, color, moves, now)
     if survey.played(current, atlas, color, moves.0, now) returns first
         and survey.played(twin, atlas, color, moves.1, now) returns second
