@@ -1369,3 +1369,21 @@ test "a quote warns only if some stakes would win and some wouldn't, whatever th
     expect say("ann", "odds m n").ends_with("A stake under 3 would win nothing.\n")
   })
 }
+
+test "a command with words to spare is refused with its form, and isn't carried out"
+    with scenarios {
+  with_quick_server(() => {
+    begin(["ann"])
+    _ = say("ann", "pour a") + hear("cy")
+    expect say("ann", "pass now") == "! Type: pass\n"
+    expect say("ann", "HELP claim") == "! Type: help\n"
+    expect say("ann", "drains abbey") == "! Type: drains\n"
+    expect say("ann", "leave now") == "! Type: leave\n"
+    expect say("ann", "quit now") == "! Type: quit\n" and hear_while_open("ann") == ""
+    expect say("ann", "pass").starts_with("ann (red) passes.\n\n== Day 1 of 4, 11:00.")
+
+    expect say("cy", "map abbey") == "! Type: map\n"
+    expect say("cy", each("dance", "dance now"))
+      == "! I don't know that command. Type help for a list.\n"
+  })
+}
