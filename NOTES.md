@@ -67,6 +67,8 @@ None.
   next game.
 - A refused command is answered with a line that begins `! `, and costs nothing. A request for a move
   begins `> `.
+- A known command with too few or too many words gets `! Type: ` and its form, in or out of a town, and
+  isn't carried out. So `pass now` gets `! Type: pass`.
 - A shutdown ends every game with a goodbye, and with no report or winner.
 - A connection is closed after a line of over 256 bytes, or 64 KB of unread news.
 - Unread news, for that limit and the one of 16 KB, is what's waiting at the server behind what it has

@@ -29,7 +29,8 @@ pub type Mistake = unknown_command | usage(Text) | bad_name | bad_street | bad_s
 // Returns none for a blank line.
 pub fn parse(line: Str) -> Command? fails Mistake {
   lowered = line.lower_ascii()
-  match lowered.words().list() {
+  words = lowered.words().list()
+  match words {
     [] => none
     ["join", town, player] => :join(parse_name(town), parse_name(player))
     ["leave"] => :leave
@@ -57,6 +58,8 @@ pub fn parse(line: Str) -> Command? fails Mistake {
     ["open", ..] => fail Mistake.usage("open STREET")
     ["claim", ..] => fail Mistake.usage("claim FROM THROUGH STAKE")
     ["odds", ..] => fail Mistake.usage("odds FROM THROUGH")
+    ["start" | "pass" | "map" | "drains" | "notes" | "rules" | "help" | "leave" | "quit", ..] =>
+      fail Mistake.usage(words[0])
     else => fail Mistake.unknown_command
   }
 }
