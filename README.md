@@ -146,6 +146,12 @@ message to the right person. Nothing is proved about crashes (panics), or how lo
 - No question, `drains` included, changes anything in a town or restarts a move's clock, and the
   answer is addressed only to the asker.
 
+**What a slow reader can miss**
+- The only lines that are marked as ones to leave out come from someone else's join, hiring or firing,
+  or from their leaving with no seat in a game, and all of those are marked. No start, move, timeout,
+  report or answer to your own command is, and nor is the leaving of a seated player. That the server
+  leaves out just the marked lines, and only past 16 KB, is only tested.
+
 **The reveal**
 - The evidence has all 15 links of the real network. Each clue that it cites is true, and comes from
   a claim of that game, or from one of its pours and an opening on the same day.
@@ -178,6 +184,8 @@ message to the right person. Nothing is proved about crashes (panics), or how lo
 - The time limit, who may join, and that six streets are busy.
 - Who is put out, from end to end: one test plays careless games, and keeps its own count of misses.
 - Who is closed for silence, and when. One test has six guests doze and wake at random for hours.
+- That a flood closes no slow reader, and that 64 KB of other news does. One test lives the same random
+  events twice, and compares what a reader gets when they keep up and when they're behind.
 - That the report calls each arrow of `drains` proved, and no other link for someone who plays alone.
 - That a proof in the report has no clue to spare, and that building the list of networks succeeds.
 - Players who act at the same time, in seven simulations that vary the order.
@@ -187,10 +195,10 @@ message to the right person. Nothing is proved about crashes (panics), or how lo
   panics, the server logs that and passes for it.
 
 test/referee.py plays whole games on the built server, and audits them with its own copy of the
-rules. test/load.py plays 100 six-player games at once. test/stalls.py checks that abandoned games, a
-shutdown, piles of claims and `drains` don't hold the server up. test/computers.py measures the
-computers' pace, and their strength over 600 games, which takes about a minute with `--thorough` and
-five without.
+rules. test/load.py plays 100 six-player games at once. test/floods.py floods towns beside clients that
+read slowly or not at all. test/stalls.py checks that abandoned games, a shutdown, piles of claims and
+`drains` don't hold the server up. test/computers.py measures the computers' pace, and their strength
+over 600 games, which takes about a minute with `--thorough` and five without.
 
 The server uses one core, and computers think on another, one at a time. A quote holds the server for
 about half a millisecond, and a final report for up to about 60 ms. `drains` usually holds it for

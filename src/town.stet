@@ -105,6 +105,14 @@ fn gossip(members: [Member], cause: ClientId, text: Str) -> List<Letter> {
   to_everyone(members, text).map(letter => Letter { ..letter, is_gossip: letter.to != cause })
 }
 
+spec fn has_no_gossip(letters: [Letter]) -> Bool {
+  every letter in letters { not letter.is_gossip }
+}
+
+spec fn is_gossip_to_others(letters: [Letter], cause: ClientId) -> Bool {
+  every letter in letters { letter.is_gossip == (letter.to != cause) }
+}
+
 fn roll_call(members: [Member]) -> Text {
   names = members.map(member => match member.occupant {
     :person(_) => "{member.name}"
@@ -194,6 +202,16 @@ pub fn Town.leave(edit self, atlas: Atlas, client: ClientId, now: MonotonicTime)
     }
   }
 
+  // A seated player's leaving is news of the game, and anyone else's is gossip.
+  claim any leaver in old @members {
+    leaver.client() == client
+      and if leaver.color is some(color) and old @survey is some(was) and survey.is_in(was, color) {
+        has_no_gossip(result)
+      } else {
+        is_gossip_to_others(result, client)
+      }
+  }
+
   seat = seat_of(@members, client)
   member = @members[seat]
   news = "{member.name} leaves town."
@@ -233,6 +251,15 @@ pub fn Town.carry_out(
     identical(self, old self) and if succeeds { result.size == 1 and result[0].to == client }
   }
 
+  // No news of a game is gossip, and nor is the answer to a client's own order.
+  claim if succeeds {
+    if order is :hire(_, _) | :fire(_) {
+      is_gossip_to_others(result, client)
+    } else {
+      has_no_gossip(result)
+    }
+  }
+
   // Nobody moves for anyone else.
   claim before Survey.play(_, _, mover, move, _) {
     order == :move(move)
@@ -258,6 +285,7 @@ fn Town.current(self) -> read Survey fails Refused { @survey else fail no_game }
 
 fn Town.start(edit self, atlas: Atlas, now: MonotonicTime) -> List<Letter> fails Refused {
   claim succeeds == (old @survey is none)
+  claim if succeeds { has_no_gossip(result) }
   claim if fails refused { refused == already_playing and identical(self, old self) }
 
   // The game that's played is the one that was drawn, and it isn't picked from several.
@@ -358,6 +386,8 @@ pub fn Town.hurry(
         and survey.misses_third(was, color, move_time, now))
   }
 
+  claim has_no_gossip(result)
+
   edit current = @survey else return []
   notices = current.hurry(atlas, move_time, now)
   @announce(notices, now)
@@ -366,6 +396,7 @@ pub fn Town.hurry(
 // Addresses a game's notices. Then a game that's over is put away, and everyone waits for the next.
 fn Town.announce(edit self, notices: [Notice], now: MonotonicTime) -> List<Letter> {
   claim (@survey is none) == (old @survey is some(before) and before.is_over())
+  claim has_no_gossip(result)
 
   current = @survey else panic("notices come from a game")
   letters = address(addressees(@members, current), notices)
@@ -396,6 +427,7 @@ fn addressees(members: [Member], current: Survey) -> List<Addressee> {
 
 fn address(audience: [Addressee], notices: [Notice]) -> List<Letter> {
   claim result == all_copies(audience, notices)
+  claim has_no_gossip(result)
 
   notices.flat_map(notice => {
     audience.filter(each => is_for(notice, each)).map(each => letter_for(each, notice))

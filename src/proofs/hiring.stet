@@ -70,6 +70,25 @@ pub fn a_join_replaces_only_the_last_computer(edit town: Town, client: ClientId,
   _ = town.join(client, name)
 }
 
+// Rule 17. The claims on Town's methods say the same of departures, orders and timeouts.
+pub fn a_join_is_gossip(edit town: Town, client: ClientId, name: Name) -> List<Letter>
+    fails Refused {
+  claim if succeeds { is_gossip_to_others(result, client) }
+
+  town.join(client, name)
+}
+
+pub fn a_computers_move_is_no_gossip(
+  edit town: Town,
+  atlas: Atlas,
+  move: Move,
+  now: MonotonicTime,
+) -> List<Letter> fails Refused {
+  claim if succeeds { has_no_gossip(result) }
+
+  town.play_computer(atlas, move, now)
+}
+
 pub fn no_person_is_fired(edit town: Town, client: ClientId, name: Name) fails Refused {
   claim every member in old town.members { town.members.has(member) or not member.is_person() }
 
