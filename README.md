@@ -87,6 +87,9 @@ you would in its seat.
 - An **expert** also reads its rivals' colors, and stakes up to 10 on a risk that pays on average. It
   averages about 185, and finishes ahead of a novice in about nine games of ten.
 
+A computer's pours are as secret as yours, but its openings may hint at where it poured, as a person's
+may.
+
 People come first. Between games, someone who joins a full town replaces the computer that was hired
 last. Computers play on while anyone is there to watch, and vanish with the town when the last person
 goes. They move at once, and are never timed.
