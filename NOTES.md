@@ -1,7 +1,9 @@
 # Notes
 
 ## Open questions about the spec
-None.
+- Should the comings and goings that were sent count toward the 64 KB limit? They do, since that limit
+  was to stay as it is. So after a flood has used its 16 KB, another 48 KB of unread news of games
+  closes someone, which is the one way that a flood can bring a closing nearer, despite rule 17.
 
 ## Rules that must always hold
 1. Every drain reaches the outfall by exactly one path.
@@ -74,8 +76,9 @@ None.
 - Unread news, for that limit and the one of 16 KB, is what's waiting at the server behind what it has
   begun to send. The network may hold much more. A player who has been put out has no seat, so their
   leaving can be left out, and a line that's left out is never sent later.
-- Being slow to read closes nobody by itself. Once someone has been told goodbye, for any reason, they
-  have a minute to read up to it, and are then cut off.
+- A move's clock doesn't wait for a slow reader, who has to read through all that the network holds.
+- Being slow to read closes nobody by itself. Someone who is told goodbye for `quit`, for silence or
+  for falling behind has a minute to read up to it, and is then cut off.
 - Anyone who isn't kept by rule 10 is closed an hour after their last line. A blank or refused line
   counts, and part of a line doesn't. Those who were kept to a game's end start their hour afresh.
 - A player who is put out is no longer kept, and gets no fresh hour when that game ends. If their hour
