@@ -2,7 +2,7 @@
 // code.
 part of survey
 
-// Rule 14 of NOTES.md. A refused move would leave the game waiting.
+// The rule Computers in NOTES.md. A refused move would leave the game waiting.
 pub fn a_computers_move_is_accepted(
   edit survey: Survey,
   atlas: Atlas,

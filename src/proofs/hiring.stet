@@ -1,9 +1,9 @@
-// Proves what a town does about its computers. Nothing calls this code. The claims aren't on Town's
-// own methods, because the secrecy proofs would then be unable to look inside them.
+// Proves the rule Computers in NOTES.md for a town. Nothing calls this code. The claims aren't on
+// Town's own methods, because the secrecy proofs would then be unable to look inside them.
 part of town
 
-// Rule 12 of NOTES.md. The proofs in town.stet keep two towns looking alike to a computer, and this
-// shows that it then makes the same move in both, given the same luck.
+// The proofs in town.stet keep two towns looking alike to a computer, and this shows that it then
+// makes the same move in both, given the same luck.
 pub proof fn a_computer_goes_only_by_what_it_sees(
   one: Town,
   other: Town,
@@ -26,7 +26,7 @@ pub proof fn a_computer_goes_only_by_what_it_sees(
   }
 }
 
-// Rule 13. Unless it's the reader, the computer may pour in a different street in each town.
+// Unless it's the reader, the computer may pour in a different street in each town.
 pub fn a_computers_move_keeps_secrets(
   take one: Town,
   take other: Town,
@@ -70,7 +70,7 @@ pub fn a_join_replaces_only_the_last_computer(edit town: Town, client: ClientId,
   _ = town.join(client, name)
 }
 
-// Rule 17. The claims on Town's methods say the same of departures, orders and timeouts.
+// The rule Gossip. The claims on Town's methods say the same of departures, orders and timeouts.
 pub fn a_join_is_gossip(edit town: Town, client: ClientId, name: Name) -> List<Letter>
     fails Refused {
   claim if succeeds { is_gossip_to_others(result, client) }

@@ -2,7 +2,7 @@
 // code.
 part of survey
 
-// Rule 15 of NOTES.md.
+// The rule Arrows in NOTES.md.
 pub proof fn an_arrow_is_never_wrong(survey: Survey, atlas: Atlas, reader: Color?) {
   claim if survey.proved_links(atlas, reader) returns links {
     every link in links { game.is_real_link(survey.game, link) }

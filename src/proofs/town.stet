@@ -1,4 +1,4 @@
-// Proves rules 3 and 8 of NOTES.md for every letter and refusal that a town writes during a game.
+// Proves the rule Secrets in NOTES.md for every letter and refusal that a town writes in a game.
 // Take two towns with different drains and pours. They begin looking alike to any reader, and each
 // thing that can happen sends that reader the same words and leaves them looking alike, unless an
 // opening or a verdict differs or both games end.
