@@ -1,4 +1,4 @@
-// These tests run the real main on a simulated network and clock. Each connection is named after
+// These tests run the server on a simulated network and clock. Each connection is named after
 // its player.
 import random
 import sim
@@ -7,21 +7,18 @@ import server/scenarios { checkpoint, close, start, send_sigterm, wait, write_by
 import ./samples { ready_atlas }
 import ./street { Street }
 
-fn with_server(scenario: fn()) {
-  scenarios.run(main, settings: ["--listen", "127.0.0.1:8090", "--move-time", "30s"], scenario)
-}
+const listen_args: List<Str> = ["--listen", "127.0.0.1:8090"]
 
-// Listing the networks would be most of each run, and leave a simulation time for only a few.
-fn with_quick_server(scenario: fn()) { with_move_time("4m", scenario) }
-
-fn with_move_time(move_time: Str, scenario: fn()) {
+// Does what main does, but with the networks already listed. Listing them would be most of each
+// run, and leave a simulation time for only a few.
+fn with_server(move_time: Duration = 4m, scene: fn()) {
   scenarios.run(
     () => {
       serve(cli.read<Options>("drains"), ready_atlas)
       0
     },
-    settings: ["--listen", "127.0.0.1:8090", "--move-time", move_time],
-    scenario,
+    settings: listen_args + ["--move-time", "{move_time.seconds()}s"],
+    scene,
   )
 }
 
@@ -68,7 +65,7 @@ test "a mistake gets advice, and the connection stays open until quit" with scen
 }
 
 test "of players who want one name at the same time, just one gets it" with scenarios {
-  with_quick_server(() => {
+  with_server(() => {
     replies = simulate(only: [], () => tasks.map_index(3, i => say("c{i}", "join soke ann")))
     expect replies.count(reply => reply.ends_with("In town: ann.\n{founder_hint}")) == 1
     expect replies.count(reply => reply.ends_with("! That name is taken.\n")) == 2
@@ -93,8 +90,18 @@ test "a line that's too long ends the connection" with scenarios {
   })
 }
 
+test "main serves a game from its start to its report" with scenarios {
+  scenarios.run(main, settings: listen_args + ["--move-time", "30s"], () => {
+    begin(["ann"])
+    wait(31s)
+    heard = pass_to_the_end(["ann"])
+    expect heard.starts_with("ann (red) runs out of time.\n")
+    expect heard.lines().count(line => line.contains(" -> ")) == 15
+  })
+}
+
 test "a shutdown says goodbye, and doesn't wait for an idle player" with scenarios {
-  with_server(() => {
+  scenarios.run(main, settings: listen_args, () => {
     gather(["ann"])
     since = checkpoint()
     send_sigterm()
@@ -104,9 +111,16 @@ test "a shutdown says goodbye, and doesn't wait for an idle player" with scenari
   })
 }
 
-// Starts a game, with nothing left for the players to read.
-fn begin(players: [Str]) {
+// Chooses what the next game draws: a seed for its busy streets, and then its place in the atlas.
+fn fix_next_game(drains: Int, busy_seed: Int = 0) {
+  for draw in [busy_seed, drains] { Random.below.answer_next(draw) }
+}
+
+// Starts a game, with nothing left for the players to read. `drains` is a place in the atlas, and
+// is drawn at random if it isn't given.
+fn begin(players: [Str], drains: Int? = none) {
   gather(players)
+  if drains is some(at) { fix_next_game(at) }
   _ = say(players[0], "start")
   for player in players { _ = hear(player) }
 }
@@ -142,7 +156,7 @@ test "a refused move is told only to the player who tried it" with scenarios {
 }
 
 test "when everyone acts at once, the game starts once and each pours once" with scenarios {
-  with_quick_server(() => {
+  with_server(() => {
     players: List<Str> = ["ann", "bo", "cy"]
     gather(players)
     replies =
@@ -157,7 +171,7 @@ test "when everyone acts at once, the game starts once and each pours once" with
 }
 
 test "when moves race with a player who drops, nobody moves early or twice" with scenarios {
-  with_quick_server(() => {
+  with_server(() => {
     begin(["ann", "bo", "cy"])
     for name in ["ann", "bo", "cy"] { _ = say(name, "pass") }
     _ = hear("ann")
@@ -257,7 +271,7 @@ test "a quote is private and free, and changes as claims are settled" with scena
 }
 
 test "a move times out, and neither a rival's pour nor a question buys more time" with scenarios {
-  with_server(() => {
+  with_server(move_time: 30s, () => {
     begin(["ann", "bo"])
     wait(25s)
     _ = say("bo", "pour a")
@@ -274,7 +288,7 @@ test "a move times out, and neither a rival's pour nor a question buys more time
 }
 
 test "everyone who is late at dawn runs out of time together" with scenarios {
-  with_server(() => {
+  with_server(move_time: 30s, () => {
     begin(["ann", "bo", "cy"])
     _ = say("bo", "pour a")
     expect write_bytes("bo", "", 31s)
@@ -287,7 +301,7 @@ test "everyone who is late at dawn runs out of time together" with scenarios {
 }
 
 test "three missed moves in a row put a player out, and a move clears the count" with scenarios {
-  with_server(() => {
+  with_server(move_time: 30s, () => {
     begin(["ann"])
     wait(65s)
     expect say("ann", "pass").count("runs out of time") == 2
@@ -301,7 +315,7 @@ test "three missed moves in a row put a player out, and a move clears the count"
 }
 
 test "a player who was put out stays to watch, and can then leave" with scenarios {
-  with_server(() => {
+  with_server(move_time: 30s, () => {
     begin(["ann", "bo"])
     for _ in 0..3 {
       _ = say("ann", "pass")
@@ -334,26 +348,27 @@ test "a player with no coins plays on after a rival's claim" with scenarios {
   })
 }
 
-// Everyone passes whenever they're asked, until the game is over. Returns each day's order at
-// 08:00.
-fn pass_to_the_end(players: [Str]) -> List<Text> {
+// The players pass whenever they can, until the game is over. Returns all that the first one hears.
+fn pass_to_the_end(players: [Str]) -> Text {
   var heard = ""
   while not heard.contains("The survey is over") {
-    for player in players {
-      reply = say(player, "pass")
-      if player == players[0] { heard.add(reply) }
-    }
+    for player in players[1..] { _ = say(player, "pass") }
+    heard.add(hear(players[0]))
+    if not heard.contains("The survey is over") { heard.add(say(players[0], "pass")) }
   }
 
-  heard.split_text("== ").filter(hour => hour.contains(", 08:00.")).map(hour => {
-    passes = hour.lines().filter(line => line.ends_with(" passes."))
-    "{hour.first_bytes(5)}: {passes.map(line => line.cut(' ').0).join(", ")}"
-  })
+  heard
+}
+
+// Each day's order at 08:00, in what was heard of a game.
+fn morning_orders(game: Str) -> List<Text> {
+  days = [1, 2, 3, 4].filter(day => game.contains("== Day {day} of 4, 08:00"))
+  days.map(day => "Day {day}: {movers(game, "Day {day} of 4, 08:00")}")
 }
 
 test "when the leader leaves near the end of a day, the next in line leads the next"
     with scenarios {
-  with_quick_server(() => {
+  with_server(() => {
     begin(["ann", "bo", "cy"])
     for _ in 0..4 {
       for player in ["ann", "bo", "cy"] { _ = say(player, "pass") }
@@ -361,20 +376,22 @@ test "when the leader leaves near the end of a day, the next in line leads the n
 
     expect say("ann", "pass\nleave").contains("17:00")
     _ = hear("bo")
-    expect pass_to_the_end(["bo", "cy"]) == ["Day 2: bo, cy", "Day 3: cy, bo", "Day 4: bo, cy"]
+    expect morning_orders(pass_to_the_end(["bo", "cy"]))
+      == ["Day 2: bo, cy", "Day 3: cy, bo", "Day 4: bo, cy"]
   })
 }
 
 test "someone who leaves at dawn was never that day's leader" with scenarios {
-  with_quick_server(() => {
+  with_server(() => {
     begin(["ann", "bo", "cy"])
     _ = say("ann", "leave")
-    expect pass_to_the_end(["bo", "cy"]).starts_with(["Day 1: bo, cy", "Day 2: cy, bo"])
+    expect morning_orders(pass_to_the_end(["bo", "cy"]))
+      .starts_with(["Day 1: bo, cy", "Day 2: cy, bo"])
   })
 }
 
 test "the leader still goes to the back when a rival leaves" with scenarios {
-  with_quick_server(() => {
+  with_server(() => {
     begin(["ann", "bo", "cy"])
     for _ in 0..2 {
       for player in ["ann", "bo", "cy"] { _ = say(player, "pass") }
@@ -382,12 +399,12 @@ test "the leader still goes to the back when a rival leaves" with scenarios {
 
     expect say("bo", "leave").contains("11:00")
     _ = hear("ann")
-    expect pass_to_the_end(["ann", "cy"])[0] == "Day 2: cy, ann"
+    expect morning_orders(pass_to_the_end(["ann", "cy"]))[0] == "Day 2: cy, ann"
   })
 }
 
 test "when the leader is put out, the next in line leads the next day" with scenarios {
-  with_server(() => {
+  with_server(move_time: 30s, () => {
     begin(["ann", "bo", "cy"])
     _ = say("ann", "pass")
     for _ in 0..3 {
@@ -396,7 +413,7 @@ test "when the leader is put out, the next in line leads the next day" with scen
     }
 
     expect hear("bo").contains("14:00.\nWaiting for ann (red).\nann (red) has missed 3 moves")
-    expect pass_to_the_end(["bo", "cy"])[0] == "Day 2: bo, cy"
+    expect morning_orders(pass_to_the_end(["bo", "cy"]))[0] == "Day 2: bo, cy"
   })
 }
 
@@ -417,7 +434,7 @@ fn hear_last_words(player: Str) -> Text {
 }
 
 test "a silent watcher sees a long game out, and then has a fresh hour" with scenarios {
-  with_quick_server(() => {
+  with_server(() => {
     players: List<Str> = ["a", "b", "c", "d", "e"]
     begin(players)
     gather(["di"])
@@ -440,7 +457,7 @@ test "a silent watcher sees a long game out, and then has a fresh hour" with sce
 
 test "a silent player is closed only after their third miss" with scenarios {
   comes_back = each(true, false)
-  with_move_time("5m", () => {
+  with_server(move_time: 5m, () => {
     rivals: List<Str> = ["b", "c", "d", "e", "f"]
     begin(["ann"] + rivals)
     for player in ["ann"] + rivals { _ = say(player, "pass") }
@@ -478,7 +495,7 @@ test "a silent player is closed only after their third miss" with scenarios {
 }
 
 test "being put out of the next game doesn't cut a fresh hour short" with scenarios {
-  with_quick_server(() => {
+  with_server(() => {
     begin(["ann"])
     gather(["di"])
     for _ in 0..20 {
@@ -496,7 +513,7 @@ test "being put out of the next game doesn't cut a fresh hour short" with scenar
 
 test "when a start races with the end of someone's hour, they either play or go first"
     with scenarios {
-  with_quick_server(() => {
+  with_server(() => {
     gather(["ann", "bo"])
     wait(30m, jumps: 2)
     _ = say("ann", "")
@@ -560,7 +577,7 @@ fn play_in_world(world: Int, seed: Int) -> List<Text> {
   drains: Pair<Int> = [rng.below(100_352), rng.below(100_352)]
 
   gather(clients[..3])
-  for draw in [seed, drains[world]] { Random.below.answer_next(draw) }
+  fix_next_game(drains[world], busy_seed: seed)
   heard.push(say("red", "start"))
   gather(["watcher"])
 
@@ -619,8 +636,8 @@ test "nobody is sent anything that depends on a rival's pours or the drains, but
 ) with scenarios {
   set_time_limit(120s)
   var one = List<Text>(), other = List<Text>()
-  with_quick_server(() => { one = play_in_world(0, seed) })
-  with_quick_server(() => { other = play_in_world(1, seed) })
+  with_server(() => { one = play_in_world(0, seed) })
+  with_server(() => { other = play_in_world(1, seed) })
 
   for at, line in one { expect other.get(at) == line }
   expect one.size == other.size and one.any(line => line.contains("pours in secret"))
@@ -677,7 +694,7 @@ test "silence closes everyone on the hour, and never anyone who is in a game" (s
     with scenarios {
   set_time_limit(120s)
   var rng = random.new(seed)
-  with_move_time("5m", () => {
+  with_server(move_time: 5m, () => {
     var guests = List.filled_by(6, seat => connect_guest("c{seat}"))
     for round in 0..80 {
       for seat, edit guest in guests {
@@ -722,7 +739,7 @@ test "whatever anyone does, players are out just when they go or miss three move
   set_time_limit(120s)
   var rng = random.new(seed), misses = Map<Text, Int>(), out = Set<Text>()
   players: List<Str> = ["red", "blue", "green", "yellow"]
-  with_quick_server(() => {
+  with_server(() => {
     begin(players)
     gather(["watcher"])
     loop {
@@ -765,18 +782,6 @@ test "whatever anyone does, players are out just when they go or miss three move
   })
 }
 
-// Like `pass_to_the_end`, but returns all that the first player hears.
-fn pass_among_computers(players: [Str]) -> Text {
-  var heard = ""
-  while not heard.contains("The survey is over") {
-    for player in players[1..] { _ = say(player, "pass") }
-    heard.add(hear(players[0]))
-    if not heard.contains("The survey is over") { heard.add(say(players[0], "pass")) }
-  }
-
-  heard
-}
-
 // Those who moved in this hour of a game, in order.
 fn movers(game: Str, hour: Str) -> Text {
   news = game.split_text("== ").first_where(each => each.starts_with(hour)) else panic("it came")
@@ -787,7 +792,7 @@ fn movers(game: Str, hour: Str) -> Text {
 
 test "anyone in town hires and fires, and a computer's color goes by when it was hired"
     with scenarios {
-  with_quick_server(() => {
+  with_server(() => {
     gather(["ann"])
     expect say("ann", "hire Zed EXPERT") == "ann hires zed. In town: ann, zed (expert).\n"
     gather(["bo"])
@@ -798,7 +803,7 @@ test "anyone in town hires and fires, and a computer's color goes by when it was
     _ = say("ann", "start")
     expect hear("bo")
       .starts_with("The survey begins, with ann (red), zed (blue), bo (green), yan (yellow).\n")
-    game = pass_among_computers(["ann", "bo"])
+    game = pass_to_the_end(["ann", "bo"])
     expect movers(game, "Day 1 of 4, 08:00") == "ann, zed, bo, yan"
     expect movers(game, "Day 2 of 4, 08:00") == "zed, bo, yan, ann"
 
@@ -812,7 +817,7 @@ test "anyone in town hires and fires, and a computer's color goes by when it was
 fn is_one_refusal(reply: Str) -> Bool { reply.starts_with("! ") and reply.count("\n") == 1 }
 
 test "a refused hire or fire changes nothing, and nobody else sees it" with scenarios {
-  with_quick_server(() => {
+  with_server(() => {
     gather(["ann"])
     _ = say("ann", "hire zed")
     gather(["bo"])
@@ -840,7 +845,7 @@ test "a refused hire or fire changes nothing, and nobody else sees it" with scen
 
 test "a town and its computers vanish with the last person, however they go" with scenarios {
   (is_playing, way) = (each(true, false), each("leave", "quit", "drop", "silence"))
-  with_quick_server(() => {
+  with_server(() => {
     gather(["ann"])
     _ = say("ann", "hire c1 expert\nhire c2 expert")
     if is_playing { _ = say("ann", "start") }
@@ -859,7 +864,7 @@ test "a town and its computers vanish with the last person, however they go" wit
 }
 
 test "between games, a person replaces the computer that was hired last" with scenarios {
-  with_quick_server(() => {
+  with_server(() => {
     gather(["ann"])
     for n in 1..=5 { _ = say("ann", "hire c{n}") }
     expect say("ann", "hire c6") == "! That town is full.\n"
@@ -880,7 +885,7 @@ test "between games, a person replaces the computer that was hired last" with sc
 }
 
 test "when two people and a hire race for the last place, both people get in" with scenarios {
-  with_quick_server(() => {
+  with_server(() => {
     gather(["ann"])
     _ = say("ann", "hire c1\nhire c2\nhire c3\nhire c4")
     _ = simulate(
@@ -900,16 +905,11 @@ test "when two people and a hire race for the last place, both people get in" wi
   })
 }
 
-// Has ann hire these computers and start, and returns what she's told from the start on.
-fn begin_with(computers: [Str]) -> Text {
-  gather(["ann"])
-  for computer in computers { _ = say("ann", "hire {computer}") }
-  say("ann", "start")
-}
-
 test "a novice pours in secret even from whoever hired it, and wins on every claim" with scenarios {
-  with_quick_server(() => {
-    var heard = begin_with(["zed"])
+  with_server(() => {
+    gather(["ann"])
+    _ = say("ann", "hire zed")
+    var heard = say("ann", "start")
     while not heard.contains("The survey is over") {
       asked = say("ann", "notes\nmap")
       expect asked.contains("> ") and not asked.contains("poured")
@@ -927,8 +927,9 @@ test "a novice pours in secret even from whoever hired it, and wins on every cla
 }
 
 test "computers play on to the report for a watcher" with scenarios {
-  with_quick_server(() => {
-    _ = begin_with(["c1 expert", "c2 expert"])
+  with_server(() => {
+    gather(["ann"])
+    _ = say("ann", "hire c1 expert\nhire c2 expert\nstart")
     gather(["bo"])
     _ = say("ann", "pass\nleave")
     wait(5s)
@@ -940,8 +941,10 @@ test "computers play on to the report for a watcher" with scenarios {
 }
 
 test "a person who is away is put out, and their computer plays on and wins" with scenarios {
-  with_move_time("1s", () => {
-    var heard = begin_with(["zed"])
+  with_server(move_time: 1s, () => {
+    gather(["ann"])
+    _ = say("ann", "hire zed")
+    var heard = say("ann", "start")
     wait(10s)
     heard.add(hear("ann"))
     expect heard.contains(
@@ -959,7 +962,7 @@ test "a person who is away is put out, and their computer plays on and wins" wit
 test "when people move and go while computers think, each computer moves once a turn"
     with scenarios {
   set_time_limit(120s)
-  with_quick_server(() => {
+  with_server(() => {
     gather(["ann", "bo"])
     _ = say("ann", "hire yan\nhire zed") + hear("bo")
     since = checkpoint()
@@ -980,7 +983,7 @@ test "when people move and go while computers think, each computer moves once a 
 // This stops before any long thinking, so it's run in many more orders than the last.
 test "when a start races with a hire, a fire and a pour, each computer that plays pours once"
     with scenarios {
-  with_quick_server(() => {
+  with_server(() => {
     gather(["ann", "bo"])
     _ = say("ann", "hire yan\nhire zed") + hear("bo")
     (to_ann, _) = simulate(
@@ -1001,29 +1004,19 @@ test "when a start races with a hire, a fire and a pour, each computer that play
   })
 }
 
-// Has the next game's drains run as they do in the cases for `drains`.
-fn lay_known_drains() {
-  //   Abbey  > Baker    Cable  > Dyers
-  //              v                 v
-  //   Elder    Forge  > Grove  > High
-  //     v                          v
-  //   Ivy    > Jetty  < King   < Lamb
-  //              v
-  //   Market > Nettle > Outfall < Pump
+// The place in the atlas of these drains:
+//   Abbey  > Baker    Cable  > Dyers
+//              v                 v
+//   Elder    Forge  > Grove  > High
+//     v                          v
+//   Ivy    > Jetty  < King   < Lamb
+//              v
+//   Market > Nettle > Outfall < Pump
+fn known_drains() -> Int {
   leads_to = "bfdhighljnjknooo"
-  at = ready_atlas.networks.find_where(network => {
+  ready_atlas.networks.find_where(network => {
     Street.all.all(from => network.pipes[Int(from)].name[0] == leads_to[Int(from)])
   }) else panic("it's a tree")
-
-  // The first draw is for the busy streets.
-  for draw in [0, at] { Random.below.answer_next(draw) }
-}
-
-fn begin_on_known_drains(players: [Str]) {
-  gather(players)
-  lay_known_drains()
-  _ = say(players[0], "start")
-  for player in players { _ = hear(player) }
 }
 
 const no_arrows = """
@@ -1049,8 +1042,8 @@ fn one_arrow(without: Str, drawn: Str) -> Text {
 fn abbey_to_baker() -> Text { one_arrow("Abbey       Baker", "Abbey ----> Baker") }
 
 test "a link that's only likely gets no arrow" with scenarios {
-  with_quick_server(() => {
-    begin_on_known_drains(["ann"])
+  with_server(() => {
+    begin(["ann"], known_drains())
     expect say("ann", "drains") == no_arrows
     expect say("ann", "pour abbey\nopen baker").contains("to open Baker: RED.")
     expect say("ann", "drains") == no_arrows
@@ -1058,8 +1051,8 @@ test "a link that's only likely gets no arrow" with scenarios {
 }
 
 test "dye that fails to show proves a link, and a claim on it still earns" with scenarios {
-  with_quick_server(() => {
-    begin_on_known_drains(["ann"])
+  with_server(() => {
+    begin(["ann"], known_drains())
     expect say("ann", "pour abbey\nopen elder").contains("to open Elder: clear water.")
     expect say("ann", "drains") == abbey_to_baker()
     expect say("ann", "odds a b").contains("true in 51,808 of the 100,352 networks")
@@ -1068,8 +1061,8 @@ test "dye that fails to show proves a link, and a claim on it still earns" with 
 }
 
 test "the dye of every day counts toward the arrows" with scenarios {
-  with_quick_server(() => {
-    begin_on_known_drains(["ann"])
+  with_server(() => {
+    begin(["ann"], known_drains())
     _ = say("ann", "pour abbey\nopen elder\npass\npass\npass")
     expect say("ann", "pour baker\nopen cable").contains("to open Cable: clear water.")
     expect say("ann", "DRAINS") == """
@@ -1090,8 +1083,8 @@ test "the dye of every day counts toward the arrows" with scenarios {
 }
 
 test "a wrong claim proves a link to everyone, and asking is private and free" with scenarios {
-  with_quick_server(() => {
-    begin_on_known_drains(["ann", "bo"])
+  with_server(() => {
+    begin(["ann", "bo"], known_drains())
     gather(["cy"])
     _ = say("bo", "pass")
     expect say("ann", "pass\nclaim pump lamb 1").contains("WRONG")
@@ -1109,8 +1102,8 @@ test "a wrong claim proves a link to everyone, and asking is private and free" w
 
 test "ruling out a street's other neighbors proves a link, and a new game has no arrows"
     with scenarios {
-  with_quick_server(() => {
-    begin_on_known_drains(["ann"])
+  with_server(() => {
+    begin(["ann"], known_drains())
     _ = say("ann", "pour abbey\nopen elder")
     expect say("ann", "claim elder forge 1\nclaim elder abbey 1").count("WRONG") == 2
     expect say("ann", "drains") == """
@@ -1135,8 +1128,8 @@ test "ruling out a street's other neighbors proves a link, and a new game has no
 }
 
 test "an arrow never gives away where a rival poured, even once they've gone" with scenarios {
-  with_quick_server(() => {
-    begin_on_known_drains(["ann", "bo"])
+  with_server(() => {
+    begin(["ann", "bo"], known_drains())
     gather(["cy"])
     _ = say("bo", "pour abbey")
     _ = say("ann", "pass\nopen elder")
@@ -1154,8 +1147,8 @@ test "an arrow never gives away where a rival poured, even once they've gone" wi
 }
 
 test "a player who was put out is shown the same drains as before" with scenarios {
-  with_server(() => {
-    begin_on_known_drains(["ann", "bo"])
+  with_server(move_time: 30s, () => {
+    begin(["ann", "bo"], known_drains())
     _ = say("bo", "pour abbey")
     _ = say("ann", "pass\nopen elder")
     for _ in 0..3 {
@@ -1171,7 +1164,7 @@ test "a player who was put out is shown the same drains as before" with scenario
 
 // Ann pours at Abbey and finds Elder clear, and is then put out. Bo plays on, and cy watches.
 fn put_ann_out() {
-  begin_on_known_drains(["ann", "bo"])
+  begin(["ann", "bo"], known_drains())
   gather(["cy"])
   _ = say("ann", "pour abbey") + say("bo", "pour pump")
   expect say("ann", "open elder").contains("to open Elder: clear water.")
@@ -1187,7 +1180,7 @@ fn put_ann_out() {
 const elder_is_clear = "  ann (red) pays 1 to open Elder: clear water.\n"
 
 test "a player who was put out keeps her own pours, and nobody else is shown them" with scenarios {
-  with_quick_server(() => {
+  with_server(() => {
     put_ann_out()
     expect say("ann", "notes") == "Day 1\n  You poured red at Abbey.\n{elder_is_clear}"
     expect say("ann", "drains") == abbey_to_baker()
@@ -1197,7 +1190,7 @@ test "a player who was put out keeps her own pours, and nobody else is shown the
 }
 
 test "someone who joins on the connection of a player who left has no pours" with scenarios {
-  with_quick_server(() => {
+  with_server(() => {
     put_ann_out()
     _ = say("ann", "leave\njoin soke amy")
     expect say("ann", "notes") == "Day 1\n{elder_is_clear}" and say("ann", "drains") == no_arrows
@@ -1205,7 +1198,7 @@ test "someone who joins on the connection of a player who left has no pours" wit
 }
 
 test "a player who was put out can't win, and takes no pours into the next game" with scenarios {
-  with_quick_server(() => {
+  with_server(() => {
     put_ann_out()
     expect say("bo", "pass\n".repeat(16))
       .ends_with("ann (red) 19 and out.\nbo (blue) wins! Type start to survey a new town.\n")
@@ -1216,8 +1209,9 @@ test "a player who was put out can't win, and takes no pours into the next game"
 
 test "asking for the drains gives no more time than asking for the map" with scenarios {
   question = each("drains", "map")
-  with_move_time("1s", () => {
-    var heard = begin_with([])
+  with_server(move_time: 1s, () => {
+    gather(["ann"])
+    var heard = say("ann", "start")
     for _ in 0..20 {
       wait(100ms)  // The reply takes as long again, which makes five questions a second.
       heard.add(say("ann", question))
@@ -1237,7 +1231,7 @@ test "asking for the drains gives no more time than asking for the map" with sce
 }
 
 test "there are no drains to draw outside a town or between games" with scenarios {
-  with_quick_server(() => {
+  with_server(() => {
     expect say("ann", "help").contains("\ndrains  ")
     expect say("ann", "drains") == "! First join a town: join TOWN YOURNAME\n"
     gather(["ann"])
@@ -1249,8 +1243,8 @@ test "there are no drains to draw outside a town or between games" with scenario
   })
 }
 
-// Types these lines 4,000 times, and reads all the answers. That's more news than the network and
-// an outbox can hold together for anyone who isn't reading.
+// Types these lines 2,000 times, and reads all the answers. A coming and a going that often is more
+// news than the network and an outbox can hold together for anyone who isn't reading.
 fn flood(player: Str, lines: Str) {
   for _ in 0..10 {
     expect not say(player, "{lines}\n".repeat(200)).contains("\n! ")
@@ -1258,7 +1252,7 @@ fn flood(player: Str, lines: Str) {
 }
 
 test "a watcher who keeps coming and going costs a slow player no seat and no news" with scenarios {
-  with_quick_server(() => {
+  with_server(() => {
     begin(["ann", "bo", "di"])
     flood("cy", "join soke cy\nleave")
     _ = say("ann", "pour a") + say("di", "leave")
@@ -1269,12 +1263,12 @@ test "a watcher who keeps coming and going costs a slow player no seat and no ne
     _ = say("cy", "join soke cy")
     expect hear("bo") == "cy joins. In town: ann, bo, cy.\n"
     expect say("bo", "pour b").starts_with("bo (blue) pours in secret.\n")
-    expect pass_among_computers(["bo", "ann"]).lines().count(line => line.contains(" -> ")) == 15
+    expect pass_to_the_end(["bo", "ann"]).lines().count(line => line.contains(" -> ")) == 15
   })
 }
 
 test "hiring and firing between games doesn't close a slow reader" with scenarios {
-  with_quick_server(() => {
+  with_server(() => {
     gather(["ann", "bo"])
     flood("ann", "hire zed\nfire zed")
     _ = say("ann", "start")
@@ -1286,7 +1280,7 @@ test "hiring and firing between games doesn't close a slow reader" with scenario
 
 test "a player whose line a flood has filled isn't closed for being slow to read it"
     with scenarios {
-  with_quick_server(() => {
+  with_server(() => {
     begin(["ann", "bo"])
     flood("cy", "join soke cy\nleave")
     wait(3m)
@@ -1296,7 +1290,7 @@ test "a player whose line a flood has filled isn't closed for being slow to read
 }
 
 test "someone who never reads is cut off a minute after 64 KB of news has piled up" with scenarios {
-  with_move_time("1s", () => {
+  with_server(move_time: 1s, () => {
     gather(["ann", "bo"])
     flood("ann", "hire zed\nfire zed")
     _ = say("ann", ["a", "b", "c", "d"].map(letter => "hire {letter.repeat(16)}").join("\n"))
@@ -1316,7 +1310,7 @@ test "someone who never reads is cut off a minute after 64 KB of news has piled 
 }
 
 test "someone whose line is full is still closed for silence, and cut off" with scenarios {
-  with_quick_server(() => {
+  with_server(() => {
     gather(["ann", "bo"])
     flood("ann", "hire zed\nfire zed")
     wait(59m)
@@ -1328,8 +1322,8 @@ test "someone whose line is full is still closed for silence, and cut off" with 
 }
 
 test "a quote warns of the stakes that would win nothing" with scenarios {
-  with_quick_server(() => {
-    begin_on_known_drains(["ann"])
+  with_server(() => {
+    begin(["ann"], known_drains())
     expect say("ann", "odds a b")
       == "That Abbey drains through Baker is true in 51,808 of the 100,352 networks that fit the"
         + " claims so far. A stake of 10 would win 9. A stake under 2 would win nothing.\n"
@@ -1341,7 +1335,7 @@ test "a quote warns of the stakes that would win nothing" with scenarios {
     expect say("ann", "pass\nclaim a b 2").contains("RIGHT, and wins 1 coin.")
 
     _ = say("ann", "leave")
-    begin_on_known_drains(["ann"])
+    begin(["ann"], known_drains())
     expect say("ann", "pass\nclaim m n 2").contains("RIGHT, and wins 0 coins.")
     expect say("ann", "rules").contains("Prizes are rounded down")
   })
@@ -1349,8 +1343,8 @@ test "a quote warns of the stakes that would win nothing" with scenarios {
 
 test "a quote warns only if some stakes would win and some wouldn't, whatever the purse"
     with scenarios {
-  with_quick_server(() => {
-    begin_on_known_drains(["ann"])
+  with_server(() => {
+    begin(["ann"], known_drains())
     expect say("ann", "pass\nclaim l k 1").contains("RIGHT")
     warning = "A stake of 10 would win 1. A stake under 10 would win nothing.\n"
     expect say("ann", "odds h k").ends_with(warning)
@@ -1364,7 +1358,7 @@ test "a quote warns only if some stakes would win and some wouldn't, whatever th
     )
 
     _ = say("ann", "leave")
-    begin_on_known_drains(["ann"])
+    begin(["ann"], known_drains())
     expect say("ann", "pass\nclaim o a 10\nclaim o a 10").contains("> Your turn, with 0 coins")
     expect say("ann", "odds m n").ends_with("A stake under 3 would win nothing.\n")
   })
@@ -1372,7 +1366,7 @@ test "a quote warns only if some stakes would win and some wouldn't, whatever th
 
 test "a command with words to spare is refused with its form, and isn't carried out"
     with scenarios {
-  with_quick_server(() => {
+  with_server(() => {
     begin(["ann"])
     _ = say("ann", "pour a") + hear("cy")
     expect say("ann", "pass now") == "! Type: pass\n"
