@@ -5,13 +5,17 @@ import sim
 import tasks
 import server/scenarios { checkpoint, close, start, send_sigterm, wait, write_bytes }
 import ./samples { ready_atlas }
+import ./scenes/players {
+  begin, fix_next_game, founder_hint, gather, hear, hear_last_words, hear_while_open,
+  is_one_refusal, known_drains, movers, pass_to_the_end, say, silent_goodbye,
+}
 import ./street { Street }
 
 const listen_args: List<Str> = ["--listen", "127.0.0.1:8090"]
 
 // Does what main does, but with the networks already listed. Listing them would be most of each
 // run, and leave a simulation time for only a few.
-fn with_server(move_time: Duration = 4m, scene: fn()) {
+pub fn with_server(move_time: Duration = 4m, scene: fn()) {
   scenarios.run(
     () => {
       serve(cli.read<Options>("drains"), ready_atlas)
@@ -20,35 +24,6 @@ fn with_server(move_time: Duration = 4m, scene: fn()) {
     settings: listen_args + ["--move-time", "{move_time.seconds()}s"],
     scene,
   )
-}
-
-// Types a line, and returns all that has arrived for that player since they last looked.
-fn say(player: Str, line: Str) -> Text {
-  write_bytes(player, "{line}\n", 200ms).bytes().utf8_lossy()
-}
-
-fn hear(player: Str) -> Text { write_bytes(player, "", 200ms).bytes().utf8_lossy() }
-
-// Puts the players in the town of soke, with nothing left for them to read.
-fn gather(players: [Str]) {
-  for player in players { _ = say(player, "join soke {player}") }
-  for player in players { _ = hear(player) }
-}
-
-const founder_hint = "Type start when everyone is here. For a computer rival, type hire NAME.\n"
-
-test "players hear who comes to their town and who goes, and no other town does" with scenarios {
-  with_server(() => {
-    expect hear("ann").starts_with("DYE DOWN THE DRAIN\n")
-    expect say("ann", "join soke ann\r") == "ann joins. In town: ann.\n{founder_hint}"
-    expect say("cy", "join fenby cy").ends_with("cy joins. In town: cy.\n{founder_hint}")
-    _ = say("bo", "join soke bo")
-    expect hear("ann") == "bo joins. In town: ann, bo.\n"
-
-    close("bo")
-    expect hear("ann") == "bo leaves town.\n"
-    expect hear("cy") == ""
-  })
 }
 
 test "a mistake gets advice, and the connection stays open until quit" with scenarios {
@@ -61,24 +36,6 @@ test "a mistake gets advice, and the connection stays open until quit" with scen
 
     reply = write_bytes("ann", "quit\n", 1s)
     expect reply.bytes() == "Goodbye.\n" and reply.is_closed()
-  })
-}
-
-test "of players who want one name at the same time, just one gets it" with scenarios {
-  with_server(() => {
-    replies = simulate(only: [], () => tasks.map_index(3, i => say("c{i}", "join soke ann")))
-    expect replies.count(reply => reply.ends_with("In town: ann.\n{founder_hint}")) == 1
-    expect replies.count(reply => reply.ends_with("! That name is taken.\n")) == 2
-  })
-}
-
-test "a town holds six" with scenarios {
-  with_server(() => {
-    gather(["a", "b", "c", "d", "e", "f"])
-    expect say("g", "join soke g").ends_with("! That town is full.\n")
-    _ = say("a", "quit")
-    expect say("g", "join soke g")
-      == "g joins. In town: b, c, d, e, f, g.\nType start when everyone is here.\n"
   })
 }
 
@@ -109,20 +66,6 @@ test "a shutdown says goodbye, and doesn't wait for an idle player" with scenari
     expect checkpoint().at - since.at < 1000
     expect hear("ann") == "The server is shutting down. Goodbye.\n"
   })
-}
-
-// Chooses what the next game draws: a seed for its busy streets, and then its place in the atlas.
-fn fix_next_game(drains: Int, busy_seed: Int = 0) {
-  for draw in [busy_seed, drains] { Random.below.answer_next(draw) }
-}
-
-// Starts a game, with nothing left for the players to read. `drains` is a place in the atlas, and
-// is drawn at random if it isn't given.
-fn begin(players: [Str], drains: Int? = none) {
-  gather(players)
-  if drains is some(at) { fix_next_game(at) }
-  _ = say(players[0], "start")
-  for player in players { _ = hear(player) }
 }
 
 test "a pour is private, and an opening or a claim is public" with scenarios {
@@ -348,18 +291,6 @@ test "a player with no coins plays on after a rival's claim" with scenarios {
   })
 }
 
-// The players pass whenever they can, until the game is over. Returns all that the first one hears.
-fn pass_to_the_end(players: [Str]) -> Text {
-  var heard = ""
-  while not heard.contains("The survey is over") {
-    for player in players[1..] { _ = say(player, "pass") }
-    heard.add(hear(players[0]))
-    if not heard.contains("The survey is over") { heard.add(say(players[0], "pass")) }
-  }
-
-  heard
-}
-
 // Each day's order at 08:00, in what was heard of a game.
 fn morning_orders(game: Str) -> List<Text> {
   days = [1, 2, 3, 4].filter(day => game.contains("== Day {day} of 4, 08:00"))
@@ -415,22 +346,6 @@ test "when the leader is put out, the next in line leads the next day" with scen
     expect hear("bo").contains("14:00.\nWaiting for ann (red).\nann (red) has missed 3 moves")
     expect morning_orders(pass_to_the_end(["bo", "cy"]))[0] == "Day 2: bo, cy"
   })
-}
-
-const silent_goodbye = "You've been silent for too long. Goodbye.\n"
-
-// Returns all that has arrived for a player, who must still be connected.
-fn hear_while_open(player: Str) -> Text {
-  reply = write_bytes(player, "", 200ms)
-  expect not reply.is_closed()
-  reply.bytes().utf8_lossy()
-}
-
-// Returns all that has arrived for a player, who must have been closed.
-fn hear_last_words(player: Str) -> Text {
-  reply = write_bytes(player, "", 200ms)
-  expect reply.is_closed()
-  reply.bytes().utf8_lossy()
 }
 
 test "a silent watcher sees a long game out, and then has a fresh hour" with scenarios {
@@ -782,14 +697,6 @@ test "whatever anyone does, players are out just when they go or miss three move
   })
 }
 
-// Those who moved in this hour of a game, in order.
-fn movers(game: Str, hour: Str) -> Text {
-  news = game.split_text("== ").first_where(each => each.starts_with(hour)) else panic("it came")
-  moves =
-    news.lines().filter(line => [") passes", ") pays", ") stakes"].any(verb => line.contains(verb)))
-  moves.map(line => line.cut(' ').0).join(", ")
-}
-
 test "anyone in town hires and fires, and a computer's color goes by when it was hired"
     with scenarios {
   with_server(() => {
@@ -813,8 +720,6 @@ test "anyone in town hires and fires, and a computer's color goes by when it was
       .starts_with("The survey begins, with ann (red), bo (blue), yan (green).\n")
   })
 }
-
-fn is_one_refusal(reply: Str) -> Bool { reply.starts_with("! ") and reply.count("\n") == 1 }
 
 test "a refused hire or fire changes nothing, and nobody else sees it" with scenarios {
   with_server(() => {
@@ -1002,21 +907,6 @@ test "when a start races with a hire, a fire and a pour, each computer that play
     expect line_up.contains("xia") == heard.contains("bo hires xia.")
     expect heard.count(" pours in secret.") == line_up.count("(") and heard.contains("> Your turn")
   })
-}
-
-// The place in the atlas of these drains:
-//   Abbey  > Baker    Cable  > Dyers
-//              v                 v
-//   Elder    Forge  > Grove  > High
-//     v                          v
-//   Ivy    > Jetty  < King   < Lamb
-//              v
-//   Market > Nettle > Outfall < Pump
-fn known_drains() -> Int {
-  leads_to = "bfdhighljnjknooo"
-  ready_atlas.networks.find_where(network => {
-    Street.all.all(from => network.pipes[Int(from)].name[0] == leads_to[Int(from)])
-  }) else panic("it's a tree")
 }
 
 const no_arrows = """
