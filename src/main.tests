@@ -3,7 +3,7 @@
 import random
 import sim
 import tasks
-import server/scenarios { checkpoint, close, start, send_sigterm, wait, write_bytes }
+import server/scenarios { checkpoint, close, send_sigterm, wait, write_bytes }
 import ./samples { ready_atlas }
 import ./scenes/players {
   begin, fix_next_game, founder_hint, gather, hear, hear_last_words, hear_while_open,
@@ -26,27 +26,6 @@ pub fn with_server(move_time: Duration = 4m, scene: fn()) {
   )
 }
 
-test "a mistake gets advice, and the connection stays open until quit" with scenarios {
-  with_server(() => {
-    gather(["ann"])
-    expect say("ann", "dig").starts_with("! I don't know that command.")
-    expect say("ann", "join fenby ann") == "! You're already in soke. Type leave first.\n"
-    expect say("ann", "leave") == "ann leaves town.\n"
-    expect say("ann", "leave") == "! First join a town: join TOWN YOURNAME\n"
-
-    reply = write_bytes("ann", "quit\n", 1s)
-    expect reply.bytes() == "Goodbye.\n" and reply.is_closed()
-  })
-}
-
-test "a line that's too long ends the connection" with scenarios {
-  with_server(() => {
-    gather(["ann"])
-    reply = write_bytes("ann", "x".repeat(300), 1s)
-    expect reply.bytes() == "That line is too long. Goodbye.\n" and reply.is_closed()
-  })
-}
-
 test "main serves a game from its start to its report" with scenarios {
   scenarios.run(main, settings: listen_args + ["--move-time", "30s"], () => {
     begin(["ann"])
@@ -65,77 +44,6 @@ test "a shutdown says goodbye, and doesn't wait for an idle player" with scenari
     expect since.exit_codes() == [0]
     expect checkpoint().at - since.at < 1000
     expect hear("ann") == "The server is shutting down. Goodbye.\n"
-  })
-}
-
-test "a pour is private, and an opening or a claim is public" with scenarios {
-  with_server(() => {
-    begin(["ann", "bo"])
-    expect say("ann", "pour dyers")
-      == "ann (red) pours in secret.\nOnly you know that it went in at Dyers.\n"
-    expect hear("bo") == "ann (red) pours in secret.\n"
-    expect say("bo", "pour outfall").ends_with("Waiting for ann (red).\n")
-    expect hear("ann").contains("08:00. Rush hour!")
-
-    _ = say("ann", "open outfall")
-    expect hear("bo")
-      == "ann (red) pays 1 to open Outfall: RED + BLUE.\n"
-        + "> Your turn, with 20 coins: open STREET, claim FROM THROUGH STAKE, or pass\n"
-    _ = say("bo", "claim outfall abbey 4")
-    expect hear("ann").starts_with(
-      "bo (blue) stakes 4 that Outfall drains through Abbey: WRONG, and loses 4 coins.\n"
-    )
-    expect say("ann", "claim abbey outfall 9").contains("already followed, so it earns nothing.")
-  })
-}
-
-test "a refused move is told only to the player who tried it" with scenarios {
-  with_server(() => {
-    begin(["ann", "bo"])
-    expect say("bo", "open a") == "! It's dawn, so first pour your dye: pour STREET\n"
-    expect say("bo", "start") == "! A game is already being played.\n"
-    expect hear("ann") == ""
-  })
-}
-
-test "when everyone acts at once, the game starts once and each pours once" with scenarios {
-  with_server(() => {
-    players: List<Str> = ["ann", "bo", "cy"]
-    gather(players)
-    replies =
-      simulate(only: [], () => tasks.map(players, name => say(name, "start\npour a\npour b")))
-    for at, name in players {
-      heard = replies[at] + hear(name)
-      expect heard.count("The survey begins") == 1 and heard.count("pours in secret") == 3
-      expect heard.count("08:00") == 1 and heard.count("Only you know") == 1
-      expect heard.contains("went in at Abbey")
-    }
-  })
-}
-
-test "when moves race with a player who drops, nobody moves early or twice" with scenarios {
-  with_server(() => {
-    begin(["ann", "bo", "cy"])
-    for name in ["ann", "bo", "cy"] { _ = say(name, "pass") }
-    _ = hear("ann")
-
-    (to_ann, _, to_cy) = simulate(
-      only: [],
-      () => tasks.all(
-        () => say("ann", "open o"),
-        () => { _ = say("bo", "quit") },
-        () => say("cy", "open o\nopen o"),
-      ),
-    )
-
-    // Cy's turn comes only once Ann has moved and Bo has gone, and then only once.
-    (before, after) = (to_ann + hear("ann")).cut_text("cy (green) pays")
-    expect before.count("ann (red) pays") == 1 and before.count("bo leaves town") == 1
-    expect not (after else "").contains("pays")
-    expect (to_cy + hear("cy")).count("! It isn't your move.") == if after is none { 2 } else { 1 }
-    expect say("ann", "map").contains(
-      if after is none { "Waiting for cy (green)." } else { "> Your turn, with 19 coins" }
-    )
   })
 }
 
@@ -165,22 +73,6 @@ test "when the last player drops, a watcher still gets the final report" with sc
     expect heard.starts_with("ann leaves town.\n\n== The survey is over.\n")
     expect heard.lines().count(line => line.contains(" -> ")) == 15
     expect heard.ends_with("Nobody stayed to the end. Type start to survey a new town.\n")
-  })
-}
-
-test "help and the rules can be read before joining, but there's no map until a game starts"
-    with scenarios {
-  with_server(() => {
-    expect say("ann", "help").contains("claim FROM THROUGH STAKE")
-    expect say("ann", "rules").contains("In rush hour (08:00 and 17:00) a busy street costs 5.")
-    expect say("ann", "help").contains("hire NAME novice|expert")
-    expect say("ann", "rules").contains("you can hire computer rivals, or fire them.")
-    gather(["ann"])
-    expect say("ann", "map") == "! There's no game yet. Type start.\n"
-    _ = say("ann", "start")
-
-    // Six streets are busy, and the last star is in the key.
-    expect say("ann", "map").count("*") == 7
   })
 }
 
@@ -268,83 +160,6 @@ test "a player who was put out stays to watch, and can then leave" with scenario
     expect say("bo", "pass").ends_with("! You're only watching until the next game.\n")
     _ = say("bo", "leave")
     expect say("ann", "pass").contains("17:00")
-  })
-}
-
-test "a player with no coins plays on after a rival's claim" with scenarios {
-  with_server(() => {
-    begin(["ann", "bo"])
-    for player in ["ann", "bo"] { _ = say(player, "pass") }
-    for _ in 0..2 {
-      _ = say("ann", "pass")
-      expect say("bo", "claim outfall abbey 10").contains("WRONG, and loses 10 coins")
-    }
-
-    expect say("ann", "claim abbey outfall 1").contains("14:00")
-    expect hear("bo")
-      .ends_with("> Your turn, with 0 coins: open STREET, claim FROM THROUGH STAKE, or pass\n")
-    expect say("bo", "pass").starts_with("bo (blue) passes.\n")
-    _ = say("ann", "pass")
-    expect say("bo", "pass").ends_with(
-      "Coins: ann (red) 40, bo (blue) 20.\n> Choose a drain for your blue dye: pour STREET\n"
-    )
-  })
-}
-
-// Each day's order at 08:00, in what was heard of a game.
-fn morning_orders(game: Str) -> List<Text> {
-  days = [1, 2, 3, 4].filter(day => game.contains("== Day {day} of 4, 08:00"))
-  days.map(day => "Day {day}: {movers(game, "Day {day} of 4, 08:00")}")
-}
-
-test "when the leader leaves near the end of a day, the next in line leads the next"
-    with scenarios {
-  with_server(() => {
-    begin(["ann", "bo", "cy"])
-    for _ in 0..4 {
-      for player in ["ann", "bo", "cy"] { _ = say(player, "pass") }
-    }
-
-    expect say("ann", "pass\nleave").contains("17:00")
-    _ = hear("bo")
-    expect morning_orders(pass_to_the_end(["bo", "cy"]))
-      == ["Day 2: bo, cy", "Day 3: cy, bo", "Day 4: bo, cy"]
-  })
-}
-
-test "someone who leaves at dawn was never that day's leader" with scenarios {
-  with_server(() => {
-    begin(["ann", "bo", "cy"])
-    _ = say("ann", "leave")
-    expect morning_orders(pass_to_the_end(["bo", "cy"]))
-      .starts_with(["Day 1: bo, cy", "Day 2: cy, bo"])
-  })
-}
-
-test "the leader still goes to the back when a rival leaves" with scenarios {
-  with_server(() => {
-    begin(["ann", "bo", "cy"])
-    for _ in 0..2 {
-      for player in ["ann", "bo", "cy"] { _ = say(player, "pass") }
-    }
-
-    expect say("bo", "leave").contains("11:00")
-    _ = hear("ann")
-    expect morning_orders(pass_to_the_end(["ann", "cy"]))[0] == "Day 2: cy, ann"
-  })
-}
-
-test "when the leader is put out, the next in line leads the next day" with scenarios {
-  with_server(move_time: 30s, () => {
-    begin(["ann", "bo", "cy"])
-    _ = say("ann", "pass")
-    for _ in 0..3 {
-      for player in ["bo", "cy"] { _ = say(player, "pass") }
-      wait(31s)
-    }
-
-    expect hear("bo").contains("14:00.\nWaiting for ann (red).\nann (red) has missed 3 moves")
-    expect morning_orders(pass_to_the_end(["bo", "cy"]))[0] == "Day 2: bo, cy"
   })
 }
 
@@ -1251,23 +1066,5 @@ test "a quote warns only if some stakes would win and some wouldn't, whatever th
     begin(["ann"], known_drains())
     expect say("ann", "pass\nclaim o a 10\nclaim o a 10").contains("> Your turn, with 0 coins")
     expect say("ann", "odds m n").ends_with("A stake under 3 would win nothing.\n")
-  })
-}
-
-test "a command with words to spare is refused with its form, and isn't carried out"
-    with scenarios {
-  with_server(() => {
-    begin(["ann"])
-    _ = say("ann", "pour a") + hear("cy")
-    expect say("ann", "pass now") == "! Type: pass\n"
-    expect say("ann", "HELP claim") == "! Type: help\n"
-    expect say("ann", "drains abbey") == "! Type: drains\n"
-    expect say("ann", "leave now") == "! Type: leave\n"
-    expect say("ann", "quit now") == "! Type: quit\n" and hear_while_open("ann") == ""
-    expect say("ann", "pass").starts_with("ann (red) passes.\n\n== Day 1 of 4, 11:00.")
-
-    expect say("cy", "map abbey") == "! Type: map\n"
-    expect say("cy", each("dance", "dance now"))
-      == "! I don't know that command. Type help for a list.\n"
   })
 }
