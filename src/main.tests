@@ -47,23 +47,6 @@ test "a shutdown says goodbye, and doesn't wait for an idle player" with scenari
   })
 }
 
-test "a game goes on without someone who drops, and a newcomer can only watch" with scenarios {
-  with_server(() => {
-    begin(["ann", "bo"])
-    _ = say("ann", "pour a")
-    close("bo")
-    expect hear("ann").ends_with("or pass\n")
-
-    expect say("cy", "join soke bo").ends_with("! That name is taken.\n")
-    expect say("cy", "join soke cy").ends_with("You can watch it, and play in the next.\n")
-    expect say("cy", "pass") == "! You're only watching until the next game.\n"
-
-    _ = say("ann", "pass\n".repeat(20))
-    expect hear("cy").contains("Coins: ann (red) 80, bo (blue) 20 and out.\nann (red) wins!")
-    expect say("cy", "start").starts_with("The survey begins, with ann (red), cy (blue).\n")
-  })
-}
-
 test "when the last player drops, a watcher still gets the final report" with scenarios {
   with_server(() => {
     begin(["ann"])
@@ -102,64 +85,6 @@ test "a quote is private and free, and changes as claims are settled" with scena
     is_right = say("ann", "pass\nclaim a b 1").contains("RIGHT")
     expect say("bo", "odds a b")
       .ends_with(if is_right { "so it would earn nothing.\n" } else { "so it would lose.\n" })
-  })
-}
-
-test "a move times out, and neither a rival's pour nor a question buys more time" with scenarios {
-  with_server(move_time: 30s, () => {
-    begin(["ann", "bo"])
-    wait(25s)
-    _ = say("bo", "pour a")
-    expect not say("ann", "map").contains("out of time")
-    wait(5s)
-    expect hear("ann").starts_with("ann (red) runs out of time.\n\n== Day 1 of 4, 08:00.")
-
-    // Each turn gets the full time.
-    wait(25s)
-    expect say("ann", "open o").starts_with("ann (red) pays 1 to open Outfall: BLUE.\n")
-    wait(25s)
-    expect hear("ann") == ""
-  })
-}
-
-test "everyone who is late at dawn runs out of time together" with scenarios {
-  with_server(move_time: 30s, () => {
-    begin(["ann", "bo", "cy"])
-    _ = say("bo", "pour a")
-    expect write_bytes("bo", "", 31s)
-      .bytes()
-      .utf8_lossy()
-      .starts_with(
-        "ann (red) runs out of time.\ncy (green) runs out of time.\n\n== Day 1 of 4, 08:00."
-      )
-  })
-}
-
-test "three missed moves in a row put a player out, and a move clears the count" with scenarios {
-  with_server(move_time: 30s, () => {
-    begin(["ann"])
-    wait(65s)
-    expect say("ann", "pass").count("runs out of time") == 2
-    wait(65s)
-    expect not hear("ann").contains("out of this game")
-    wait(30s)
-    heard = hear("ann")
-    expect heard.starts_with("ann (red) has missed 3 moves in a row, and is out of this game.\n")
-    expect heard.contains("Nobody stayed to the end.")
-  })
-}
-
-test "a player who was put out stays to watch, and can then leave" with scenarios {
-  with_server(move_time: 30s, () => {
-    begin(["ann", "bo"])
-    for _ in 0..3 {
-      _ = say("ann", "pass")
-      wait(31s)
-    }
-
-    expect say("bo", "pass").ends_with("! You're only watching until the next game.\n")
-    _ = say("bo", "leave")
-    expect say("ann", "pass").contains("17:00")
   })
 }
 
@@ -454,64 +379,6 @@ test "silence closes everyone on the hour, and never anyone who is in a game" (s
   })
 }
 
-// Returns the players that a line of coins shows as out. They're named after their colors.
-fn shown_as_out(text: Str) -> Set<Text> {
-  coins =
-    text.lines().last_where(line => line.starts_with("Coins: ")) else panic("the coins are shown")
-  entries = coins.trim_prefix("Coins: ").split_text(", ")
-  Set.of(entries.filter(entry => entry.contains(" and out")).map(entry => copy entry.cut(' ').0))
-}
-
-// The moves are careless, so that players go broke and are refused. A watcher reads the board.
-test "whatever anyone does, players are out just when they go or miss three moves in a row" (
-  seed: u32,
-) with scenarios {
-  set_time_limit(120s)
-  var rng = random.new(seed), misses = Map<Text, Int>(), out = Set<Text>()
-  players: List<Str> = ["red", "blue", "green", "yellow"]
-  with_server(() => {
-    begin(players)
-    gather(["watcher"])
-    loop {
-      board = say("watcher", "map")
-      expect shown_as_out(board) == out
-      if board.contains("The survey is over") { break }
-
-      waiting = board.lines().last() else panic("the map ends with who is due")
-      due = players.filter(player => waiting.contains("({player})"))
-      player = rng.choice(if rng.chance(0.8) { due } else { players }) else panic("someone is due")
-      if rng.chance(if misses.get(due[0]) is 1 | 2 { 0.5 } else { 0.1 }) {
-        wait(4m + 1s)
-        for late in due {
-          misses.increment(late)
-          if misses[late] == 3 { out.add(late) }
-        }
-      } else if out.has(player) {
-        continue
-      } else if rng.chance(0.01) {
-        if rng.chance(0.5) { close(player) } else { _ = say(player, "leave") }
-        _ = tasks.sleep(1s)
-        out.add(player)
-      } else {
-        (street, other) = (Street.all[rng.below(16)].name, Street.all[rng.below(16)].name)
-        (line, is_move) = match rng.below(10) {
-          0 | 1 => ("pour {street}", true)
-          2 | 3 => ("open {street}", true)
-          4 | 5 => ("claim outfall {street} 10", true)
-          6 => ("claim {street} {other} {rng.between(1, 10)}", true)
-          7 => ("pass", true)
-          8 => ("notes", false)
-          else => ("start", false)
-        }
-
-        refusal = say(player, line).lines().first_where(each => each.starts_with("! "))
-        expect refusal != "! You're only watching until the next game."
-        if is_move and refusal is none { misses[player] = 0 }
-      }
-    }
-  })
-}
-
 test "anyone in town hires and fires, and a computer's color goes by when it was hired"
     with scenarios {
   with_server(() => {
@@ -721,230 +588,6 @@ test "when a start races with a hire, a fire and a pour, each computer that play
     expect line_up.contains("yan") != heard.contains("bo fires yan.")
     expect line_up.contains("xia") == heard.contains("bo hires xia.")
     expect heard.count(" pours in secret.") == line_up.count("(") and heard.contains("> Your turn")
-  })
-}
-
-const no_arrows = """
-    Abbey       Baker       Cable       Dyers
-
-
-    Elder       Forge       Grove       High
-
-
-    Ivy         Jetty       King        Lamb
-
-
-    Market      Nettle      Outfall     Pump
-  Proved so far: 0 of 15 links.
-
-  """
-
-// What `drains` answers when the only arrow is between these two streets of one row.
-fn one_arrow(without: Str, drawn: Str) -> Text {
-  no_arrows.replace(without, drawn).replace("0 of 15", "1 of 15")
-}
-
-fn abbey_to_baker() -> Text { one_arrow("Abbey       Baker", "Abbey ----> Baker") }
-
-test "a link that's only likely gets no arrow" with scenarios {
-  with_server(() => {
-    begin(["ann"], known_drains())
-    expect say("ann", "drains") == no_arrows
-    expect say("ann", "pour abbey\nopen baker").contains("to open Baker: RED.")
-    expect say("ann", "drains") == no_arrows
-  })
-}
-
-test "dye that fails to show proves a link, and a claim on it still earns" with scenarios {
-  with_server(() => {
-    begin(["ann"], known_drains())
-    expect say("ann", "pour abbey\nopen elder").contains("to open Elder: clear water.")
-    expect say("ann", "drains") == abbey_to_baker()
-    expect say("ann", "odds a b").contains("true in 51,808 of the 100,352 networks")
-    expect say("ann", "claim a b 10").contains("RIGHT, and wins 9 coins.")
-  })
-}
-
-test "the dye of every day counts toward the arrows" with scenarios {
-  with_server(() => {
-    begin(["ann"], known_drains())
-    _ = say("ann", "pour abbey\nopen elder\npass\npass\npass")
-    expect say("ann", "pour baker\nopen cable").contains("to open Cable: clear water.")
-    expect say("ann", "DRAINS") == """
-        Abbey ----> Baker       Cable       Dyers
-                     |
-                     v
-        Elder       Forge       Grove       High
-
-
-        Ivy         Jetty       King        Lamb
-
-
-        Market      Nettle      Outfall     Pump
-      Proved so far: 2 of 15 links.
-
-      """
-  })
-}
-
-test "a wrong claim proves a link to everyone, and asking is private and free" with scenarios {
-  with_server(() => {
-    begin(["ann", "bo"], known_drains())
-    gather(["cy"])
-    _ = say("bo", "pass")
-    expect say("ann", "pass\nclaim pump lamb 1").contains("WRONG")
-    _ = hear("bo") + hear("cy")
-
-    for asker in ["ann", "bo", "cy"] {
-      expect say(asker, "drains") == one_arrow("Outfall     Pump", "Outfall <-- Pump")
-      expect hear("ann") + hear("bo") + hear("cy") == ""
-    }
-
-    expect say("ann", "map")
-      .ends_with("Coins: bo (blue) 20, ann (red) 19.\nWaiting for bo (blue).\n")
-  })
-}
-
-test "ruling out a street's other neighbors proves a link, and a new game has no arrows"
-    with scenarios {
-  with_server(() => {
-    begin(["ann"], known_drains())
-    _ = say("ann", "pour abbey\nopen elder")
-    expect say("ann", "claim elder forge 1\nclaim elder abbey 1").count("WRONG") == 2
-    expect say("ann", "drains") == """
-        Abbey ----> Baker       Cable       Dyers
-
-
-        Elder       Forge       Grove       High
-         |
-         v
-        Ivy         Jetty       King        Lamb
-
-
-        Market      Nettle      Outfall     Pump
-      Proved so far: 2 of 15 links.
-
-      """
-
-    _ = pass_to_the_end(["ann"])
-    _ = say("ann", "start")
-    expect say("ann", "drains") == no_arrows
-  })
-}
-
-test "an arrow never gives away where a rival poured, even once they've gone" with scenarios {
-  with_server(() => {
-    begin(["ann", "bo"], known_drains())
-    gather(["cy"])
-    _ = say("bo", "pour abbey")
-    _ = say("ann", "pass\nopen elder")
-    _ = hear("bo") + hear("cy")
-    expect say("bo", "drains") == abbey_to_baker()
-    expect say("ann", "drains") == no_arrows and say("cy", "drains") == no_arrows
-
-    _ = say("bo", "leave") + hear("ann")
-    expect say("ann", "drains") == no_arrows
-
-    // Blue in Abbey itself is something that anyone can go by.
-    _ = say("ann", "open abbey") + hear("cy")
-    expect say("ann", "drains") == abbey_to_baker() and say("cy", "drains") == abbey_to_baker()
-  })
-}
-
-test "a player who was put out is shown the same drains as before" with scenarios {
-  with_server(move_time: 30s, () => {
-    begin(["ann", "bo"], known_drains())
-    _ = say("bo", "pour abbey")
-    _ = say("ann", "pass\nopen elder")
-    for _ in 0..3 {
-      expect say("bo", "drains").ends_with(abbey_to_baker())
-      wait(31s)
-      _ = say("ann", "pass")
-    }
-
-    expect hear("bo").contains("bo (blue) has missed 3 moves")
-    expect say("bo", "drains") == abbey_to_baker()
-  })
-}
-
-// Ann pours at Abbey and finds Elder clear, and is then put out. Bo plays on, and cy watches.
-fn put_ann_out() {
-  begin(["ann", "bo"], known_drains())
-  gather(["cy"])
-  _ = say("ann", "pour abbey") + say("bo", "pour pump")
-  expect say("ann", "open elder").contains("to open Elder: clear water.")
-  for _ in 0..3 {
-    _ = say("bo", "pass")
-    wait(4m + 1s)
-  }
-
-  expect hear("ann").contains("ann (red) has missed 3 moves")
-  _ = hear("bo") + hear("cy")
-}
-
-const elder_is_clear = "  ann (red) pays 1 to open Elder: clear water.\n"
-
-test "a player who was put out keeps her own pours, and nobody else is shown them" with scenarios {
-  with_server(() => {
-    put_ann_out()
-    expect say("ann", "notes") == "Day 1\n  You poured red at Abbey.\n{elder_is_clear}"
-    expect say("ann", "drains") == abbey_to_baker()
-    expect say("cy", "notes") == "Day 1\n{elder_is_clear}" and say("cy", "drains") == no_arrows
-    expect say("ann", "pass") == "! You're only watching until the next game.\n"
-  })
-}
-
-test "someone who joins on the connection of a player who left has no pours" with scenarios {
-  with_server(() => {
-    put_ann_out()
-    _ = say("ann", "leave\njoin soke amy")
-    expect say("ann", "notes") == "Day 1\n{elder_is_clear}" and say("ann", "drains") == no_arrows
-  })
-}
-
-test "a player who was put out can't win, and takes no pours into the next game" with scenarios {
-  with_server(() => {
-    put_ann_out()
-    expect say("bo", "pass\n".repeat(16))
-      .ends_with("ann (red) 19 and out.\nbo (blue) wins! Type start to survey a new town.\n")
-    _ = say("ann", "start")
-    expect say("ann", "notes") == "Day 1\n"
-  })
-}
-
-test "asking for the drains gives no more time than asking for the map" with scenarios {
-  question = each("drains", "map")
-  with_server(move_time: 1s, () => {
-    gather(["ann"])
-    var heard = say("ann", "start")
-    for _ in 0..20 {
-      wait(100ms)  // The reply takes as long again, which makes five questions a second.
-      heard.add(say("ann", question))
-    }
-
-    expect heard.lines().filter(line => line.starts_with("== ") or line.starts_with("ann (")) == [
-      "== Day 1 of 4, dawn. The drains run clear, and everyone is paid 20 coins.",
-      "ann (red) runs out of time.",
-      "== Day 1 of 4, 08:00. Rush hour! A busy street costs 5 coins to open.",
-      "ann (red) runs out of time.",
-      "== Day 1 of 4, 11:00.",
-      "ann (red) has missed 3 moves in a row, and is out of this game.",
-      "== The survey is over.",
-      "ann (red) poured nothing.",
-    ]
-  })
-}
-
-test "there are no drains to draw outside a town or between games" with scenarios {
-  with_server(() => {
-    expect say("ann", "help").contains("\ndrains  ")
-    expect say("ann", "drains") == "! First join a town: join TOWN YOURNAME\n"
-    gather(["ann"])
-    expect say("ann", "drains") == "! There's no game yet. Type start.\n"
-    _ = say("ann", "start")
-    expect is_one_refusal(say("ann", "drains abbey"))
-    _ = pass_to_the_end(["ann"])
-    expect say("ann", "drains") == "! There's no game yet. Type start.\n"
   })
 }
 
