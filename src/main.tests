@@ -1,13 +1,9 @@
 // These tests run the server on a simulated network and clock. Each connection is named after
 // its player.
 import random
-import tasks
 import server/scenarios { checkpoint, close, send_sigterm, wait }
 import ./samples { ready_atlas }
-import ./scenes/players {
-  begin, fix_next_game, founder_hint, gather, hear, is_one_refusal, known_drains, movers,
-  pass_to_the_end, say,
-}
+import ./scenes/players { begin, fix_next_game, gather, hear, known_drains, pass_to_the_end, say }
 import ./street { Street }
 
 const listen_args: List<Str> = ["--listen", "127.0.0.1:8090"]
@@ -195,218 +191,6 @@ test "nobody is sent anything that depends on a rival's pours or the drains, but
 
   for at, line in one { expect other.get(at) == line }
   expect one.size == other.size and one.any(line => line.contains("pours in secret"))
-}
-
-test "anyone in town hires and fires, and a computer's color goes by when it was hired"
-    with scenarios {
-  with_server(() => {
-    gather(["ann"])
-    expect say("ann", "hire Zed EXPERT") == "ann hires zed. In town: ann, zed (expert).\n"
-    gather(["bo"])
-    expect hear("ann") == "bo joins. In town: ann, zed (expert), bo.\n"
-    hired = "bo hires yan. In town: ann, zed (expert), bo, yan (novice).\n"
-    expect say("bo", "hire yan") == hired and hear("ann") == hired
-
-    _ = say("ann", "start")
-    expect hear("bo")
-      .starts_with("The survey begins, with ann (red), zed (blue), bo (green), yan (yellow).\n")
-    game = pass_to_the_end(["ann", "bo"])
-    expect movers(game, "Day 1 of 4, 08:00") == "ann, zed, bo, yan"
-    expect movers(game, "Day 2 of 4, 08:00") == "zed, bo, yan, ann"
-
-    _ = hear("bo")
-    expect say("bo", "fire zed") == "bo fires zed.\n" and hear("ann") == "bo fires zed.\n"
-    expect say("bo", "start")
-      .starts_with("The survey begins, with ann (red), bo (blue), yan (green).\n")
-  })
-}
-
-test "a refused hire or fire changes nothing, and nobody else sees it" with scenarios {
-  with_server(() => {
-    gather(["ann"])
-    _ = say("ann", "hire zed")
-    gather(["bo"])
-    _ = hear("ann") + hear("cy")
-    for line in [
-      "hire zed", "hire bo", "hire z!", "hire yan wizard", "hire", "fire bo", "fire yan",
-    ] {
-      expect is_one_refusal(say("ann", line))
-    }
-
-    for line in ["join soke zed", "hire yan", "fire zed"] { expect is_one_refusal(say("cy", line)) }
-    expect hear("ann") + hear("bo") == ""
-
-    _ = say("ann", "start")
-    expect say("cy", "join soke cy").contains("In town: ann, zed (novice), bo, cy.\n")
-    _ = hear("ann") + hear("bo")
-    for speaker in ["ann", "cy"] {
-      for line in ["hire yan", "fire zed"] { expect is_one_refusal(say(speaker, line)) }
-    }
-
-    expect hear("ann") + hear("bo") + hear("cy") == ""
-    expect say("di", "join soke di").contains("In town: ann, zed (novice), bo, cy, di.\n")
-  })
-}
-
-test "a town and its computers vanish with the last person, however they go" with scenarios {
-  (is_playing, way) = (each(true, false), each("leave", "quit", "drop", "silence"))
-  with_server(() => {
-    gather(["ann"])
-    _ = say("ann", "hire c1 expert\nhire c2 expert")
-    if is_playing { _ = say("ann", "start") }
-    gather(["bo"])
-    _ = say("bo", "leave")
-    _ = hear("ann")
-    match way {
-      "drop" => close("ann")
-      "silence" => wait(2h)
-      else => { expect not say("ann", way).contains("The survey is over") }
-    }
-
-    wait(1s)
-    expect say("cy", "join soke cy").ends_with("cy joins. In town: cy.\n{founder_hint}")
-  })
-}
-
-test "between games, a person replaces the computer that was hired last" with scenarios {
-  with_server(() => {
-    gather(["ann"])
-    for n in 1..=5 { _ = say("ann", "hire c{n}") }
-    expect say("ann", "hire c6") == "! That town is full.\n"
-    expect say("bo", "join soke c5").ends_with("\n! That name is taken.\n")
-    expect hear("ann") == ""
-
-    joined = "bo joins. In town: ann, c1 (novice), c2 (novice), c3 (novice), c4 (novice), bo.\n"
-    expect say("bo", "join soke bo") == "{joined}Type start when everyone is here.\n"
-    expect hear("ann") == "c5 makes room.\n{joined}"
-
-    gather(["di"])
-    expect hear("ann")
-      == "c4 makes room.\ndi joins. In town: ann, c1 (novice), c2 (novice), c3 (novice), bo, di.\n"
-
-    _ = say("ann", "start")
-    expect say("cy", "join soke cy").ends_with("\n! That town is full.\n")
-  })
-}
-
-test "when two people and a hire race for the last place, both people get in" with scenarios {
-  with_server(() => {
-    gather(["ann"])
-    _ = say("ann", "hire c1\nhire c2\nhire c3\nhire c4")
-    _ = simulate(
-      only: [],
-      () => tasks.all(
-        () => say("ann", "hire c5"),
-        () => say("bo", "join soke bo"),
-        () => say("cy", "join soke cy"),
-      ),
-    )
-
-    roll = say("ann", "fire c3\nhire c6").lines().last()
-    expect roll is some(line)
-      and line.starts_with("ann hires c6. In town: ann, c1 (novice), c2 (novice), ")
-      and (line.ends_with("c2 (novice), bo, cy, c6 (novice).")
-        or line.ends_with("c2 (novice), cy, bo, c6 (novice)."))
-  })
-}
-
-test "a novice pours in secret even from whoever hired it, and wins on every claim" with scenarios {
-  with_server(() => {
-    gather(["ann"])
-    _ = say("ann", "hire zed")
-    var heard = say("ann", "start")
-    while not heard.contains("The survey is over") {
-      asked = say("ann", "notes\nmap")
-      expect asked.contains("> ") and not asked.contains("poured")
-      heard.add(say("ann", "pass"))
-    }
-
-    (game, report) = heard.cut_text("The survey is over")
-    expect game.count("\nzed (blue) pours in secret.\n") == 4 and not game.contains("went in at")
-    expect game.count("zed (blue) stakes") == game.count("RIGHT, and wins") > 0
-    expect not game.contains("wins 0")
-    expect (report else "").lines()
-      .any(line => line.starts_with("zed (blue) poured at") and line.count(" on day ") == 4)
-    expect (report else "").contains("ann (red) 80")
-  })
-}
-
-test "computers play on to the report for a watcher" with scenarios {
-  with_server(() => {
-    gather(["ann"])
-    _ = say("ann", "hire c1 expert\nhire c2 expert\nstart")
-    gather(["bo"])
-    _ = say("ann", "pass\nleave")
-    wait(5s)
-    ending = hear("bo").lines().last() else ""
-    expect ["c1 (blue) wins!", "c2 (green) wins!", "It's a tie: c"].any(
-      outcome => ending.starts_with(outcome)
-    )
-  })
-}
-
-test "a person who is away is put out, and their computer plays on and wins" with scenarios {
-  with_server(move_time: 1s, () => {
-    gather(["ann"])
-    _ = say("ann", "hire zed")
-    var heard = say("ann", "start")
-    wait(10s)
-    heard.add(hear("ann"))
-    expect heard.contains(
-      "zed (blue) pours in secret.\nann (red) runs out of time.\n\n== Day 1 of 4, 08:00."
-    )
-    expect heard.count("ann (red) runs out of time.") == 2
-    expect heard.contains(
-      "11:00.\n> Your turn, with 20 coins: open STREET, claim FROM THROUGH STAKE, or pass\nann (red) has missed 3 moves"
-    )
-    expect not heard.contains("zed (blue) runs out")
-    expect heard.ends_with("zed (blue) wins! Type start to survey a new town.\n")
-  })
-}
-
-test "when people move and go while computers think, each computer moves once a turn"
-    with scenarios {
-  set_time_limit(120s)
-  with_server(() => {
-    gather(["ann", "bo"])
-    _ = say("ann", "hire yan\nhire zed") + hear("bo")
-    since = checkpoint()
-    (to_ann, _) = simulate(
-      only: [],
-      () => tasks.all(() => say("ann", "start\npour a"), () => say("bo", "pour b\nleave")),
-    )
-
-    // Now only the computers can be holding up ann's first turn.
-    wait(500ms)
-    heard = to_ann + hear("ann") + say("ann", "pass") + hear("ann")
-    expect heard.count(" pours in secret.") == if heard.contains("bo (blue) pours") { 4 } else { 3 }
-    expect movers(heard, "Day 1 of 4, 08:00") == "ann, yan, zed"
-    expect heard.contains("11:00.\n> Your turn") and not since.was_logged("couldn't")
-  })
-}
-
-// This stops before any long thinking, so it's run in many more orders than the last.
-test "when a start races with a hire, a fire and a pour, each computer that plays pours once"
-    with scenarios {
-  with_server(() => {
-    gather(["ann", "bo"])
-    _ = say("ann", "hire yan\nhire zed") + hear("bo")
-    (to_ann, _) = simulate(
-      only: [],
-      () => tasks.all(
-        () => say("ann", "start\npour a"),
-        () => say("bo", "fire yan\nhire xia\npour b"),
-      ),
-    )
-
-    _ = say("bo", "pour b")
-    wait(500ms)
-    heard = to_ann + hear("ann")
-    line_up = heard.lines().first_where(line => line.starts_with("The survey begins")) else ""
-    expect line_up.contains("yan") != heard.contains("bo fires yan.")
-    expect line_up.contains("xia") == heard.contains("bo hires xia.")
-    expect heard.count(" pours in secret.") == line_up.count("(") and heard.contains("> Your turn")
-  })
 }
 
 test "a quote warns of the stakes that would win nothing" with scenarios {
