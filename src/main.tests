@@ -1,6 +1,6 @@
 // A scene runs the server on a simulated network and clock. Those here are about starting and
 // stopping it, and the rest are in scenes/, with a file for each subject.
-import server/scenarios { checkpoint, send_sigterm, wait }
+import server/scenarios { checkpoint, run_command, send_sigterm, wait }
 import ./samples { ready_atlas }
 import ./scenes/players { begin, gather, hear, pass_to_the_end }
 
@@ -26,6 +26,18 @@ test "main serves a game from its start to its report" with scenarios {
     heard = pass_to_the_end(["ann"])
     expect heard.starts_with("ann (red) runs out of time.\n")
     expect heard.lines().count(line => line.contains(" -> ")) == 15
+  })
+}
+
+test "a bad or missing option exits with 2" with scenarios {
+  listen = listen_args.join(" ")
+  arguments = each("{listen} --move-time 999ms", "{listen} --move-time 301s", "--move-time 30s")
+  scenarios.run(main, autostart: false, () => { expect run_command(arguments).exit_code == 2 })
+}
+
+test "a port that's in use exits with 1" with scenarios {
+  scenarios.run(main, settings: listen_args, () => {
+    expect run_command(listen_args.join(" ")).exit_code == 1
   })
 }
 

@@ -57,3 +57,14 @@ test "a line that's too long ends the connection" with scenarios {
     expect reply.bytes() == "That line is too long. Goodbye.\n" and reply.is_closed()
   })
 }
+
+test "a line may have 256 bytes, and no more" with scenarios {
+  with_server(() => {
+    _ = hear("ann")
+    expect say("ann", "x".repeat(256)) == "! I don't know that command. Type help for a list.\n"
+    expect hear_while_open("ann") == ""
+
+    reply = write_bytes("ann", "{"x".repeat(257)}\n", 1s)
+    expect reply.bytes() == "That line is too long. Goodbye.\n" and reply.is_closed()
+  })
+}

@@ -55,6 +55,16 @@ test "a refused hire or fire changes nothing, and nobody else sees it" with scen
   })
 }
 
+test "a refused hire or fire says what's wrong with it" with scenarios {
+  with_server(() => {
+    gather(["ann", "bo"])
+    expect say("ann", "fire bo") == "! Only a computer can be fired.\n"
+    expect say("ann", "fire yan") == "! Nobody here has that name.\n"
+    expect say("ann", "hire z!") == "! A name is 1 to 16 letters or digits.\n"
+    expect say("ann", "hire yan wizard") == "! Type: hire NAME novice, or hire NAME expert\n"
+  })
+}
+
 test "a town and its computers vanish with the last person, however they go" with scenarios {
   (is_playing, way) = (each(true, false), each("leave", "quit", "drop", "silence"))
   with_server(() => {

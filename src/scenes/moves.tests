@@ -25,12 +25,41 @@ test "a pour is private, and an opening or a claim is public" with scenarios {
   })
 }
 
+test "the notes list a day's pour, then its openings, and then its claims" with scenarios {
+  with_server(() => {
+    begin(["ann"])
+    _ = say("ann", "pour abbey\nclaim o a 2\nopen abbey\npass\npass\npass")
+    expect say("ann", "notes") == """
+      Day 1
+        You poured red at Abbey.
+        ann (red) pays 1 to open Abbey: RED.
+        ann (red) stakes 2 that Outfall drains through Abbey: WRONG, and loses 2 coins.
+      Day 2
+
+      """
+  })
+}
+
 test "a refused move is told only to the player who tried it" with scenarios {
   with_server(() => {
     begin(["ann", "bo"])
     expect say("bo", "open a") == "! It's dawn, so first pour your dye: pour STREET\n"
     expect say("bo", "start") == "! A game is already being played.\n"
     expect hear("ann") == ""
+  })
+}
+
+test "a refused move says what's wrong with it" with scenarios {
+  with_server(() => {
+    begin(["ann"])
+    _ = say("ann", "pour abbey")
+    expect say("ann", "pour baker") == "! Dye is only poured at dawn.\n"
+    expect say("ann", "claim o a 10\nclaim o a 10").count("WRONG") == 2
+    expect say("ann", "open o") == "! That takes 1 coin, which is more than you have.\n"
+    expect say("ann", "claim a o 3") == "! That takes 3 coins, which is more than you have.\n"
+    expect say("ann", "claim a o 11") == "! A stake is 1 to 10 coins.\n"
+    expect say("ann", "claim q o 11")
+      == "! There's no such street. Give its name or its first letter, from A to P.\n"
   })
 }
 

@@ -49,6 +49,17 @@ test "a game goes on without someone who drops, and a newcomer can only watch" w
   })
 }
 
+test "the dye of a player who left runs for the rest of that day" with scenarios {
+  with_server(() => {
+    begin(["ann", "bo"])
+    _ = say("ann", "pass") + say("bo", "pour pump\nleave") + hear("ann")
+    expect say("ann", "open outfall").starts_with("ann (red) pays 1 to open Outfall: BLUE.\n")
+    _ = say("ann", "pass\n".repeat(4))
+    expect say("ann", "open outfall")
+      .starts_with("ann (red) pays 1 to open Outfall: clear water.\n")
+  })
+}
+
 test "three missed moves in a row put a player out, and a move clears the count" with scenarios {
   with_server(move_time: 30s, () => {
     begin(["ann"])
