@@ -1,4 +1,4 @@
-// What can be worked out during a game from one seat, which has the public board and its own pours.
+// What one reader can work out during a game, from the public board and their own pours.
 import ./atlas { Atlas }
 import ./game { Board, Opening, Pour, Secrets, accounts_for }
 import ./network { Link, Network, Sieve, Trail, flows, leaves }
@@ -6,7 +6,7 @@ import ./odds { Finding, Route, agrees, sieve_for }
 import ./street { Street }
 import ./turns { Color, Day, last_day }
 
-// What the settled claims and the seat's own dye have shown.
+// What the settled claims and the reader's own dye have shown.
 pub fn findings(board: Board, own_pours: [Pour]) -> List<Finding> {
   claim every drains: Network {
     agrees(drains, result) == accounts_for(Secrets { drains, pours: own_pours }, board)
@@ -114,8 +114,8 @@ pub spec fn is_possible(drains: Network, board: Board, reader: Color?, own_pours
 }
 
 // The links that are in every network that fits what the reader has seen. The final report may
-// prove more, but only by its knowing where rivals poured. `reader` is none for someone who is
-// watching.
+// prove more, but only by its knowing where rivals poured. `reader` is none for someone who joined
+// during the game.
 pub fn proved_links(atlas: Atlas, board: Board, reader: Color?, own_pours: [Pour]) -> List<Link> {
   claim every link: Link {
     result.has(link) == every drains: Network {

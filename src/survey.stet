@@ -159,8 +159,8 @@ pub fn Survey.hurry(
 
 fn Survey.miss_move(edit self, color: Color) -> Notice {
   claim every other: Color {
-    is_in(self, other)
-        == (is_in(old self, other) and not (other == color and misses_of(old self, color) == 2))
+    has_seat(self, other)
+        == (has_seat(old self, other) and not (other == color and misses_of(old self, color) == 2))
       and misses_of(self, other) <= misses_of(old self, other) + if other == color { 1 } else { 0 }
   }
 

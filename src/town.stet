@@ -30,14 +30,12 @@ const name_is_taken = Refused { reason: "That name is taken." }
 // A computer has no connection, and is sent no letters.
 type Occupant = person(ClientId) | computer(Skill)
 
-// A member with no color is waiting for the next game, and watches any that's being played. One who
-// is put out watches too, but keeps their color, since its pours are still their own.
+// A member gets a color when a game starts, and keeps it until they leave or that game ends.
 data Member {
   occupant: Occupant,
   name: Name,
   color: Color? = none,
-  is_latecomer: Bool = false,          // whether they joined during the game that's being played
-  released_at: MonotonicTime? = none,  // when the last game that they saw out ended
+  excused_until: MonotonicTime? = none,  // the end of the last game that excused their silence
 }
 
 fn Member.client(self) -> ClientId? {
@@ -46,8 +44,18 @@ fn Member.client(self) -> ClientId? {
 
 fn Member.is_person(self) -> Bool { @occupant is :person(_) }
 
+// Where a member stands. To have a seat is to be still playing. Anyone else in town during a game
+// is a watcher: one who was put out still has their color and its pours, and a latecomer has none.
+type Standing = between_games | seated(Color) | put_out | latecomer
+
+// Whether silence can't close a member who stands like this.
+table excuses_silence(standing: Standing) -> Bool {
+  :seated(_) or :latecomer   => true
+  :put_out or :between_games => false
+}
+
 pub type Town { members: List<Member> = [], survey: Survey? = none }
-  // No connection has two seats.
+  // No connection is in a town twice.
   claim every at, member in @members {
     every earlier in @members[..at] {
       not member.is_person() or earlier.occupant != member.occupant
@@ -74,9 +82,9 @@ pub type Town { members: List<Member> = [], survey: Survey? = none }
 spec fn keeps_seat(before: Town, after: Town, member: Member) -> Bool {
   if member.color is some(color)
       and before.survey is some(was)
-      and survey.is_in(was, color)
+      and survey.has_seat(was, color)
       and after.survey is some(current) {
-    after.members.has(member) and survey.is_in(current, color)
+    after.members.has(member) and survey.has_seat(current, color)
   }
 }
 
@@ -84,14 +92,11 @@ pub fn Town.new() -> Town { Town {} }
 
 pub fn Town.is_empty(self) -> Bool { @members.is_empty() }
 
-// The same color, if it's still in the game that's being played.
-fn Town.if_playing(self, color: Color?) -> Color? {
-  if @survey is some(current) and current.still_playing().has(try color) { color } else { none }
-}
-
-// A player who has been put out may go on watching, but the game no longer keeps them here.
-fn Town.is_in_game(self, member: Member) -> Bool {
-  member.is_latecomer or @if_playing(member.color) is not none
+// Where a member stands, given the color that they have.
+fn Town.standing(self, color: Color?) -> Standing {
+  current = @survey else return :between_games
+  own = color else return :latecomer
+  if current.still_playing().has(own) { :seated(own) } else { :put_out }
 }
 
 fn has_person(members: [Member]) -> Bool { members.any(member => member.is_person()) }
@@ -122,20 +127,20 @@ fn roll_call(members: [Member]) -> Text {
   "In town: {names.join(", ")}."
 }
 
-fn seat_of(members: [Member], client: ClientId) -> Int {
+fn position_of(members: [Member], client: ClientId) -> Int {
   members.find_where(member => member.client() == client) else panic("the hall knows who is here")
 }
 
 pub fn Town.join(edit self, client: ClientId, name: Name) -> List<Letter> fails Refused {
   require @members.all(member => member.client() != client)
 
-  given_up = @seat_to_give_up()
+  replaced = @computer_to_replace()
   if @is_name_taken(name) { fail name_is_taken }
 
   var letters = List<Letter>()
-  if given_up is some(seat) {
-    letters = gossip(@members, client, "{@members[seat].name} makes room.")
-    @members.remove(seat)
+  if replaced is some(at) {
+    letters = gossip(@members, client, "{@members[at].name} makes room.")
+    @members.remove(at)
   }
 
   hint = if @is_empty() {
@@ -146,15 +151,15 @@ pub fn Town.join(edit self, client: ClientId, name: Name) -> List<Letter> fails 
     "A game is under way. You can watch it, and play in the next."
   }
 
-  @members.push(Member { occupant: :person(client), name, is_latecomer: @survey is not none })
+  @members.push(Member { occupant: :person(client), name })
   letters
     + gossip(@members, client, "{name} joins. {roll_call(@members)}")
     + [Letter { to: client, text: hint }]
 }
 
-// Between games, the computer that was hired last makes room for a person. This is none if there's
-// room already.
-fn Town.seat_to_give_up(self) -> Int? fails Refused {
+// Between games, the computer that was hired last makes room for a person. This is its position, or
+// none if there's room already.
+fn Town.computer_to_replace(self) -> Int? fails Refused {
   if @members.size < max_members { return none }
   if @survey is not none { fail town_is_full }
   @members.find_last_where(member => not member.is_person()) else fail town_is_full
@@ -165,19 +170,19 @@ fn Town.hire(edit self, client: ClientId, name: Name, skill: Skill) -> List<Lett
   if @members.size >= max_members { fail town_is_full }
   if @is_name_taken(name) { fail name_is_taken }
 
-  employer = @members[seat_of(@members, client)].name
+  employer = @members[position_of(@members, client)].name
   @members.push(Member { occupant: :computer(skill), name })
   gossip(@members, client, "{employer} hires {name}. {roll_call(@members)}")
 }
 
 fn Town.fire(edit self, client: ClientId, name: Name) -> List<Letter> fails Refused {
   if @survey is not none { fail already_playing }
-  seat = @members.find_where(member => member.name == name)
+  at = @members.find_where(member => member.name == name)
     else fail Refused { reason: "Nobody here has that name." }
-  if @members[seat].is_person() { fail Refused { reason: "Only a computer can be fired." } }
+  if @members[at].is_person() { fail Refused { reason: "Only a computer can be fired." } }
 
-  letters = gossip(@members, client, "{@members[seat_of(@members, client)].name} fires {name}.")
-  @members.remove(seat)
+  letters = gossip(@members, client, "{@members[position_of(@members, client)].name} fires {name}.")
+  @members.remove(at)
   letters
 }
 
@@ -205,31 +210,33 @@ pub fn Town.leave(edit self, atlas: Atlas, client: ClientId, now: MonotonicTime)
   // A seated player's leaving is news of the game, and anyone else's is gossip.
   claim any leaver in old @members {
     leaver.client() == client
-      and if leaver.color is some(color) and old @survey is some(was) and survey.is_in(was, color) {
-        has_no_gossip(result)
-      } else {
-        is_gossip_to_others(result, client)
-      }
+      and if leaver.color is some(color)
+          and old @survey is some(was)
+          and survey.has_seat(was, color) {
+            has_no_gossip(result)
+          } else {
+            is_gossip_to_others(result, client)
+          }
   }
 
-  seat = seat_of(@members, client)
-  member = @members[seat]
+  at = position_of(@members, client)
+  member = @members[at]
   news = "{member.name} leaves town."
-  player = @if_playing(member.color)
-  letters = if player is none {
-    gossip(@members, client, news)
-  } else {
+  standing = @standing(member.color)
+  letters = if standing is :seated(_) {
     to_everyone(@members, news)
+  } else {
+    gossip(@members, client, news)
   }
 
-  @members.remove(seat)
+  @members.remove(at)
   if not has_person(@members) {
     self = Town {}
     return letters
   }
 
-  color = player else return letters
-  edit current = @survey else panic("members have colors only during a game")
+  :seated(color) = standing else return letters
+  edit current = @survey else panic("members have seats only during a game")
   notices = current.retire(atlas, color, now)
   letters + @announce(notices, now)
 }
@@ -271,7 +278,7 @@ pub fn Town.carry_out(
     any member in old @members { member.client() == client and member.color == reader }
   }
 
-  color = @members[seat_of(@members, client)].color
+  color = @members[position_of(@members, client)].color
   match order {
     :start => @start(atlas, now)
     :hire(name, skill) => @hire(client, name, skill)
@@ -299,7 +306,7 @@ fn Town.start(edit self, atlas: Atlas, now: MonotonicTime) -> List<Letter> fails
 }
 
 fn Town.begin(edit self, take game: Game, now: MonotonicTime) -> List<Letter> {
-  fresh = Survey(game, names_by_seat(@members), computers_by_seat(@members), now)
+  fresh = Survey(game, names_by_color(@members), computers_by_color(@members), now)
   notices = fresh.introduction()
   self = Town { members: with_colors(copy @members), survey: fresh }
   @announce(notices, now)
@@ -307,28 +314,28 @@ fn Town.begin(edit self, take game: Game, now: MonotonicTime) -> List<Letter> {
 
 fn with_colors(take members: List<Member>) -> List<Member> {
   claim result.size == (old members).size and result.size <= max_members
-  claim every seat, member in result {
-    member == Member { ..(old members)[seat], color: Color.all[seat] }
+  claim every at, member in result {
+    member == Member { ..(old members)[at], color: Color.all[at] }
   }
 
-  for seat, edit member in members { member.color = Color.all[seat] }
+  for at, edit member in members { member.color = Color.all[at] }
   members
 }
 
-fn names_by_seat(members: [Member]) -> Names {
+fn names_by_color(members: [Member]) -> Names {
   var names = Names()
-  for seat, member in members { names[Color.all[seat]] = member.name }
+  for at, member in members { names[Color.all[at]] = member.name }
   names
 }
 
-fn computers_by_seat(members: [Member]) -> Computers {
+fn computers_by_color(members: [Member]) -> Computers {
   claim every color: Color {
     result.has(color) == (members.get(Int(color)) is some(member) and not member.is_person())
   }
 
   var computers = Computers()
-  for seat, member in members {
-    if member.occupant is :computer(skill) { computers[Color.all[seat]] = skill }
+  for at, member in members {
+    if member.occupant is :computer(skill) { computers[Color.all[at]] = skill }
   }
 
   computers
@@ -352,9 +359,10 @@ fn Town.play(
   move: Move,
   now: MonotonicTime,
 ) -> List<Letter> fails Refused {
-  seated = @if_playing(player)
+  standing = @standing(player)
   edit current = @survey else fail no_game
-  color = seated else fail Refused { reason: "You're only watching until the next game." }
+  :seated(color) = standing
+    else fail Refused { reason: "You're only watching until the next game." }
   notices = current.play(atlas, color, move, now) catch refusal {
     fail Refused { reason: words.refusal(refusal) }
   }
@@ -362,11 +370,11 @@ fn Town.play(
   @announce(notices, now)
 }
 
-// When a member's silence counts from, or none if they're in a game, where it doesn't count at all.
+// When a member's silence counts from, or none while it's excused.
 pub fn Town.silent_since(self, client: ClientId, last_line_at: MonotonicTime) -> MonotonicTime? {
-  member = @members[seat_of(@members, client)]
-  if @is_in_game(member) { return none }
-  max(last_line_at, member.released_at else last_line_at)
+  member = @members[position_of(@members, client)]
+  if excuses_silence(@standing(member.color)) { return none }
+  max(last_line_at, member.excused_until else last_line_at)
 }
 
 pub fn Town.is_late(self, move_time: Duration, now: MonotonicTime) -> Bool {
@@ -401,15 +409,16 @@ fn Town.announce(edit self, notices: [Notice], now: MonotonicTime) -> List<Lette
   current = @survey else panic("notices come from a game")
   letters = address(addressees(@members, current), notices)
   if current.is_over() {
-    self = Town { members: @members.map(member => @released(member, now)) }
+    self = Town { members: @members.map(member => @after_game(member, now)) }
   }
 
   letters
 }
 
-fn Town.released(self, member: Member, now: MonotonicTime) -> Member {
-  released_at = if @is_in_game(member) { now } else { member.released_at }
-  Member { occupant: member.occupant, name: member.name, released_at }
+// What a member takes from the game that has just ended.
+fn Town.after_game(self, member: Member, now: MonotonicTime) -> Member {
+  excused_until = if excuses_silence(@standing(member.color)) { now } else { member.excused_until }
+  Member { occupant: member.occupant, name: member.name, excused_until }
 }
 
 // A person, and what they're told if the game asks for a move.

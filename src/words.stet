@@ -47,7 +47,7 @@ pub fn purses(board: Board, names: Names) -> Text {
   "Coins: {shown.join(", ")}."
 }
 
-// `reader` is none for someone who is only watching.
+// `reader` is none for someone who joined during the game.
 pub fn prompt(board: Board, names: Names, reader: Color?) -> Text {
   if reader is some(color) and board.turns.is_due(color) {
     if board.turns.phase == :dawn {

@@ -1,7 +1,7 @@
 // The terms for comparing two games, which need the private fields.
 part of game
 
-// Whether two games look the same to a reader, who has no color if they're only watching. The
+// Whether two games look the same to a reader, who has no color if they joined during the game. The
 // drains and everyone else's pours may differ in any way.
 pub spec fn look_alike(one: Game, other: Game, reader: Color?) -> Bool {
   identical(one.board, other.board)

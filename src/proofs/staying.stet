@@ -3,7 +3,7 @@
 // the secrecy proofs would then be unable to look inside them.
 part of survey
 
-pub spec fn is_in(survey: Survey, color: Color) -> Bool {
+pub spec fn has_seat(survey: Survey, color: Color) -> Bool {
   survey.game.board.turns.playing.has(color)
 }
 
@@ -34,7 +34,7 @@ pub fn everyone_starts_with_no_misses(
   now: MonotonicTime,
 ) -> Survey {
   claim every color: Color {
-    is_in(result, color) == game.board.turns.playing.has(color) and misses_of(result, color) == 0
+    has_seat(result, color) == game.board.turns.playing.has(color) and misses_of(result, color) == 0
   }
 
   Survey(game, names, computers, now)
@@ -47,7 +47,7 @@ pub fn a_move_puts_nobody_out(
   move: Move,
   now: MonotonicTime,
 ) fails Refusal {
-  claim every color: Color { is_in(survey, color) == is_in(old survey, color) }
+  claim every color: Color { has_seat(survey, color) == has_seat(old survey, color) }
 
   // A move that's accepted clears the mover's misses, and nobody else's.
   claim every color: Color {
@@ -65,7 +65,7 @@ pub fn a_departure_puts_out_just_the_leaver(
   now: MonotonicTime,
 ) {
   claim every color: Color {
-    is_in(survey, color) == (is_in(old survey, color) and color != leaver)
+    has_seat(survey, color) == (has_seat(old survey, color) and color != leaver)
       and misses_of(survey, color) == misses_of(old survey, color)
   }
 
@@ -79,8 +79,8 @@ pub fn a_timeout_puts_out_just_at_the_third_miss(
   now: MonotonicTime,
 ) {
   claim every color: Color {
-    is_in(survey, color)
-      == (is_in(old survey, color) and not misses_third(old survey, color, move_time, now))
+    has_seat(survey, color)
+      == (has_seat(old survey, color) and not misses_third(old survey, color, move_time, now))
   }
 
   claim every color: Color {

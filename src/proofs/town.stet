@@ -6,19 +6,20 @@
 // Nothing calls this code. Add a proof here for any new kind of Order, or pub method of Town.
 part of town
 
-// Someone who is only watching has no color, and a computer has no client.
+// Someone who joined during the game has no color, though a player who was put out keeps theirs. A
+// computer has no client.
 pub data Reader { client: ClientId?, color: Color? }
 
 // Whether a member has no color of the reader's, or is the reader and has no other. Computers are
 // told apart only by their colors.
-spec fn is_seated_apart(client: ClientId?, color: Color?, reader: Reader) -> Bool {
+spec fn is_told_apart(client: ClientId?, color: Color?, reader: Reader) -> Bool {
   color is none
     or (client is none and reader.client is none)
     or (client == reader.client) == (color == reader.color)
 }
 
 // Whether the reader is the member who'll get their color, or else someone who may come later.
-spec fn will_sit_as(town: Town, reader: Reader) -> Bool {
+spec fn will_play_as(town: Town, reader: Reader) -> Bool {
   match reader.color {
     some(color) => town.members.get(Int(color)) is some(member) and member.client() == reader.client
     none => every member in town.members { member.client() != reader.client }
@@ -27,7 +28,7 @@ spec fn will_sit_as(town: Town, reader: Reader) -> Bool {
 
 spec fn look_alike(one: Town, other: Town, reader: Reader) -> Bool {
   one.members == other.members
-    and (every member in one.members { is_seated_apart(member.client(), member.color, reader) })
+    and (every member in one.members { is_told_apart(member.client(), member.color, reader) })
     and one.survey is some(here)
     and other.survey is some(there)
     and survey.look_alike(here, there, reader.color)
@@ -77,7 +78,7 @@ pub fn beginning_keeps_secrets(
   now: MonotonicTime,
 ) -> ProofOnly<Bool> fails nothing {
   proved require game.look_alike(games.0, games.1, reader.color)
-  proved require will_sit_as(town, reader)
+  proved require will_play_as(town, reader)
   claim result
 
   proof introducing_keeps_secrets(town, games, reader, now)

@@ -15,7 +15,7 @@ proof fn copies_keep_secrets(
   other: [Notice],
   reader: Reader,
 ) {
-  require every each in audience { is_seated_apart(each.client, each.color, reader) }
+  require every each in audience { is_told_apart(each.client, each.color, reader) }
   require survey.read_alike(one, other, reader.color)
   decreases one.size
   claim mail(all_copies(audience, one), reader) == mail(all_copies(audience, other), reader)
@@ -42,7 +42,7 @@ fn begun(take town: Town, game: Game, now: MonotonicTime) -> Step {
 
 fn without(take town: Town, client: ClientId) -> List<Member> {
   var members = take town.members
-  members.remove(seat_of(members, client))
+  members.remove(position_of(members, client))
   members
 }
 
@@ -93,17 +93,17 @@ proof fn introducing_keeps_secrets(
   now: MonotonicTime,
 ) {
   require game.look_alike(games.0, games.1, reader.color)
-  require will_sit_as(town, reader)
+  require will_play_as(town, reader)
   claim if begun(town, games.0, now) returns here and begun(town, games.1, now) returns there {
     step_alike(here, there, reader)
   }
 
-  if names_by_seat(town.members) returns names
-      and computers_by_seat(town.members) returns computers
+  if names_by_color(town.members) returns names
+      and computers_by_color(town.members) returns computers
       and with_colors(town.members) returns members {
     (current, twin) =
       (Survey(games.0, names, computers, now), Survey(games.1, names, computers, now))
-    prove every member in members { is_seated_apart(member.client(), member.color, reader) }
+    prove every member in members { is_told_apart(member.client(), member.color, reader) }
     if current.introduction() returns first and twin.introduction() returns second {
       announcing_keeps_secrets(
         Town { members, survey: current },
@@ -128,8 +128,8 @@ proof fn departing_keeps_secrets(
   require look_alike(one, other, reader)
   claim if one.survey is some(current)
       and other.survey is some(twin)
-      and seat_of(one.members, client) returns seat
-      and one.if_playing(one.members[seat].color) is some(color)
+      and position_of(one.members, client) returns at
+      and one.standing(one.members[at].color) is :seated(color)
       and without(one, client) returns members
       and has_person(members)
       and survey.retired(current, atlas, color, now) returns first
@@ -141,8 +141,8 @@ proof fn departing_keeps_secrets(
 
   if one.survey is some(current)
       and other.survey is some(twin)
-      and seat_of(one.members, client) returns seat
-      and one.if_playing(one.members[seat].color) is some(color)
+      and position_of(one.members, client) returns at
+      and one.standing(one.members[at].color) is :seated(color)
       and without(one, client) returns members
       and has_person(members) {
     survey.retiring_keeps_secrets(current, twin, reader.color, atlas, color, now)
@@ -208,7 +208,7 @@ proof fn playing_keeps_secrets(
 
   if one.survey is some(current)
       and other.survey is some(twin)
-      and one.if_playing(player) is some(color) {
+      and one.standing(player) is :seated(color) {
     survey.playing_keeps_secrets(current, twin, reader.color, atlas, color, moves, now)
     if survey.played(current, atlas, color, moves.0, now) returns first
         and survey.played(twin, atlas, color, moves.1, now) returns second

@@ -158,10 +158,10 @@ test "silence closes everyone on the hour, and never anyone who is in a game" (s
   set_time_limit(120s)
   var rng = random.new(seed)
   with_server(move_time: 5m, () => {
-    var guests = List.filled_by(6, seat => connect_guest("c{seat}"))
+    var guests = List.filled_by(6, at => connect_guest("c{at}"))
     for round in 0..80 {
-      for seat, edit guest in guests {
-        connection = "c{seat}"
+      for at, edit guest in guests {
+        connection = "c{at}"
         guest.attend(connection, "")
         if rng.chance(if guest.is_awake { 0.08 } else { 0.03 }) {
           guest.is_awake = not guest.is_awake
@@ -171,7 +171,7 @@ test "silence closes everyone on the hour, and never anyone who is in a game" (s
           // Part of a line isn't a line. It's only a space, so it doesn't spoil the next.
           if rng.chance(0.05) { guest.attend(connection, " ") }
         } else if guest.name == "" {
-          guest.name = "g{round}x{seat}"
+          guest.name = "g{round}x{at}"
           guest.attend(connection, "join soke {guest.name}\n")
         } else {
           line = rng.choice(["pass", "pass", "pass", "pass", "start", "map", "dig", ""])
