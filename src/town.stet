@@ -1,5 +1,6 @@
 // A town is a group of players who play together. Its methods decide who is told what, and leave
 // the sending to the hall.
+part town/membership, town/letters
 part proofs/town, proofs/town_lemmas, proofs/hiring
 
 import ./atlas { Atlas }
@@ -15,17 +16,11 @@ pub const max_members = 6
 
 pub type ClientId = distinct Int
 
-// Lines for one client, without the last newline. Gossip only tells of someone else's coming or
-// going, so a client who is behind can do without it.
-pub data Letter { to: ClientId, text: Text, is_gossip: Bool = false }
-
 // Why a command wasn't carried out, in words for the player who gave it.
 pub data Refused { reason: Text }
 
 const no_game = Refused { reason: "There's no game yet. Type start." }
 const already_playing = Refused { reason: "A game is already being played." }
-const town_is_full = Refused { reason: "That town is full." }
-const name_is_taken = Refused { reason: "That name is taken." }
 
 // A computer has no connection, and is sent no letters.
 type Occupant = person(ClientId) | computer(Skill)
@@ -99,146 +94,8 @@ fn Town.standing(self, color: Color?) -> Standing {
   if current.still_playing().has(own) { :seated(own) } else { :put_out }
 }
 
-fn has_person(members: [Member]) -> Bool { members.any(member => member.is_person()) }
-
-fn to_everyone(members: [Member], text: Str) -> List<Letter> {
-  members.filter_map(member => member.client()).map(client => Letter { to: client, text })
-}
-
-// Tells everyone of a coming or going. To the client who caused it, that's the answer to a command.
-fn gossip(members: [Member], cause: ClientId, text: Str) -> List<Letter> {
-  to_everyone(members, text).map(letter => Letter { ..letter, is_gossip: letter.to != cause })
-}
-
-spec fn has_no_gossip(letters: [Letter]) -> Bool {
-  every letter in letters { not letter.is_gossip }
-}
-
-spec fn is_gossip_to_others(letters: [Letter], cause: ClientId) -> Bool {
-  every letter in letters { letter.is_gossip == (letter.to != cause) }
-}
-
-fn roll_call(members: [Member]) -> Text {
-  names = members.map(member => match member.occupant {
-    :person(_) => "{member.name}"
-    :computer(skill) => "{member.name} ({skill.name})"
-  })
-
-  "In town: {names.join(", ")}."
-}
-
 fn position_of(members: [Member], client: ClientId) -> Int {
   members.find_where(member => member.client() == client) else panic("the hall knows who is here")
-}
-
-pub fn Town.join(edit self, client: ClientId, name: Name) -> List<Letter> fails Refused {
-  require @members.all(member => member.client() != client)
-
-  replaced = @computer_to_replace()
-  if @is_name_taken(name) { fail name_is_taken }
-
-  var letters = List<Letter>()
-  if replaced is some(at) {
-    letters = gossip(@members, client, "{@members[at].name} makes room.")
-    @members.remove(at)
-  }
-
-  hint = if @is_empty() {
-    "Type start when everyone is here. For a computer rival, type hire NAME."
-  } else if @survey is none {
-    "Type start when everyone is here."
-  } else {
-    "A game is under way. You can watch it, and play in the next."
-  }
-
-  @members.push(Member { occupant: :person(client), name })
-  letters
-    + gossip(@members, client, "{name} joins. {roll_call(@members)}")
-    + [Letter { to: client, text: hint }]
-}
-
-// Between games, the computer that was hired last makes room for a person. This is its position, or
-// none if there's room already.
-fn Town.computer_to_replace(self) -> Int? fails Refused {
-  if @members.size < max_members { return none }
-  if @survey is not none { fail town_is_full }
-  @members.find_last_where(member => not member.is_person()) else fail town_is_full
-}
-
-fn Town.hire(edit self, client: ClientId, name: Name, skill: Skill) -> List<Letter> fails Refused {
-  if @survey is not none { fail already_playing }
-  if @members.size >= max_members { fail town_is_full }
-  if @is_name_taken(name) { fail name_is_taken }
-
-  employer = @members[position_of(@members, client)].name
-  @members.push(Member { occupant: :computer(skill), name })
-  gossip(@members, client, "{employer} hires {name}. {roll_call(@members)}")
-}
-
-fn Town.fire(edit self, client: ClientId, name: Name) -> List<Letter> fails Refused {
-  if @survey is not none { fail already_playing }
-  at = @members.find_where(member => member.name == name)
-    else fail Refused { reason: "Nobody here has that name." }
-  if @members[at].is_person() { fail Refused { reason: "Only a computer can be fired." } }
-
-  letters = gossip(@members, client, "{@members[position_of(@members, client)].name} fires {name}.")
-  @members.remove(at)
-  letters
-}
-
-// The name of an inspector who left stays on the board until the game ends.
-fn Town.is_name_taken(self, name: Name) -> Bool {
-  @members.any(member => member.name == name)
-    or (@survey is some(current) and current.names.any((_, used) => used == name))
-}
-
-pub fn Town.leave(edit self, atlas: Atlas, client: ClientId, now: MonotonicTime) -> List<Letter> {
-  // A final report holds up every other town, so none is worked out for an empty one.
-  claim if (old @members).all(member => not member.is_person() or member.client() == client) {
-    @is_empty() and evidence.explain never called
-  }
-
-  // The only color that goes out of the game is the leaver's.
-  claim every leaver in old @members {
-    every member in old @members {
-      leaver.client() != client
-        or member.color == leaver.color
-        or keeps_seat(old self, self, member)
-    }
-  }
-
-  // A seated player's leaving is news of the game, and anyone else's is gossip.
-  claim any leaver in old @members {
-    leaver.client() == client
-      and if leaver.color is some(color)
-          and old @survey is some(was)
-          and survey.has_seat(was, color) {
-            has_no_gossip(result)
-          } else {
-            is_gossip_to_others(result, client)
-          }
-  }
-
-  at = position_of(@members, client)
-  member = @members[at]
-  news = "{member.name} leaves town."
-  standing = @standing(member.color)
-  letters = if standing is :seated(_) {
-    to_everyone(@members, news)
-  } else {
-    gossip(@members, client, news)
-  }
-
-  @members.remove(at)
-  if not has_person(@members) {
-    self = Town {}
-    return letters
-  }
-
-  :seated(color) = standing else return letters
-  edit current = @survey else panic("members have seats only during a game")
-  notices = current.retire(atlas, color, now)
-  letters + @announce(notices, now)
 }
 
 pub fn Town.carry_out(
@@ -419,42 +276,4 @@ fn Town.announce(edit self, notices: [Notice], now: MonotonicTime) -> List<Lette
 fn Town.after_game(self, member: Member, now: MonotonicTime) -> Member {
   excused_until = if excuses_silence(@standing(member.color)) { now } else { member.excused_until }
   Member { occupant: member.occupant, name: member.name, excused_until }
-}
-
-// A person, and what they're told if the game asks for a move.
-data Addressee { client: ClientId, color: Color?, prompt: Text }
-
-fn addressees(members: [Member], current: Survey) -> List<Addressee> {
-  members.filter_map(member => {
-    Addressee {
-      client: try member.client(),
-      color: member.color,
-      prompt: current.prompt(member.color),
-    }
-  })
-}
-
-fn address(audience: [Addressee], notices: [Notice]) -> List<Letter> {
-  claim result == all_copies(audience, notices)
-  claim has_no_gossip(result)
-
-  notices.flat_map(notice => {
-    audience.filter(each => is_for(notice, each)).map(each => letter_for(each, notice))
-  })
-}
-
-fn is_for(notice: Notice, addressee: Addressee) -> Bool {
-  match notice {
-    :to_all(_) | :prompt => true
-    :to_one(color, _) => addressee.color == color
-  }
-}
-
-fn letter_for(addressee: Addressee, notice: Notice) -> Letter {
-  text = match notice {
-    :to_all(text) | :to_one(_, text) => text
-    :prompt => addressee.prompt
-  }
-
-  Letter { to: addressee.client, text }
 }
