@@ -1,6 +1,7 @@
 // A town is a group of players who play together. Its methods decide who is told what, and leave
-// the sending to the hall.
-part town/membership, town/letters
+// the sending to the hall. This file has its members and where they stand, and hands each order to
+// one of the parts in town/.
+part town/membership, town/starting, town/playing, town/letters
 part proofs/town, proofs/town_lemmas, proofs/hiring
 
 import ./atlas { Atlas }
@@ -94,6 +95,13 @@ fn Town.standing(self, color: Color?) -> Standing {
   if current.still_playing().has(own) { :seated(own) } else { :put_out }
 }
 
+// When a member's silence counts from, or none while it's excused.
+pub fn Town.silent_since(self, client: ClientId, last_line_at: MonotonicTime) -> MonotonicTime? {
+  member = @members[position_of(@members, client)]
+  if excuses_silence(@standing(member.color)) { return none }
+  max(last_line_at, member.excused_until else last_line_at)
+}
+
 fn position_of(members: [Member], client: ClientId) -> Int {
   members.find_where(member => member.client() == client) else panic("the hall knows who is here")
 }
@@ -146,134 +154,3 @@ pub fn Town.carry_out(
 }
 
 fn Town.current(self) -> read Survey fails Refused { @survey else fail no_game }
-
-fn Town.start(edit self, atlas: Atlas, now: MonotonicTime) -> List<Letter> fails Refused {
-  claim succeeds == (old @survey is none)
-  claim if succeeds { has_no_gossip(result) }
-  claim if fails refused { refused == already_playing and identical(self, old self) }
-
-  // The game that's played is the one that was drawn, and it isn't picked from several.
-  claim Game.generate.calls.size <= 1
-  claim before Town.begin(_, game, _) {
-    any Game.generate(_, _) returned drawn { identical(game, drawn) }
-  }
-
-  if @survey is not none { fail already_playing }
-  @begin(Game.generate(atlas, Color.all[..@members.size]), now)
-}
-
-fn Town.begin(edit self, take game: Game, now: MonotonicTime) -> List<Letter> {
-  fresh = Survey(game, names_by_color(@members), computers_by_color(@members), now)
-  notices = fresh.introduction()
-  self = Town { members: with_colors(copy @members), survey: fresh }
-  @announce(notices, now)
-}
-
-fn with_colors(take members: List<Member>) -> List<Member> {
-  claim result.size == (old members).size and result.size <= max_members
-  claim every at, member in result {
-    member == Member { ..(old members)[at], color: Color.all[at] }
-  }
-
-  for at, edit member in members { member.color = Color.all[at] }
-  members
-}
-
-fn names_by_color(members: [Member]) -> Names {
-  var names = Names()
-  for at, member in members { names[Color.all[at]] = member.name }
-  names
-}
-
-fn computers_by_color(members: [Member]) -> Computers {
-  claim every color: Color {
-    result.has(color) == (members.get(Int(color)) is some(member) and not member.is_person())
-  }
-
-  var computers = Computers()
-  for at, member in members {
-    if member.occupant is :computer(skill) { computers[Color.all[at]] = skill }
-  }
-
-  computers
-}
-
-pub fn Town.is_computer_due(self) -> Bool { @survey?.computer_due() is not none }
-
-// This has a computer's pours in it, so it's only for choosing that computer's move.
-pub fn Town.situation(self) -> Situation? { @survey?.situation() }
-
-// Plays for the computer that's due, in just the way that a person's move is played.
-pub fn Town.play_computer(edit self, atlas: Atlas, move: Move, now: MonotonicTime) -> List<Letter>
-    fails Refused {
-  @play(atlas, @survey?.computer_due(), move, now)
-}
-
-fn Town.play(
-  edit self,
-  atlas: Atlas,
-  player: Color?,
-  move: Move,
-  now: MonotonicTime,
-) -> List<Letter> fails Refused {
-  standing = @standing(player)
-  edit current = @survey else fail no_game
-  :seated(color) = standing
-    else fail Refused { reason: "You're only watching until the next game." }
-  notices = current.play(atlas, color, move, now) catch refusal {
-    fail Refused { reason: words.refusal(refusal) }
-  }
-
-  @announce(notices, now)
-}
-
-// When a member's silence counts from, or none while it's excused.
-pub fn Town.silent_since(self, client: ClientId, last_line_at: MonotonicTime) -> MonotonicTime? {
-  member = @members[position_of(@members, client)]
-  if excuses_silence(@standing(member.color)) { return none }
-  max(last_line_at, member.excused_until else last_line_at)
-}
-
-pub fn Town.is_late(self, move_time: Duration, now: MonotonicTime) -> Bool {
-  @survey is some(current) and current.late_person(move_time, now) is not none
-}
-
-pub fn Town.hurry(
-  edit self,
-  atlas: Atlas,
-  move_time: Duration,
-  now: MonotonicTime,
-) -> List<Letter> {
-  claim every member in old @members {
-    keeps_seat(old self, self, member)
-      or (member.color is some(color)
-        and old @survey is some(was)
-        and survey.misses_third(was, color, move_time, now))
-  }
-
-  claim has_no_gossip(result)
-
-  edit current = @survey else return []
-  notices = current.hurry(atlas, move_time, now)
-  @announce(notices, now)
-}
-
-// Addresses a game's notices. Then a game that's over is put away, and everyone waits for the next.
-fn Town.announce(edit self, notices: [Notice], now: MonotonicTime) -> List<Letter> {
-  claim (@survey is none) == (old @survey is some(before) and before.is_over())
-  claim has_no_gossip(result)
-
-  current = @survey else panic("notices come from a game")
-  letters = address(addressees(@members, current), notices)
-  if current.is_over() {
-    self = Town { members: @members.map(member => @after_game(member, now)) }
-  }
-
-  letters
-}
-
-// What a member takes from the game that has just ended.
-fn Town.after_game(self, member: Member, now: MonotonicTime) -> Member {
-  excused_until = if excuses_silence(@standing(member.color)) { now } else { member.excused_until }
-  Member { occupant: member.occupant, name: member.name, excused_until }
-}
