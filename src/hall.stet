@@ -56,16 +56,21 @@ pub fn Hall.tell(edit self, edit tx: Tx, client: ClientId, text: Str) {
   edit outbox = @clients.at_to_edit(client).outbox
   if outbox.is_last { return }
 
-  outbox.is_last = outbox.text.size + text.size > max_outbox_size
-  outbox.text.add(if outbox.is_last { "You fell too far behind. Goodbye." } else { text })
+  is_too_far_behind = outbox.text.size + text.size > max_outbox_size
+  outbox.text.add(if is_too_far_behind { "You fell too far behind. Goodbye." } else { text })
   outbox.text.push('\n')
   tx.wake_all(output_signal(client))
-  if outbox.is_last { tx.wake_all(last_words_signal(client)) }
+  if is_too_far_behind { @end_outbox(edit tx, client) }
 }
 
 // Ends a client's connection once it has been sent these last words.
 pub fn Hall.dismiss(edit self, edit tx: Tx, client: ClientId, text: Str) {
   @tell(edit tx, client, text)
+  @end_outbox(edit tx, client)
+}
+
+// Nothing more is added to the outbox, and the client's time to read it begins.
+fn Hall.end_outbox(edit self, edit tx: Tx, client: ClientId) {
   @clients.at_to_edit(client).outbox.is_last = true
   tx.wake_all(last_words_signal(client))
 }
@@ -160,6 +165,16 @@ fn Hall.remove_from_town(edit self, edit tx: Tx, client: ClientId, name: Name) {
   @deliver(edit tx, name, letters)
 }
 
+// Runs background work so that a panic or a refusal is only logged. Returns whether it finished.
+fn attempt(complaint: LogLine, work: concurrent fn() fails Refused) -> Bool {
+  tasks.isolated(work) catch why {
+    Log.line("{complaint}: {why}")
+    return false
+  }
+
+  true
+}
+
 fn Hall.is_too_silent(self, client: ClientId, state: Client, now: MonotonicTime) -> Bool {
   if now - state.last_line_at < max_silence { return false }
   name = state.town else return true
@@ -185,18 +200,14 @@ fn Hall.dismiss_silent_clients(edit self, edit tx: Tx) {
 pub fn keep_time(move_time: Duration) {
   while tasks.sleep(250ms) is :woke {
     for name in shared_state.read(Shared, state => state.late_towns(move_time)) {
-      tasks.isolated(() => {
+      _ = attempt("couldn't move a late game on", () => {
         shared_state.change(Shared, (state, tx) => state.hurry(edit tx, name, move_time))
-      }) catch why {
-        Log.line("couldn't move a late game on: {why}")
-      }
+      })
     }
 
-    tasks.isolated(() => {
+    _ = attempt("couldn't close the silent connections", () => {
       shared_state.change(Shared, (state, tx) => state.dismiss_silent_clients(edit tx))
-    }) catch why {
-      Log.line("couldn't close the silent connections: {why}")
-    }
+    })
   }
 }
 
@@ -231,22 +242,21 @@ pub fn run_computers() {
 fn move_computer(name: Name) {
   seen = shared_state.read(Shared, state => state.situation(name)) else return
   atlas = shared_state.read(Shared, state => copy state.atlas)
-  tasks.isolated(() => {
+  has_finished = attempt("a computer couldn't move, so it passes", () => {
     luck = Random.below(Int.max_value())  // A fresh draw, so that nobody can work out a pour.
     move = cores.compute(() => seen.choose(atlas.value, luck)) else return
     shared_state.change(Shared, (state, tx) => state.play_computer(edit tx, name, seen, move))
-  }) catch why {
-    Log.line("a computer couldn't move, so it passes: {why}")
-    pass_computer(name, seen)
-  }
+  })
+
+  if not has_finished { pass_computer(name, seen) }
 }
 
 // Only a bug leads here. No timeout would move the game on, so this has to.
 fn pass_computer(name: Name, seen: Situation) {
-  tasks.isolated(() => {
+  has_passed = attempt("a computer couldn't pass", () => {
     shared_state.change(Shared, (state, tx) => state.play_computer(edit tx, name, seen, :pass))
-  }) catch why {
-    Log.line("a computer couldn't pass: {why}")
-    _ = tasks.sleep(250ms)  // It's still due, and would be tried again at once.
-  }
+  })
+
+  // It's still due, and would be tried again at once.
+  if not has_passed { _ = tasks.sleep(250ms) }
 }

@@ -1,5 +1,6 @@
 import random
 import sim
+import system { FakeLog }
 import ./samples { ready_atlas }
 
 // Ann founds soke, hires zed and starts.
@@ -34,12 +35,13 @@ BrokenRandom is Random {
 }
 
 test "a computer whose thinking panics passes, and doesn't stall its game"
-    with Shared = new(ready_atlas) {
+    with Shared = new(ready_atlas), Log = FakeLog {} {
   ann = shared_state.change(Shared, (state, tx) => state.found_town(edit tx, :novice))
   sim.allow_panics(1)
   with Random = BrokenRandom {} { _ = tasks.within(1s, run_computers) }
   outbox = shared_state.change(Shared, (state, _) => state.take_outbox(ann))
   expect outbox.text == "zed (blue) passes.\n"
+  expect Log.lines == [`a computer couldn't move, so it passes: "the work panicked"`]
 }
 
 // Ann is the one who falls behind. The host never leaves, and so hears all that happens.
