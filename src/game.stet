@@ -1,6 +1,6 @@
 // The rules of one game. All that's public is on the Board. The real drains and the pours are
 // private to this module, so no other can show them by mistake.
-part proofs/game
+part proofs/secrets/game, proofs/computers/game, proofs/arrows/game
 
 import random
 import ./atlas { Atlas }

@@ -10,7 +10,7 @@ import ./survey { Survey }
 import ./talk
 import ./town { Town }
 
-// The secrets are reached only through the methods that src/proofs/town.stet is about.
+// The secrets are reached only through the methods that proofs/secrets/town.stet is about.
 claim never uses Game.pours_of except [Survey.answer, Survey.situation]
 claim never uses Survey.answer except [Town.carry_out]
 claim never uses Survey.situation except [Town.situation]
@@ -19,7 +19,7 @@ claim never uses Game.open except [Town.carry_out, Town.play_computer]
 claim never uses Game.stake except [Town.carry_out, Town.play_computer]
 claim never uses Game.reveal except [Town.carry_out, Town.play_computer, Town.leave, Town.hurry]
 
-// Players are put out only by the methods that src/proofs/staying.stet and Town's claims cover.
+// Players are put out only by the methods that proofs/seats/survey.stet and Town's claims cover.
 claim never uses Game.retire except [Survey.retire, Survey.hurry]
 claim never uses Survey.retire except [Town.leave]
 claim never uses Survey.hurry except [Town.hurry]

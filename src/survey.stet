@@ -1,5 +1,5 @@
 // A game as its players meet it: with their names, a time limit, and words for all that happens.
-part proofs/survey, proofs/staying, proofs/choosing, proofs/sketching
+part proofs/secrets/survey, proofs/seats/survey, proofs/computers/survey, proofs/arrows/survey
 
 import ./atlas { Atlas }
 import ./command { Move, Question, Skill }

@@ -2,7 +2,7 @@
 // the sending to the hall. This file has its members and where they stand, and hands each order to
 // one of the parts in town/.
 part town/membership, town/starting, town/playing, town/letters
-part proofs/town, proofs/town_lemmas, proofs/hiring
+part proofs/secrets/town, proofs/secrets/town_lemmas, proofs/computers/town, proofs/gossip/town
 
 import ./atlas { Atlas }
 import ./command { Move, Name, Order, Question, Skill }

@@ -71,6 +71,10 @@ fn Town.outcome_of(
   :sent(@carry_out(atlas, client, order, now) catch refused { return :refused(refused) })
 }
 
+fn Town.outcome_for_computer(edit self, atlas: Atlas, move: Move, now: MonotonicTime) -> Outcome {
+  :sent(@play_computer(atlas, move, now) catch refused { return :refused(refused) })
+}
+
 pub fn beginning_keeps_secrets(
   town: Town,
   games: (Game, Game),
@@ -195,6 +199,31 @@ pub fn moving_keeps_secrets(
   proof playing_keeps_secrets(one, other, reader, atlas, player, moves, now)
   here = one.outcome_of(atlas, client, :move(moves.0), now)
   there = other.outcome_of(atlas, client, :move(moves.1), now)
+  proof_only(
+    (is_telling and (here, there) is (:sent(_), :sent(_)))
+      or go_alike(one, other, (here, there), reader)
+  )
+}
+
+// Unless it's the reader, the computer may pour in a different street in each town.
+pub fn a_computers_move_keeps_secrets(
+  take one: Town,
+  take other: Town,
+  reader: Reader,
+  atlas: Atlas,
+  moves: (Move, Move),
+  now: MonotonicTime,
+) -> ProofOnly<Bool> fails nothing {
+  proved require look_alike(one, other, reader)
+  proved require moves.0 == moves.1
+    or (one.survey?.computer_due() != reader.color and moves is (:pour(_), :pour(_)))
+  claim result
+
+  spec is_telling = tells_apart(moves.0, one, other)
+  spec player = one.survey?.computer_due()
+  proof playing_keeps_secrets(one, other, reader, atlas, player, moves, now)
+  here = one.outcome_for_computer(atlas, moves.0, now)
+  there = other.outcome_for_computer(atlas, moves.1, now)
   proof_only(
     (is_telling and (here, there) is (:sent(_), :sent(_)))
       or go_alike(one, other, (here, there), reader)

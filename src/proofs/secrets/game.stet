@@ -29,22 +29,3 @@ pub proof fn new_games_look_alike(
     look_alike(one, other, reader)
   }
 }
-
-pub spec fn is_real(game: Game, route: Route) -> Bool {
-  flows(game.drains, route.from, route.through)
-}
-
-pub spec fn is_real_link(game: Game, link: Link) -> Bool { link.is_in(game.drains) }
-
-// Every color that was seen came from somewhere in the real drains.
-pub proof fn real_drains_are_possible(game: Game, reader: Color?, own_pours: [Pour]) {
-  require every pour in own_pours { game.pours.has(pour) }
-  claim deduction.is_possible(game.drains, game.board, reader, own_pours)
-}
-
-// What one inspector knows is true of the real drains.
-pub proof fn own_pours_are_accounted_for(game: Game, color: Color) {
-  claim if game.pours_of(color) returns pours {
-    accounts_for(Secrets { drains: game.drains, pours }, game.board)
-  }
-}

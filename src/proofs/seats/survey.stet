@@ -1,6 +1,8 @@
 // Proves the rule Seats in NOTES.md for a game: an inspector is out only by going, or by missing
-// three moves in a row. Nothing calls this code. The claims aren't on Survey's own methods, because
-// the secrecy proofs would then be unable to look inside them.
+// three moves in a row. The claims that use `keeps_seat` carry that over to a town.
+//
+// Nothing calls this code. These claims aren't on Survey's own methods, because the secrecy proofs
+// would then be unable to look inside them.
 part of survey
 
 pub spec fn has_seat(survey: Survey, color: Color) -> Bool {
@@ -90,23 +92,4 @@ pub fn a_timeout_puts_out_just_at_the_third_miss(
   }
 
   _ = survey.hurry(atlas, move_time, now)
-}
-
-// However late it is, a timeout takes neither a computer's seat nor its move.
-pub fn a_computer_never_runs_out_of_time(
-  edit survey: Survey,
-  atlas: Atlas,
-  move_time: Duration,
-  now: MonotonicTime,
-) {
-  claim before Game.pass(_, color) { not (old survey).computers.has(color) }
-  claim before Game.retire(_, color) { not (old survey).computers.has(color) }
-
-  _ = survey.hurry(atlas, move_time, now)
-}
-
-// Whoever a game is waiting for, either a computer is asked to move or a person is timed.
-pub proof fn no_game_waits_for_nobody(survey: Survey, move_time: Duration, now: MonotonicTime) {
-  require not survey.is_over() and now - survey.asked_at >= move_time
-  claim survey.computer_due() is not none or survey.late_person(move_time, now) is not none
 }
