@@ -410,22 +410,3 @@ pub fn Game.reveal(self) -> Secrets? {
 
   if @board.turns.phase == :over { Secrets { drains: @drains, pours: @pours } } else { none }
 }
-
-// Wherever an inspector pours, the board ends up the same, and so does what each rival may see.
-pub fn pouring_is_secret(
-  game: Game,
-  color: Color,
-  here: Street,
-  there: Street,
-  rival: Color,
-) -> ProofOnly<Bool> {
-  claim if succeeds { result }
-
-  var one = game, other = game
-  one.pour(color, here)
-  other.pour(color, there)
-  proof_only(
-    identical(one.board, other.board)
-      and (rival == color or one.pours_of(rival) == other.pours_of(rival))
-  )
-}

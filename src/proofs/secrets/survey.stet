@@ -1,5 +1,5 @@
 // Proves that a game's words keep its secrets, by comparing two games that differ only in those.
-// Nothing calls this code.
+// It's the bottom layer of the proof in town.stet. Nothing calls this code.
 part of survey
 
 pub spec fn look_alike(one: Survey, other: Survey, reader: Color?) -> Bool {
@@ -73,6 +73,7 @@ pub spec fn go_alike(one: Step, other: Step, reader: Color?) -> Bool {
     and (one.survey.is_over() or read_alike(one.notices, other.notices, reader))
 }
 
+// An inspector goes out of the game.
 pub proof fn retiring_keeps_secrets(
   one: Survey,
   other: Survey,
@@ -103,6 +104,8 @@ pub proof fn hurrying_keeps_secrets(
   }
 }
 
+// Anyone but the reader may pour in a different street in each game, and the reader is left with
+// the same board and the same pours of their own in both.
 pub proof fn playing_keeps_secrets(
   one: Survey,
   other: Survey,

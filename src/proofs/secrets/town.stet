@@ -3,6 +3,13 @@
 // thing that can happen sends that reader the same words and leaves them looking alike, unless an
 // opening or a verdict differs or both games end.
 //
+// The proofs come in three layers. For example, when someone goes:
+// - Here, `leaving_keeps_secrets` is about the whole event, for any member, as Town.leave has it.
+// - In town_lemmas.stet, `announcing_a_departure_keeps_secrets` is a step toward that. It's about
+//   the letters to those who stay, when the leaver had a seat.
+// - In survey.stet, `retiring_keeps_secrets` is about the game alone. It compares the notices of
+//   Survey.retire, before they're addressed to anyone.
+//
 // Nothing calls this code. Add a proof here for any new kind of Order, or pub method of Town.
 part of town
 
@@ -117,7 +124,7 @@ pub fn leaving_keeps_secrets(
   claim result
 
   proof unfold Town.leave
-  proof departing_keeps_secrets(one, other, reader, atlas, client, now)
+  proof announcing_a_departure_keeps_secrets(one, other, reader, atlas, client, now)
   (here, there) = (one.leave(atlas, client, now), other.leave(atlas, client, now))
   proof_only(go_alike(one, other, (:sent(here), :sent(there)), reader))
 }

@@ -86,6 +86,7 @@ proof fn announcing_keeps_secrets(
   }
 }
 
+// The step for `beginning_keeps_secrets`.
 proof fn introducing_keeps_secrets(
   town: Town,
   games: (Game, Game),
@@ -116,8 +117,8 @@ proof fn introducing_keeps_secrets(
   }
 }
 
-// What's announced to those who stay when a player leaves.
-proof fn departing_keeps_secrets(
+// The step for `leaving_keeps_secrets`, in the case where the leaver had a seat and a person stays.
+proof fn announcing_a_departure_keeps_secrets(
   one: Town,
   other: Town,
   reader: Reader,
@@ -159,6 +160,7 @@ proof fn departing_keeps_secrets(
   }
 }
 
+// The step for `hurrying_keeps_secrets`.
 proof fn timing_out_keeps_secrets(
   one: Town,
   other: Town,
@@ -188,6 +190,7 @@ proof fn timing_out_keeps_secrets(
   }
 }
 
+// The step for `moving_keeps_secrets` and `a_computers_move_keeps_secrets`.
 proof fn playing_keeps_secrets(
   one: Town,
   other: Town,
