@@ -1,6 +1,6 @@
 import random
 import ./game { Game }
-import ./samples { sample_network }
+import ./samples { ready_atlas, sample_network }
 import ./turns { Color }
 
 fn finish(edit game: Game) -> Secrets {
@@ -19,7 +19,7 @@ test "a link is proved, supported or untested" {
   expect game.reveal() is none
 
   secrets = finish(edit game)
-  evidence = explain(Atlas(), game.board, secrets)
+  evidence = explain(ready_atlas, game.board, secrets)
   expect evidence.size == 15
 
   // Abbey's dye missed Elder, and Baker is its only other way out.
@@ -34,10 +34,9 @@ test "a link is proved, supported or untested" {
 }
 
 test "a settled claim is evidence too, and dye isn't matched with another day's opening" {
-  atlas = Atlas()
   var game = Game(sample_network(), [], [:red])
   game.pour(:red, :abbey)
-  _ = game.stake(atlas, :red, Route { from: :dyers, through: :high }, 1)
+  _ = game.stake(ready_atlas, :red, Route { from: :dyers, through: :high }, 1)
   while game.board.turns.day == 1 { game.pass(:red) }
   game.pour(:red, :ivy)
   _ = game.open(:red, :grove)
@@ -45,7 +44,7 @@ test "a settled claim is evidence too, and dye isn't matched with another day's 
   secrets = finish(edit game)
   expect routes(gather_clues(game.board, secrets.pours))
     == [(:ivy, :grove, false), (:dyers, :high, false)]
-  expect explain(atlas, game.board, secrets)[Int(Street.dyers)].support
+  expect explain(ready_atlas, game.board, secrets)[Int(Street.dyers)].support
     is :proved([Clue { source: :claim(_), .. }])
 }
 
@@ -58,17 +57,16 @@ fn is_true_in(network: Network, clue: Clue) -> Bool {
   is_on_path(network, clue.finding.route.from, clue.finding.route.through) == clue.finding.is_true
 }
 
-fn forces(atlas: Atlas, clues: [Clue], link: Link) -> Bool {
-  atlas.networks.all(network => {
+fn forces(clues: [Clue], link: Link) -> Bool {
+  ready_atlas.networks.all(network => {
     network.next(link.from) == link.to or clues.any(clue => not is_true_in(network, clue))
   })
 }
 
 test "in a random game every clue is true, and every proof is sound with nothing to spare" {
   set_time_limit(120s)
-  atlas = Atlas()
   var rng = random.new(each(0..6))
-  drains = atlas.networks[rng.below(atlas.networks.size)]
+  drains = ready_atlas.networks[rng.below(ready_atlas.networks.size)]
   var game = Game(drains, [], Color.all[..rng.between(2, 6)])
   while game.board.turns.due().first() is some(color) {
     (street, other) = (Street.all[rng.below(16)], Street.all[rng.below(16)])
@@ -77,7 +75,7 @@ test "in a random game every clue is true, and every proof is sound with nothing
     } else if rng.chance(0.9) {
       _ = game.open(color, street)
     } else {
-      _ = game.stake(atlas, color, Route { from: street, through: other }, 1)
+      _ = game.stake(ready_atlas, color, Route { from: street, through: other }, 1)
     }
   }
 
@@ -85,17 +83,17 @@ test "in a random game every clue is true, and every proof is sound with nothing
   all_clues = gather_clues(game.board, secrets.pours)
   expect all_clues.all(clue => is_true_in(drains, clue))
 
-  for evidence in explain(atlas, game.board, secrets) {
+  for evidence in explain(ready_atlas, game.board, secrets) {
     link = evidence.link
     expect drains.next(link.from) == link.to
     match evidence.support {
       :proved(clues) => {
-        expect clues.all(clue => all_clues.has(clue)) and forces(atlas, clues, link)
+        expect clues.all(clue => all_clues.has(clue)) and forces(clues, link)
         for spared in clues {
-          expect not forces(atlas, clues.filter(clue => clue != spared), link)
+          expect not forces(clues.filter(clue => clue != spared), link)
         }
       }
-      :likely(odds, _) => expect odds.in_favor > 0 and not forces(atlas, all_clues, link)
+      :likely(odds, _) => expect odds.in_favor > 0 and not forces(all_clues, link)
     }
   }
 }

@@ -40,9 +40,9 @@ test "only a busy street in rush hour costs more" {
 
 test "nobody opens what they can't pay for, and each day brings a new budget" {
   var game = first_morning()
-  _ = game.stake(Atlas(), :red, route(:outfall, :king), 10)
+  _ = game.stake(ready_atlas, :red, route(:outfall, :king), 10)
   game.pass(:blue)
-  _ = game.stake(Atlas(), :red, route(:outfall, :king), 5)
+  _ = game.stake(ready_atlas, :red, route(:outfall, :king), 5)
   game.pass(:blue)
   _ = game.open(:red, :king)
   game.pass(:blue)
@@ -76,39 +76,36 @@ test "moves come in their proper order" {
 fn route(from: Street, through: Street) -> Route { Route { from, through } }
 
 test "a right claim wins at the odds, and a wrong one loses its stake" {
-  atlas = Atlas()
   var game = first_morning()
-  prize = game.board.odds(atlas, route(:abbey, :grove)).prize(10)
+  prize = game.board.odds(ready_atlas, route(:abbey, :grove)).prize(10)
   expect prize > 10
-  expect game.stake(atlas, :red, route(:abbey, :grove), 10).finding.is_true
-  expect not game.stake(atlas, :blue, route(:grove, :abbey), 7).finding.is_true
+  expect game.stake(ready_atlas, :red, route(:abbey, :grove), 10).finding.is_true
+  expect not game.stake(ready_atlas, :blue, route(:grove, :abbey), 7).finding.is_true
   expect (game.board.purse(:red), game.board.purse(:blue)) == (20 + prize, 13)
   expect game.board.winners() == [:red]
 }
 
 test "a claim that follows from a rival's claims earns nothing, and still takes the turn" {
-  atlas = Atlas()
   var game = first_morning()
   for each_route in [route(:abbey, :forge), route(:forge, :king)] {
-    expect game.stake(atlas, :red, each_route, 1).finding.is_true
-    expect game.stake(atlas, :blue, each_route, 10).gain() == 0
+    expect game.stake(ready_atlas, :red, each_route, 1).finding.is_true
+    expect game.stake(ready_atlas, :blue, each_route, 10).gain() == 0
   }
 
   game.pass(:red)
-  expect game.stake(atlas, :blue, route(:abbey, :king), 10).gain() == 0
+  expect game.stake(ready_atlas, :blue, route(:abbey, :king), 10).gain() == 0
   expect game.board.purse(:blue) == 20 and game.board.turns.due() == [:red]
 }
 
 test "a stake needs a turn, and the coins to cover it" {
-  atlas = Atlas()
   var game = first_morning()
-  expect game.stake(atlas, :blue, route(:abbey, :elder), 1) fails :not_your_move
+  expect game.stake(ready_atlas, :blue, route(:abbey, :elder), 1) fails :not_your_move
   for _ in 0..2 {
-    _ = game.stake(atlas, :red, route(:abbey, :elder), 10)
+    _ = game.stake(ready_atlas, :red, route(:abbey, :elder), 10)
     game.pass(:blue)
   }
 
-  expect game.stake(atlas, :red, route(:abbey, :baker), 1) fails :too_poor(1)
+  expect game.stake(ready_atlas, :red, route(:abbey, :baker), 1) fails :too_poor(1)
 }
 
 // Whoever's turn is next stakes a coin on the route.
@@ -138,11 +135,11 @@ test "whether the game goes on doesn't give away the last link" {
 }
 
 test "the game ends as soon as the settled claims leave one network" {
-  (atlas, drains) = (ready_atlas, sample_network())
+  drains = sample_network()
   var game = claim_sample_links(drains)
   for from in Street.all {
     for through in from.neighbors() {
-      odds = game.board.odds(atlas, route(from, through))
+      odds = game.board.odds(ready_atlas, route(from, through))
       if odds.in_favor > 0 and odds.against > 0 { game.stake_one(route(from, through)) }
     }
   }
@@ -150,7 +147,7 @@ test "the game ends as soon as the settled claims leave one network" {
   expect game.board.turns.phase == :over and game.board.turns.day == 3
   for from in Street.all {
     for through in Street.all.filter(street => drains.drains_through(from, street)) {
-      expect game.board.odds(atlas, route(from, through)).against == 0
+      expect game.board.odds(ready_atlas, route(from, through)).against == 0
     }
   }
 }

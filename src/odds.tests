@@ -1,3 +1,5 @@
+import ./samples { ready_atlas }
+
 fn right(from: Street, through: Street) -> Finding {
   Finding { route: Route { from, through }, is_true: true }
 }
@@ -6,39 +8,36 @@ fn wrong(from: Street, through: Street) -> Finding {
   Finding { route: Route { from, through }, is_true: false }
 }
 
-fn prize_after(atlas: Atlas, findings: [Finding], from: Street, through: Street) -> Int {
-  Odds.of(atlas, findings, Route { from, through }).prize(10)
+fn prize_after(findings: [Finding], from: Street, through: Street) -> Int {
+  Odds.of(ready_atlas, findings, Route { from, through }).prize(10)
 }
 
 test "a claim that follows earns nothing, however it follows" {
-  atlas = Atlas()
   chain = [right(:abbey, :forge), right(:forge, :king)]
-  expect prize_after(atlas, chain, :abbey, :forge) == 0
-  expect prize_after(atlas, chain, :abbey, :king) == 0
-  expect prize_after(atlas, [], :dyers, :outfall) == 0
-  expect prize_after(atlas, [], :dyers, :dyers) == 0
+  expect prize_after(chain, :abbey, :forge) == 0
+  expect prize_after(chain, :abbey, :king) == 0
+  expect prize_after([], :dyers, :outfall) == 0
+  expect prize_after([], :dyers, :dyers) == 0
 
   // Grove and King are both on Abbey's one path, so one of them drains through the other.
   fork = [right(:abbey, :grove), right(:abbey, :king), wrong(:king, :grove)]
-  expect prize_after(atlas, fork, :grove, :king) == 0
+  expect prize_after(fork, :grove, :king) == 0
 
   // A corner has only two ways out.
-  expect prize_after(atlas, [wrong(:abbey, :baker)], :abbey, :elder) == 0
+  expect prize_after([wrong(:abbey, :baker)], :abbey, :elder) == 0
 }
 
 test "a claim that doesn't follow still pays" {
-  atlas = Atlas()
-  expect prize_after(atlas, [], :abbey, :forge) > 0
-  expect prize_after(atlas, [right(:abbey, :king)], :abbey, :forge) > 0
-  expect prize_after(atlas, [right(:abbey, :forge)], :forge, :king) > 0
+  expect prize_after([], :abbey, :forge) > 0
+  expect prize_after([right(:abbey, :king)], :abbey, :forge) > 0
+  expect prize_after([right(:abbey, :forge)], :forge, :king) > 0
 }
 
 test "only the networks that fit are counted" {
-  atlas = Atlas()
-  at_first = Odds.of(atlas, [], Route { from: :abbey, through: :forge })
+  at_first = Odds.of(ready_atlas, [], Route { from: :abbey, through: :forge })
   expect at_first.in_favor + at_first.against == 100_352
 
-  backwards = Odds.of(atlas, [right(:abbey, :forge)], Route { from: :forge, through: :abbey })
+  backwards = Odds.of(ready_atlas, [right(:abbey, :forge)], Route { from: :forge, through: :abbey })
   expect backwards == Odds { in_favor: 0, against: at_first.in_favor }
 }
 
@@ -50,16 +49,15 @@ test "a prize is fair odds, rounded down, up to five to one" {
 }
 
 test "a census counts each route as a quote does" {
-  atlas = Atlas()
   findings = [right(:abbey, :forge), wrong(:pump, :lamb)]
   var census = network.Census()
-  for each in atlas.networks {
+  for each in ready_atlas.networks {
     if findings.all(finding => finding.is_true_of(each)) { census.add(each) }
   }
 
   for from in Street.all {
     for through in Street.all {
-      odds = Odds.of(atlas, findings, Route { from, through })
+      odds = Odds.of(ready_atlas, findings, Route { from, through })
       expect (census.count(from, through), census.total)
         == (odds.in_favor, odds.in_favor + odds.against)
     }

@@ -1,4 +1,3 @@
-import ./atlas { Atlas }
 import ./game { Game }
 import ./network { Network }
 import ./odds { Route }
@@ -6,18 +5,17 @@ import ./samples { ready_atlas, sample_network, sample_pipes }
 import ./street { Street }
 
 test "the report cites its clues by number, and admits what wasn't traced" {
-  atlas = Atlas()
   var game = Game(sample_network(), [], [:red, :blue])
   game.pour(:red, :abbey)
   game.pass(:blue)
   _ = game.open(:red, :elder)
   _ = game.open(:blue, :grove)
-  _ = game.stake(atlas, :red, Route { from: :pump, through: :lamb }, 1)
+  _ = game.stake(ready_atlas, :red, Route { from: :pump, through: :lamb }, 1)
   for color in [Color.red, :blue] { game.retire(color) }
 
   secrets = game.reveal() else panic("everyone has left")
   names: Names = Map.of_pairs([(:red, "ann"), (:blue, "bo")])
-  lines = write(names, secrets, evidence.explain(atlas, game.board, secrets))
+  lines = write(names, secrets, evidence.explain(ready_atlas, game.board, secrets))
     .lines()
     .map(line => copy line)
   expect lines.has("ann (red) poured at Abbey on day 1.") and lines.has("bo (blue) poured nothing.")

@@ -30,5 +30,6 @@ pub fn sample_network() -> Network {
   Network.of(sample_pipes()) else panic("the sample is a tree")
 }
 
-// The build works this out once, for tests that run many times.
+// The build works this out once, so that a test needn't. Only those of Atlas.new and main list the
+// networks for themselves.
 pub const ready_atlas: Atlas = Atlas()
