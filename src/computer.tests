@@ -1,27 +1,9 @@
 import ./game { Game }
+import ./sample_games { Habits, move_carelessly, play, random_drains }
 import ./samples { ready_atlas, sample_network }
 
 fn Game.situation(self, skill: Skill, color: Color) -> Situation {
   Situation { skill, color, board: @board, pours: @pours_of(color) }
-}
-
-fn Game.play(edit self, color: Color, move: Move) {
-  match move {
-    :pour(street) => @pour(color, street)
-    :open(street) => { _ = @open(color, street) }
-    :stake(route, stake) => { _ = @stake(ready_atlas, color, route, stake) }
-    :pass => @pass(color)
-  }
-}
-
-fn any_street(edit rng: random.Rng) -> Street { Street.all[rng.below(16)] }
-
-// A rival's move, which is often no use to them, and may be more than they can pay for.
-fn careless_move(edit rng: random.Rng, board: Board) -> Move {
-  if rng.chance(0.15) { return :pass }
-  if board.turns.phase == :dawn { return :pour(any_street(edit rng)) }
-  if rng.chance(0.6) { return :open(any_street(edit rng)) }
-  :stake(Route { from: any_street(edit rng), through: any_street(edit rng) }, 1)
 }
 
 test "among careless rivals, a computer pours daily and wastes no move, and a novice is never wrong" (
@@ -32,10 +14,11 @@ test "among careless rivals, a computer pours daily and wastes no move, and a no
   var rng = random.new(seed)
   colors = Color.all[..rng.between(1, 6)]
   seat = colors[rng.below(colors.size)]
-  var game = Game(ready_atlas.networks[rng.below(100_352)], rng.sample(Street.all, 6), colors)
+  drains = random_drains(edit rng)
+  var game = Game(drains, rng.sample(Street.all, 6), colors)
   while game.board.turns.due().first() is some(color) {
     if color != seat {
-      game.play(color, careless_move(edit rng, game.board)) catch _ { game.pass(color) }
+      move_carelessly(edit game, edit rng, color, Habits { passes: 0.15, opens: 0.6 })
       continue
     }
 
@@ -45,7 +28,7 @@ test "among careless rivals, a computer pours daily and wastes no move, and a no
       expect opening.day != game.board.turns.day or move != :open(opening.street)
     }
 
-    game.play(seat, move)
+    play(edit game, seat, move)
   }
 
   for settlement in game.board.settlements.filter(each => each.by == seat) {
@@ -84,7 +67,7 @@ test "a computer stakes no more than it has, and passes when it has nothing" {
 
   move = game.situation(each(Skill.all), :red).choose(ready_atlas, 0)
   expect if coins == 0 { move == :pass } else { move is :open(_) | :stake(_, 3) }
-  game.play(:red, move)
+  play(edit game, :red, move)
 }
 
 // Red's own dye is in the Outfall, where it shows nothing of the drains.

@@ -1,7 +1,8 @@
 import random
 import ./evidence
 import ./game { Game, Opening }
-import ./samples { ready_atlas, sample_network }
+import ./sample_games { Habits, abandon, careless_game, random_drains }
+import ./samples { is_on_path, ready_atlas, sample_network }
 
 fn Game.proved_for(self, reader: Color?) -> List<Link> {
   pours = if reader is some(color) { @pours_of(color) } else { [] }
@@ -32,11 +33,6 @@ test "a color isn't matched with another day's opening" {
   game.pour(:red, :ivy)
   _ = game.open(:red, :baker)
   expect game.proved_for(:red) == [] and game.proved_for(none) == []
-}
-
-// The model follows the pipes one at a time, and shares nothing with the code that it checks.
-fn is_on_path(network: Network, from: Street, through: Street) -> Bool {
-  from == through or (network.next(from) is some(next) and is_on_path(network, next, through))
 }
 
 // `source` is none if the color wasn't poured that day.
@@ -73,37 +69,15 @@ fn modeled_links(game: Game, reader: Color?) -> List<Link> {
     .filter(link => possible.all(network => network.next(link.from) == link.to))
 }
 
-// Stops after this many moves, if the game lasts that long. Players sometimes pour nothing, or
-// leave.
-fn play_at_random(edit rng: random.Rng, players: Int, moves: Int) -> Game {
-  var game = Game(ready_atlas.networks[rng.below(100_352)], [], Color.all[..players])
-  for _ in 0..moves {
-    color = game.board.turns.due().first() else break
-    (street, other) = (Street.all[rng.below(16)], Street.all[rng.below(16)])
-    if rng.chance(0.01) {
-      game.retire(color)
-    } else if rng.chance(0.1) {
-      game.pass(color)
-    } else if game.board.turns.phase == :dawn {
-      game.pour(color, street)
-    } else if rng.chance(0.85) {
-      _ = game.open(color, street)
-    } else {
-      _ = game.stake(ready_atlas, color, Route { from: street, through: other }, 1)
-    }
-  }
-
-  game
-}
-
 // The links that the report would call proved, if everyone left now.
 fn reported_links(take game: Game) -> List<Link> {
-  for color in Color.all { game.retire(color) }
-  secrets = game.reveal() else panic("everyone has left")
+  secrets = abandon(edit game)
   evidence.explain(ready_atlas, game.board, secrets)
     .filter(each => each.support is :proved(_))
     .map(each => each.link)
 }
+
+const habits = Habits { leaves: 0.01, passes: 0.1, opens: 0.85 }
 
 test "at any point, a reader gets just the links that they could prove, and the report has them all" (
   seed: u32,
@@ -112,7 +86,8 @@ test "at any point, a reader gets just the links that they could prove, and the 
   var rng = random.new(seed)
   players = rng.between(1, 6)
   moves = rng.below(20 * players)
-  game = play_at_random(edit rng, players, moves)
+  drains = random_drains(edit rng)
+  game = careless_game(edit rng, drains, players, habits, moves)
   reader = Color.all[..players].get(rng.below(players + 1))
 
   (links, reported) = (game.proved_for(reader), reported_links(game))
@@ -123,6 +98,7 @@ test "at any point, a reader gets just the links that they could prove, and the 
 test "someone who plays alone gets just the links that the report calls proved" (seed: u32) {
   set_time_limit(120s)
   var rng = random.new(seed)
-  game = play_at_random(edit rng, 1, 19)
+  drains = random_drains(edit rng)
+  game = careless_game(edit rng, drains, 1, habits, 19)
   expect game.proved_for(:red) == reported_links(game)
 }

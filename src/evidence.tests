@@ -1,12 +1,7 @@
 import random
 import ./game { Game }
-import ./samples { ready_atlas, sample_network }
-import ./turns { Color }
-
-fn finish(edit game: Game) -> Secrets {
-  for color in Color.all { game.retire(color) }
-  game.reveal() else panic("everyone has left")
-}
+import ./sample_games { Habits, abandon, careless_game, random_drains }
+import ./samples { is_on_path, ready_atlas, sample_network }
 
 fn routes(clues: [Clue]) -> List<(Street, Street, Bool)> {
   clues.map(clue => (clue.finding.route.from, clue.finding.route.through, clue.finding.is_true))
@@ -18,7 +13,7 @@ test "a link is proved, supported or untested" {
   for street in [Street.elder, :grove, :grove, :outfall] { _ = game.open(:red, street) }
   expect game.reveal() is none
 
-  secrets = finish(edit game)
+  secrets = abandon(edit game)
   evidence = explain(ready_atlas, game.board, secrets)
   expect evidence.size == 15
 
@@ -41,18 +36,14 @@ test "a settled claim is evidence too, and dye isn't matched with another day's 
   game.pour(:red, :ivy)
   _ = game.open(:red, :grove)
 
-  secrets = finish(edit game)
+  secrets = abandon(edit game)
   expect routes(gather_clues(game.board, secrets.pours))
     == [(:ivy, :grove, false), (:dyers, :high, false)]
   expect explain(ready_atlas, game.board, secrets)[Int(Street.dyers)].support
     is :proved([Clue { source: :claim(_), .. }])
 }
 
-// These follow the pipes one at a time, and share nothing with the code that they check.
-fn is_on_path(network: Network, from: Street, through: Street) -> Bool {
-  from == through or (network.next(from) is some(next) and is_on_path(network, next, through))
-}
-
+// These share nothing with the code that they check.
 fn is_true_in(network: Network, clue: Clue) -> Bool {
   is_on_path(network, clue.finding.route.from, clue.finding.route.through) == clue.finding.is_true
 }
@@ -66,20 +57,10 @@ fn forces(clues: [Clue], link: Link) -> Bool {
 test "in a random game every clue is true, and every proof is sound with nothing to spare" {
   set_time_limit(120s)
   var rng = random.new(each(0..6))
-  drains = ready_atlas.networks[rng.below(ready_atlas.networks.size)]
-  var game = Game(drains, [], Color.all[..rng.between(2, 6)])
-  while game.board.turns.due().first() is some(color) {
-    (street, other) = (Street.all[rng.below(16)], Street.all[rng.below(16)])
-    if game.board.turns.phase == :dawn {
-      game.pour(color, street)
-    } else if rng.chance(0.9) {
-      _ = game.open(color, street)
-    } else {
-      _ = game.stake(ready_atlas, color, Route { from: street, through: other }, 1)
-    }
-  }
-
-  secrets = finish(edit game)
+  drains = random_drains(edit rng)
+  players = rng.between(2, 6)
+  game = careless_game(edit rng, drains, players, Habits { opens: 0.9 }, moves: 20 * players)
+  secrets = game.reveal() else panic("every move has been made")
   all_clues = gather_clues(game.board, secrets.pours)
   expect all_clues.all(clue => is_true_in(drains, clue))
 

@@ -1,6 +1,7 @@
 import ./game { Game }
 import ./network { Network }
 import ./odds { Route }
+import ./sample_games { abandon }
 import ./samples { ready_atlas, sample_network, sample_pipes }
 import ./street { Street }
 
@@ -11,9 +12,8 @@ test "the report cites its clues by number, and admits what wasn't traced" {
   _ = game.open(:red, :elder)
   _ = game.open(:blue, :grove)
   _ = game.stake(ready_atlas, :red, Route { from: :pump, through: :lamb }, 1)
-  for color in [Color.red, :blue] { game.retire(color) }
 
-  secrets = game.reveal() else panic("everyone has left")
+  secrets = abandon(edit game)
   names: Names = Map.of_pairs([(:red, "ann"), (:blue, "bo")])
   lines = write(names, secrets, evidence.explain(ready_atlas, game.board, secrets))
     .lines()

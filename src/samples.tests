@@ -1,4 +1,4 @@
-// A town that tests in several modules use.
+// The networks that tests in several modules use, and a way to trace them.
 import ./atlas { Atlas }
 import ./network { Network, Pipes }
 import ./street { Street, street_count }
@@ -28,6 +28,12 @@ pub fn sample_pipes() -> Pipes {
 
 pub fn sample_network() -> Network {
   Network.of(sample_pipes()) else panic("the sample is a tree")
+}
+
+// A slow model of Network.drains_through. It follows the pipes one at a time, and shares nothing
+// with the code that it checks.
+pub fn is_on_path(network: Network, from: Street, through: Street) -> Bool {
+  from == through or (network.next(from) is some(next) and is_on_path(network, next, through))
 }
 
 // The build works this out once, so that a test needn't. Only those of Atlas.new and main list the
