@@ -5,11 +5,10 @@ The referee knows only the published rules. It lists the networks for itself, an
 them as one big integer with a bit for each.
 """
 import itertools
-import os
 import random
 import re
-import socket
-import subprocess
+
+from harness import Client, running_server
 
 STREETS = "ABCDEFGHIJKLMNOP"
 OUTFALL = "O"
@@ -69,23 +68,13 @@ def arrows(picture):
     return links
 
 
-class Player:
+class Player(Client):
     """Pours at random, opens where its dye would tell it most, and claims what it's sure of."""
 
-    def __init__(self, port, town, color):
+    def __init__(self, town, color):
+        super().__init__()
         self.color, self.pours = color, {}
-        self.socket = socket.create_connection(("127.0.0.1", port), timeout=60)
-        self.lines = self.socket.makefile()
         self.say(f"join {town} {color}")
-
-    def say(self, line):
-        """Returns what has arrived, up to the complaint about a line that isn't a command."""
-        self.socket.sendall(f"{line}\n.\n".encode())
-        heard = ""
-        while not (reply := self.lines.readline()).startswith("! I don't know"):
-            assert reply and not reply.startswith("!"), (line, reply)
-            heard += reply
-        return heard
 
     def ask_for_drains(self, game):
         """Checks that the arrows are just those that this player could prove, and returns them."""
@@ -234,8 +223,8 @@ def audit(game, players, ending):
     assert re.findall(r"\((\w+)\)", ending.splitlines()[-1]) == richest
 
 
-def play(port, town, kinds):
-    players = [kind(port, town, color) for kind, color in zip(kinds, COLORS)]
+def play(town, kinds):
+    players = [kind(town, color) for kind, color in zip(kinds, COLORS)]
     transcript = players[0].say("start")
     game = Game(COLORS[:len(players)], transcript)
     try:
@@ -253,24 +242,17 @@ def play(port, town, kinds):
         print(transcript)
         raise
     for player in players:
-        player.socket.shutdown(socket.SHUT_RDWR)
+        player.hang_up()
     return game, transcript
 
 
 def main():
     assert len(NETWORKS) == 100_352
-    port = int(os.environ["PORT"])
-    command = [os.environ["PROGRAM"], "--listen", f"127.0.0.1:{port}"]
-    with subprocess.Popen(command, stdout=subprocess.PIPE) as server:
-        try:
-            assert server.stdout.readline().startswith(b"listening")
-            for count in (1, 2, 3, 6):
-                play(port, f"town{count}", ([Player, Guesser] * 3)[:count])
-            for n in range(5):
-                play(port, f"alone{n}", [LastPasser])
-        finally:
-            server.terminate()
-    assert server.returncode == 0
+    with running_server():
+        for count in (1, 2, 3, 6):
+            play(f"town{count}", ([Player, Guesser] * 3)[:count])
+        for n in range(5):
+            play(f"alone{n}", [LastPasser])
 
 
 if __name__ == "__main__":

@@ -4,58 +4,13 @@
 Machines differ, so each time is compared with another that's taken on the same build, unless a
 rule gives its limit.
 """
-import contextlib
 import itertools
-import os
-import socket
-import subprocess
-import time
 
-PORT = int(os.environ["PORT"])
+from harness import Client, running_server, seconds_for
+
 TOWNS = 250
 STREETS = "abcdefghijklmnop"
-
-
-class Client:
-    def __init__(self):
-        self.socket = socket.create_connection(("127.0.0.1", PORT), timeout=60)
-        self.lines = self.socket.makefile()
-
-    def say(self, *lines):
-        """Returns what has arrived, up to the complaint about a line that isn't a command."""
-        self.socket.sendall("\n".join([*lines, ".\n"]).encode())
-        heard = ""
-        while not (reply := self.lines.readline()).startswith("! I don't know"):
-            assert reply and not reply.startswith("!"), (lines, reply)
-            heard += reply
-        return heard
-
-    def hang_up(self):
-        """Returns the server's last words, once it has closed its end too."""
-        self.socket.shutdown(socket.SHUT_WR)
-        return self.last_words()
-
-    def last_words(self):
-        with self.socket, self.lines:
-            return self.lines.read()
-
-
-@contextlib.contextmanager
-def running_server():
-    command = [os.environ["PROGRAM"], "--listen", f"127.0.0.1:{PORT}", "--move-time", "5m"]
-    with subprocess.Popen(command, stdout=subprocess.PIPE) as server:
-        try:
-            assert server.stdout.readline().startswith(b"listening")
-            yield server
-        finally:
-            server.terminate()
-    assert server.returncode == 0
-
-
-def seconds_for(work):
-    began = time.monotonic()
-    work()
-    return time.monotonic() - began
+LONG_MOVES = "--move-time", "5m"
 
 
 def begin(town, players, watchers=0):
@@ -69,7 +24,7 @@ def begin(town, players, watchers=0):
 
 def seconds_for_a_report():
     """This has a server to itself, since one that has been busy lets newcomers in slowly."""
-    with running_server():
+    with running_server(*LONG_MOVES):
         [player] = begin("yardstick", players=1)
         times = [seconds_for(lambda: player.say(*["pass"] * 20, "start")) for _ in range(9)]
         player.hang_up()
@@ -90,7 +45,7 @@ def leave(_server, clients):
 def dismissed_for(line):
     def be_dismissed(_server, clients):
         for client in clients:
-            client.socket.sendall(f"{line}\n".encode())
+            client.send(line)
             assert client.hang_up().endswith("Goodbye.\n")
 
     return be_dismissed
@@ -106,7 +61,7 @@ def shut_down(server, clients):
 def abandon_games(title, ending, players, watchers=0):
     """Nobody is left to read a final report, so this has to be far quicker than writing them."""
     limit = TOWNS * seconds_for_a_report() / 3
-    with running_server() as server:
+    with running_server(*LONG_MOVES) as server:
         clients = [member for n in range(TOWNS) for member in begin(f"t{n}", players, watchers)]
         taken = seconds_for(lambda: ending(server, clients))
     print(f"{title}, {players} playing and {watchers} watching: {taken:.2f} s of {limit:.2f} s")
@@ -115,7 +70,7 @@ def abandon_games(title, ending, players, watchers=0):
 
 def pile_up(title, routes):
     """Six players spend a game on these claims, and neither a quote nor a claim may slow down."""
-    with running_server():
+    with running_server(*LONG_MOVES):
         order = begin("piled", players=6)
         quotes, claims = [], []
         for turn, route in zip(range(95), itertools.cycle(routes)):
@@ -135,7 +90,7 @@ def pile_up(title, routes):
 
 def slowest_sketch():
     """A watcher has every color's trail to try, and here only the last day's rule much out."""
-    with running_server():
+    with running_server(*LONG_MOVES):
         *players, watcher = begin("sketched", players=5, watchers=1)
         for day in range(4):
             for player in players:
