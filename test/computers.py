@@ -3,58 +3,41 @@
 
 The games are really random. Each limit on strength is over five standard errors from what's usual.
 """
-import asyncio
 import collections
-import contextlib
+import concurrent.futures
 import os
 import re
 import statistics
 import time
 
-PORT = int(os.environ["PORT"])
+from harness import PORT, Client, running_server, seconds_for, side_by_side
+
 GAMES = 200
 
 
-@contextlib.asynccontextmanager
-async def running_server(port):
-    server = await asyncio.create_subprocess_exec(
-        os.environ["PROGRAM"], "--listen", f"127.0.0.1:{port}", stdout=asyncio.subprocess.PIPE)
-    try:
-        assert (await server.stdout.readline()).startswith(b"listening")
-        yield
-    finally:
-        server.terminate()
-        await server.wait()
-    assert server.returncode == 0
-
-
-class Ann:
+class Ann(Client):
     """A person who only passes."""
 
-    async def join(self, port, town, computers):
-        self.reader, self.writer = await asyncio.open_connection("127.0.0.1", port)
+    def __init__(self, town, computers, port=PORT):
+        super().__init__(port)
         self.longest_wait = 0
-        self.say(f"join {town} ann", *(f"hire {computer}" for computer in computers))
-        return self
+        self.send(f"join {town} ann", *(f"hire {computer}" for computer in computers))
 
-    def say(self, *lines):
-        self.writer.write("".join(f"{line}\n" for line in lines).encode())
-
-    async def hear(self):
+    def hear_line(self):
         began = time.monotonic()
-        line = (await asyncio.wait_for(self.reader.readline(), 60)).decode()
+        line = super().hear_line()
         self.longest_wait = max(self.longest_wait, time.monotonic() - began)
-        assert line and not line.startswith("!") and "out of time" not in line, line
+        assert not line.startswith("!") and "out of time" not in line, line
         return line
 
-    async def play(self):
+    def play(self):
         """Returns all that she was told in one game."""
-        self.say("start")
+        self.send("start")
         heard = ""
         while not heard.endswith("survey a new town.\n"):
-            heard += (line := await self.hear())
+            heard += (line := self.hear_line())
             if line.startswith("> "):
-                self.say("pass")
+                self.send("pass")
         audit(heard)
         return heard
 
@@ -73,26 +56,25 @@ def coins(game, name):
     return int(re.search(rf"\b{name} \S+ (\d+)", game.splitlines()[-2])[1])
 
 
-async def series(port, *lineups):
+def series(port, *lineups):
     """Each series has a server to itself, so that they can run side by side."""
-    async def play_all(town, lineup):
-        ann = await Ann().join(port, town, lineup)
-        games = [await ann.play() for _ in range(GAMES // len(lineups))]
-        ann.writer.close()
-        return games
+    def play_all(ann):
+        return [ann.play() for _ in range(GAMES // len(lineups))]
 
-    async with running_server(port):
-        games = sum(await asyncio.gather(*(play_all(f"t{n}", each) for n, each in enumerate(lineups))), [])
+    with running_server(port=port):
+        anns = [Ann(f"t{n}", lineup, port) for n, lineup in enumerate(lineups)]
+        games = sum(side_by_side(play_all, anns), [])
     for computer in lineups[0]:
         pours = collections.Counter(re.search(rf"{computer[:3]} \S+ poured at (\w+) on day 1", game)[1] for game in games)
         assert max(pours.values()) <= GAMES / 4, pours
     return games
 
 
-async def strength():
+def strength():
     novice, expert = "nov novice", "exp expert"
-    novices, experts, both = await asyncio.gather(
-        series(PORT, [novice]), series(PORT + 1, [expert]), series(PORT + 2, [novice, expert], [expert, novice]))
+    novices, experts, both = side_by_side(
+        lambda arguments: series(*arguments),
+        [(PORT, [novice]), (PORT + 1, [expert]), (PORT + 2, [novice, expert], [expert, novice])])
     novice_mean = statistics.mean(coins(game, "nov") for game in novices)
     expert_mean = statistics.mean(coins(game, "exp") for game in experts)
     wins = sum(coins(game, "exp") > coins(game, "nov") for game in both)
@@ -100,36 +82,35 @@ async def strength():
     assert 100 <= novice_mean <= 130 and expert_mean >= 150 and wins >= 134
 
 
-async def pace():
+def pace():
     experts = [f"exp{n} expert" for n in range(5)]
-    async with running_server(PORT):
-        alone = await Ann().join(PORT, "quiet", experts)
-        await alone.play()
+    with running_server():
+        alone = Ann("quiet", experts)
+        alone.play()
         print(f"on a quiet server, the slowest move took {alone.longest_wait:.3f} s")
         assert alone.longest_wait < 0.5
 
-        async def play_flat_out(ann):
+        def play_flat_out(ann):
             for _ in range(2):
-                await ann.play()
+                ann.play()
 
-        asker = await Ann().join(PORT, "asker", [])
-        asker.say("start")
-        busy = [await Ann().join(PORT, f"busy{n}", experts) for n in range(10)]
-        games, slowest = asyncio.gather(*map(play_flat_out, busy)), 0
-        while not games.done():
-            began = time.monotonic()
-            asker.say("odds a k")
-            while not (await asker.hear()).startswith("That Abbey"):
-                pass
-            slowest = max(slowest, time.monotonic() - began)
-            await asyncio.sleep(0.01)
-        await games
+        def get_a_quote():
+            asker.send("odds a k")
+            asker.hear("That Abbey")
+
+        asker = Ann("asker", [])
+        asker.send("start")
+        busy = [Ann(f"busy{n}", experts) for n in range(10)]
+        with concurrent.futures.ThreadPoolExecutor() as background:
+            games, slowest = background.submit(side_by_side, play_flat_out, busy), 0
+            while not games.done():
+                slowest = max(slowest, seconds_for(get_a_quote))
+                time.sleep(0.01)
+        games.result()
         print(f"beside ten towns of experts, the slowest quote took {slowest:.3f} s")
         assert slowest < 0.5
-        for ann in [alone, asker, *busy]:
-            ann.writer.close()
 
 
-asyncio.run(pace())
+pace()
 os.nice(10)  # This part fills three cores, and the scripts that run beside it are being timed.
-asyncio.run(strength())
+strength()

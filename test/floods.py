@@ -1,29 +1,25 @@
 #!/usr/bin/env python3
 """Floods towns on the built server with comings and goings, beside clients that read slowly."""
 import contextlib
-import os
-import socket
-import subprocess
 import threading
 import time
 
-PORT = int(os.environ["PORT"])
+from harness import UNKNOWN_COMMAND, Client, running_server
+
 SLOW = 100_000  # bytes a second
 BEHIND = "You fell too far behind. Goodbye.\n"
 
 
-class Client:
+class Reader(Client):
     """Reads on a thread of its own, at up to `pace` bytes a second. At 0 it reads nothing."""
 
     def __init__(self, name=None, pace=None):
-        self.socket, self.pace = socket.socket(), None
-        self.heard, self.seen, self.is_closed = bytearray(), 0, False
-        if pace is not None:
-            self.socket.setsockopt(socket.SOL_SOCKET, socket.SO_RCVBUF, 4096)
-        self.socket.connect(("127.0.0.1", PORT))
+        super().__init__(receive_buffer=None if pace is None else 4096)
+        self.socket.settimeout(None)
+        self.heard, self.seen, self.is_closed, self.pace = bytearray(), 0, False, None
         threading.Thread(target=self.read, daemon=True).start()
         if name:
-            self.say(f"join soke {name}")
+            self.send(f"join soke {name}")
             self.hear("Type start")
         self.pace = pace
 
@@ -37,81 +33,60 @@ class Client:
                     time.sleep(len(chunk) / pace)
         self.is_closed = True
 
-    def say(self, line):
-        self.socket.sendall(f"{line}\n".encode())
-
-    def hear(self, words):
-        """Returns what has arrived since the last call, up to the end of these words."""
+    def hear_line(self):
         deadline = time.monotonic() + 120
         while True:
-            was_closed, at = self.is_closed, self.heard.find(words.encode(), self.seen)
-            if at >= 0:
-                start, self.seen = self.seen, at + len(words)
+            was_closed, end = self.is_closed, self.heard.find(b"\n", self.seen)
+            if end >= 0:
+                start, self.seen = self.seen, end + 1
                 return self.heard[start:self.seen].decode()
-            assert not was_closed and time.monotonic() < deadline, (words, self.heard[-200:])
+            assert not was_closed and time.monotonic() < deadline, self.heard[-200:]
             time.sleep(0.01)
 
-    def catch_up(self):
-        self.say(".")
-        return self.hear("Type help for a list.\n")
-
     def flood(self, lines, times):
-        self.say("\n".join([lines] * times))
-        return self.catch_up()
-
-
-@contextlib.contextmanager
-def running_server(move_time="2m"):
-    command = [os.environ["PROGRAM"], "--listen", f"127.0.0.1:{PORT}", "--move-time", move_time]
-    with subprocess.Popen(command, stdout=subprocess.PIPE) as server:
-        try:
-            assert server.stdout.readline().startswith(b"listening")
-            yield
-        finally:
-            server.terminate()
-    assert server.returncode == 0
+        return self.say(*[lines] * times)
 
 
 def a_slow_player_plays_on():
-    ann, bo, di, cy = Client("ann"), Client("bo", SLOW), Client("di"), Client()
-    ann.say("start")
+    ann, bo, di, cy = Reader("ann"), Reader("bo", SLOW), Reader("di"), Reader()
+    ann.send("start")
     bo.hear("pour STREET\n")
     answers = cy.flood("join soke cy\nleave", 10_000)
-    ann.say("pour a")
+    ann.send("pour a")
     ann.hear("pours in secret")
-    di.say("leave")
+    di.send("leave")
     answers += cy.flood("join soke cy\nleave", 10_000)
     assert answers.count("cy joins.") == answers.count("cy leaves town.") == 20_000
 
-    bo.say("pour b")
+    bo.send("pour b")
     news = [line for line in bo.hear("08:00").splitlines() if not line.startswith("cy ")]
     assert news[:3] == ["ann (red) pours in secret.", "di leaves town.", "bo (blue) pours in secret."]
     while b"The survey is over" not in bo.heard:
         for player in ann, bo:
-            player.say("pass")
-            player.catch_up()
+            player.send("pass", ".")  # The pass is refused if they aren't due.
+            player.hear(UNKNOWN_COMMAND)
     assert bo.heard.count(b" -> ") == 15
-    cy.say("join soke cy")
+    cy.send("join soke cy")
     bo.hear("cy joins. In town: ann, bo, cy.\n")
     assert not any(client.is_closed for client in (ann, bo, cy, di))
 
 
 def a_slow_reader_is_in_the_next_game():
-    ann, bo = Client("ann"), Client("bo", SLOW)
+    ann, bo = Reader("ann"), Reader("bo", SLOW)
     answers = ann.flood("hire zed\nfire zed", 20_000)
     assert answers.count("ann hires zed.") == answers.count("ann fires zed.") == 20_000
-    ann.say("start")
+    ann.send("start")
     bo.hear("The survey begins, with ann (red), bo (blue).\n")
     bo.hear("> Choose a drain for your blue dye: pour STREET\n")
 
 
 def a_deaf_client_is_dropped_only_for_news_of_games():
     """It holds nobody up either. It's put out of each game, and the computers play on."""
-    deaf, noisy = Client("deaf", pace=0), Client("noisy")
+    deaf, noisy = Reader("deaf", pace=0), Reader("noisy")
     noisy.flood("leave\njoin soke noisynoisynoisy", 150_000)
-    noisy.say("\n".join(f"hire {letter * 16}" for letter in "abcd"))
+    noisy.send("\n".join(f"hire {letter * 16}" for letter in "abcd"))
     for game in range(7):
-        noisy.say(f"start\nleave\njoin soke noisy{game}")
+        noisy.send(f"start\nleave\njoin soke noisy{game}")
         noisy.hear("The survey begins, with deaf (red)")
         noisy.hear("Type start to survey a new town.")
     deaf.pace = None
@@ -123,5 +98,5 @@ with running_server():
     a_slow_player_plays_on()
 with running_server():
     a_slow_reader_is_in_the_next_game()
-with running_server(move_time="1s"):
+with running_server("--move-time", "1s"):
     a_deaf_client_is_dropped_only_for_news_of_games()

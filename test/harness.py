@@ -1,4 +1,5 @@
 """Runs the built server and talks to it, for the scripts beside this file."""
+import concurrent.futures
 import contextlib
 import os
 import socket
@@ -40,6 +41,14 @@ class Client:
         assert line, "the server hung up"
         return line
 
+    def hear(self, words):
+        """Returns the lines that arrive, up to the first that has these words."""
+        deadline, heard = time.monotonic() + 120, [self.hear_line()]
+        while words not in heard[-1]:
+            assert time.monotonic() < deadline, (words, heard[-3:])
+            heard.append(self.hear_line())
+        return "".join(heard)
+
     def say(self, *lines):
         """Sends lines that mustn't be refused, and returns all that has arrived with their answers.
 
@@ -66,3 +75,9 @@ def seconds_for(work):
     began = time.monotonic()
     work()
     return time.monotonic() - began
+
+
+def side_by_side(work, items):
+    """Returns work(item) for each item, with a thread for each."""
+    with concurrent.futures.ThreadPoolExecutor(len(items)) as threads:
+        return list(threads.map(work, items))

@@ -1,62 +1,43 @@
 #!/usr/bin/env python3
 """Runs the built server with many full towns at once."""
-import asyncio
 import os
 import random
-import subprocess
-import time
 
-PORT = int(os.environ["PORT"])
+from harness import Client, running_server, seconds_for, side_by_side
+
 TOWNS = int(os.environ.get("TOWNS", 100))
 STREETS = "abcdefghijklmnop"
 
 
-async def hear_until(reader, words):
-    while words not in (line := await reader.readline()):
-        assert line, f"the server hung up before saying {words}"
-
-
-async def join(town, name):
-    reader, writer = await asyncio.open_connection("127.0.0.1", PORT)
-    writer.write(f"join {town} {name}\n".encode())
-    await hear_until(reader, b"Type start")
-    return reader, writer
-
-
-async def open_every_turn(reader, writer):
+def open_every_turn(player):
     """This makes the longest notes, and the most evidence to sort out."""
     links = 0
-    while not (line := await reader.readline()).endswith(b"survey a new town.\n"):
-        assert line and not line.startswith(b"!"), line
-        links += b" -> " in line
-        if line.startswith(b"> Choose"):
-            writer.write(f"pour {random.choice(STREETS)}\n".encode())
-        elif line.startswith(b"> Your turn"):
-            writer.write(f"notes\nodds a k\nopen {random.choice(STREETS)}\n".encode())
+    while not (line := player.hear_line()).endswith("survey a new town.\n"):
+        assert not line.startswith("!"), line
+        links += " -> " in line
+        if line.startswith("> Choose"):
+            player.send(f"pour {random.choice(STREETS)}")
+        elif line.startswith("> Your turn"):
+            player.send("notes", "odds a k", f"open {random.choice(STREETS)}")
     assert links == 15
-    writer.close()
+    player.hang_up()
 
 
-async def full_game(town):
-    players = [await join(town, str(seat) * 16) for seat in range(6)]
-    players[0][1].write(b"start\n")
-    await asyncio.gather(*(open_every_turn(*player) for player in players))
+def gather(town):
+    players = [Client() for _ in range(6)]
+    for number, player in enumerate(players):
+        player.send(f"join {town} {str(number) * 16}")
+        player.hear("Type start")
+    return players
 
 
-async def timed(title, work):
-    began = time.monotonic()
-    await asyncio.wait_for(work, 240)
-    print(f"{title}: {time.monotonic() - began:.1f} s")
+def full_game(town):
+    players = gather(town)
+    players[0].send("start")
+    side_by_side(open_every_turn, players)
 
 
-async def run():
-    await timed(f"{TOWNS} full games", asyncio.gather(*(full_game(f"t{n}") for n in range(TOWNS))))
-
-
-with subprocess.Popen([os.environ["PROGRAM"], "--listen", f"127.0.0.1:{PORT}"], stdout=subprocess.PIPE) as server:
-    try:
-        assert server.stdout.readline().startswith(b"listening")
-        asyncio.run(run())
-    finally:
-        server.terminate()
-assert server.returncode == 0
+with running_server():
+    taken = seconds_for(lambda: side_by_side(full_game, [f"t{n}" for n in range(TOWNS)]))
+print(f"{TOWNS} full games: {taken:.1f} s")
+assert taken < 240
