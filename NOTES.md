@@ -58,6 +58,8 @@ These are the ones that neither SPEC.md nor README.md gives.
 - A street drains through itself. Claiming that, or the Outfall, takes the turn and earns nothing.
 - A claim that's already ruled out is accepted, and loses, as `odds` warns. A right claim whose prize
   rounds down to no coins still takes the turn and settles the route.
+- When 10 coins would win something and 1 wouldn't, `odds` ends with "A stake under N would win
+  nothing.", whatever the asker's purse.
 
 ### Notes, arrows and the report
 - `notes` and `drains` go by a player's own pours until they leave town or that game ends, even once
@@ -65,7 +67,8 @@ These are the ones that neither SPEC.md nor README.md gives.
 - `drains` has an arrow for a link just when every network that fits what the asker has seen has it.
   Their own dye counts from where they poured it, and a rival's from any street that would explain
   where it did and didn't show that day.
-- `drains` is refused as `map` is. On a quiet server it answers within half a second.
+- Anyone in town may ask for `drains` during a game, and it's refused as `map` is. On a quiet server
+  it answers within half a second. An arrow doesn't stop a claim from earning.
 - The report says that a link nobody tested has no evidence, and doesn't make any up.
 - Dye that showed at the Outfall is a clue, and is cited for each unproved link that it crossed. It
   changes no percentage, and is never part of a proof. A claim that's true of every network isn't a
@@ -74,8 +77,12 @@ These are the ones that neither SPEC.md nor README.md gives.
   listed or not, and it says so.
 
 ### Computers
-- Any person in a town may fire a computer, whoever hired it. A person can't be fired.
-- The first word after `hire` is always the name, so `hire expert` gets a novice that's called expert.
+- Between games, any person in a town may hire a computer or fire one, whoever hired it. A person
+  can't be fired. A computer's name is taken, as a person's is.
+- Plain `hire NAME` gets a novice. The first word after `hire` is always the name, so `hire expert`
+  gets a novice that's called expert.
+- Computers play on to the report while any person is in town, even one who is only watching.
+- A computer's openings may hint at where it poured, as a person's may.
 - Someone who replaces a computer goes last in the order. A refused join replaces nobody, even if the
   name that it wanted is that computer's. During a game, a full town stays full.
 - A computer pours every dawn, and no street gets over a quarter of its first-day pours. It never
@@ -83,9 +90,9 @@ These are the ones that neither SPEC.md nor README.md gives.
 - A novice reads its own dye in anyone's openings.
 - Against one person who only passes, a novice averages 100 to 130 coins and an expert at least 150.
   An expert finishes ahead of a novice in at least two games of three.
-- On a quiet server, a computer moves within half a second of being due, and its thinking never comes
-  out of a person's time. While ten towns each play five experts flat out, `odds` in another town is
-  answered within half a second.
+- On a quiet server, a computer moves within half a second of being due. It never runs out of time,
+  and its thinking never comes out of a person's time. While ten towns each play five experts flat
+  out, `odds` in another town is answered within half a second.
 
 ### Silence
 - The hour of silence runs from someone's last line. A blank or refused line counts, and part of a line

@@ -2,7 +2,7 @@
 // stopping it, and the rest are in scenes/, with a file for each subject.
 import server/scenarios { checkpoint, run_command, send_sigterm, wait }
 import ./samples { ready_atlas }
-import ./scenes/players { begin, gather, hear, pass_to_the_end }
+import ./scenes/players { begin, gather, hear, pass_to_the_end, say }
 
 const listen_args: List<Str> = ["--listen", "127.0.0.1:8090"]
 
@@ -26,6 +26,26 @@ test "main serves a game from its start to its report" with scenarios {
     heard = pass_to_the_end(["ann"])
     expect heard.starts_with("ann (red) runs out of time.\n")
     expect heard.lines().count(line => line.contains(" -> ")) == 15
+  })
+}
+
+test "the example in README.md runs as shown, with no waiting" with scenarios {
+  scenarios.run(main, settings: listen_args, () => {
+    heard = say(
+      "ann",
+      """
+        join soke ann
+        start
+        pour abbey
+        open elder
+        drains
+        odds abbey baker
+        claim abbey baker 10
+        """,
+    )
+    expect not heard.contains("\n! ")
+    expect heard.contains("ann (red) stakes 10 that Abbey drains through Baker: ")
+    expect heard.contains("Elder: clear water.") == heard.contains("Abbey ----> Baker")
   })
 }
 
