@@ -2,7 +2,8 @@
 // stopping it, and the rest are in scenes/, with a file for each subject.
 import server/scenarios { checkpoint, run_command, send_sigterm, wait }
 import ./samples { ready_atlas }
-import ./scenes/players { begin, gather, hear, pass_to_the_end, say }
+import ./scenes/example { type_example }
+import ./scenes/players { begin, gather, hear, pass_to_the_end }
 
 const listen_args: List<Str> = ["--listen", "127.0.0.1:8090"]
 
@@ -31,18 +32,7 @@ test "main serves a game from its start to its report" with scenarios {
 
 test "the example in README.md runs as shown, with no waiting" with scenarios {
   scenarios.run(main, settings: listen_args, () => {
-    heard = say(
-      "ann",
-      """
-        join soke ann
-        start
-        pour abbey
-        open elder
-        drains
-        odds abbey baker
-        claim abbey baker 10
-        """,
-    )
+    heard = type_example()
     expect not heard.contains("\n! ")
     expect heard.contains("ann (red) stakes 10 that Abbey drains through Baker: ")
     expect heard.contains("Elder: clear water.") == heard.contains("Abbey ----> Baker")

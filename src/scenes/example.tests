@@ -1,0 +1,59 @@
+// The first example in README.md, and what that page says of it.
+import server/scenarios
+import ../main { with_server }
+import ../network { Network }
+import ../samples { ready_atlas }
+import ../street { Street }
+import ./players { fix_next_game, say }
+
+// Types all of the example at once, and returns what ann hears.
+pub fn type_example() -> Text {
+  say(
+    "ann",
+    """
+      join soke ann
+      start
+      pour abbey
+      open elder
+      drains
+      odds abbey baker
+      claim abbey baker 10
+      """,
+  )
+}
+
+// This is the page's account of the example, so change the two together.
+fn expect_what_readme_says(heard: Str) {
+  expect not heard.contains("\n! ")
+  if heard.contains("Elder: clear water.") {
+    expect heard.contains("Abbey ----> Baker")
+  } else {
+    expect heard.contains("Elder: RED.")
+    expect heard.contains("WRONG, and loses 10 coins.")
+  }
+}
+
+// The initials of the streets that water from this one passes, down to the Outfall.
+fn way_down(drains: Network, from: Street) -> Text {
+  next = drains.next(from) else return ""
+  next.name.first_bytes(1) + way_down(drains, next)
+}
+
+test "the example's claim wins whenever Abbey's water passes Baker" with scenarios {
+  (way, dye, links, verdict) = each(
+    ("bfjno", "clear water", 1, "RIGHT, and wins 9 coins."),
+    ("eimno", "RED", 0, "WRONG, and loses 10 coins."),
+    ("bfeimno", "RED", 0, "RIGHT, and wins 9 coins."),
+    ("efbcgko", "RED", 0, "RIGHT, and wins 9 coins."),
+  )
+  at = ready_atlas.networks.find_where(drains => way_down(drains, :abbey) == way)
+    else panic("water can run that way")
+  with_server(() => {
+    fix_next_game(at)
+    heard = type_example()
+    expect heard.contains("to open Elder: {dye}.\n")
+    expect heard.contains("Proved so far: {links} of 15 links.\n")
+    expect heard.contains("ann (red) stakes 10 that Abbey drains through Baker: {verdict}\n")
+    expect_what_readme_says(heard)
+  })
+}
