@@ -57,3 +57,16 @@ test "the example's claim wins whenever Abbey's water passes Baker" with scenari
     expect_what_readme_says(heard)
   })
 }
+
+// The example's dye and its claim are both about Abbey's water, so the other drains don't matter.
+test "README.md is right about its example, whichever way Abbey's water runs" with scenarios {
+  var places = Map<Text, Int>()
+  for at, drains in ready_atlas.networks { places[way_down(drains, :abbey)] = at }
+  with_server(() => {
+    for _, at in places {
+      fix_next_game(at, busy_seed: at)
+      expect_what_readme_says(type_example())
+      _ = say("ann", "leave")
+    }
+  })
+}
