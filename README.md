@@ -22,9 +22,14 @@ begin a game on your own:
     odds abbey baker
     claim abbey baker 10
 
-You join a new town called soke as ann, pour your dye at Abbey, and look for it under Elder. Abbey is
-in a corner, so if Elder's water is clear, `drains` shows that Abbey runs into Baker. You then ask what
-that claim would pay, and stake 10 coins on it. If Elder showed red, you lose them.
+You join a new town called soke as ann, pour your red dye at Abbey, and look for it under Elder. Abbey
+is in a corner, so it runs straight into either Elder or Baker. If Elder's water is clear, `drains`
+draws an arrow from Abbey to Baker. If Elder shows red, there's no arrow yet.
+
+You then ask for the odds that Abbey drains through Baker, and stake 10 coins on it. A street drains
+through every street on its way to the Outfall, however far down. So if Elder was clear, you win 9
+coins. If it showed red, you'll probably lose your 10, but about one time in eight Abbey's water passes
+both Elder and Baker, in either order, and you still win 9.
 
 To play with friends, have them join the same town before anyone types `start`. You then take turns,
 so wait for a line that begins with `>` before each move. Type `rules` and `help` to learn the rest,

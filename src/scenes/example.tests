@@ -4,7 +4,11 @@ import ../main { with_server }
 import ../network { Network }
 import ../samples { ready_atlas }
 import ../street { Street }
+import ./arrows { abbey_to_baker, no_arrows }
 import ./players { fix_next_game, say }
+
+const win = "RIGHT, and wins 9 coins."
+const loss = "WRONG, and loses 10 coins."
 
 // Types all of the example at once, and returns what ann hears.
 pub fn type_example() -> Text {
@@ -22,29 +26,32 @@ pub fn type_example() -> Text {
   )
 }
 
-// This is the page's account of the example, so change the two together.
-fn expect_what_readme_says(heard: Str) {
-  expect not heard.contains("\n! ")
-  if heard.contains("Elder: clear water.") {
-    expect heard.contains("Abbey ----> Baker")
-  } else {
-    expect heard.contains("Elder: RED.")
-    expect heard.contains("WRONG, and loses 10 coins.")
-  }
-}
-
 // The initials of the streets that water from this one passes, down to the Outfall.
 fn way_down(drains: Network, from: Street) -> Text {
   next = drains.next(from) else return ""
   next.name.first_bytes(1) + way_down(drains, next)
 }
 
+// This is the page's account of the example, so change the two together. `way` is Abbey's way down.
+fn expect_what_readme_says(heard: Str, way: Str) {
+  expect not heard.contains("\n! ")
+  expect heard.contains("That Abbey drains through Baker is true in ")
+  if heard.contains("Elder: clear water.") {
+    expect heard.contains(abbey_to_baker())
+    expect heard.contains(win)
+  } else {
+    expect heard.contains("Elder: RED.")
+    expect heard.contains(no_arrows)
+    expect heard.contains(if way.has('b') { win } else { loss })
+  }
+}
+
 test "the example's claim wins whenever Abbey's water passes Baker" with scenarios {
   (way, dye, links, verdict) = each(
-    ("bfjno", "clear water", 1, "RIGHT, and wins 9 coins."),
-    ("eimno", "RED", 0, "WRONG, and loses 10 coins."),
-    ("bfeimno", "RED", 0, "RIGHT, and wins 9 coins."),
-    ("efbcgko", "RED", 0, "RIGHT, and wins 9 coins."),
+    ("bfjno", "clear water", 1, win),
+    ("eimno", "RED", 0, loss),
+    ("bfeimno", "RED", 0, win),
+    ("efbcgko", "RED", 0, win),
   )
   at = ready_atlas.networks.find_where(drains => way_down(drains, :abbey) == way)
     else panic("water can run that way")
@@ -54,7 +61,7 @@ test "the example's claim wins whenever Abbey's water passes Baker" with scenari
     expect heard.contains("to open Elder: {dye}.\n")
     expect heard.contains("Proved so far: {links} of 15 links.\n")
     expect heard.contains("ann (red) stakes 10 that Abbey drains through Baker: {verdict}\n")
-    expect_what_readme_says(heard)
+    expect_what_readme_says(heard, way)
   })
 }
 
@@ -63,10 +70,16 @@ test "README.md is right about its example, whichever way Abbey's water runs" wi
   var places = Map<Text, Int>()
   for at, drains in ready_atlas.networks { places[way_down(drains, :abbey)] = at }
   with_server(() => {
-    for _, at in places {
+    for way, at in places {
       fix_next_game(at, busy_seed: at)
-      expect_what_readme_says(type_example())
+      expect_what_readme_says(type_example(), way)
       _ = say("ann", "leave")
     }
   })
+}
+
+test "about one in eight of the networks where Elder shows red take Abbey's water past Baker" {
+  ways = ready_atlas.networks.map(drains => way_down(drains, :abbey))
+  expect ways.count(way => way.has('e')) == 55_840
+  expect ways.count(way => way.has('e') and way.has('b')) == 7_296
 }
